@@ -1,0 +1,79 @@
+// These tests run the real main on a simulated network, disk and clock.
+import tasks
+import server/scenarios { checkpoint, power_loss, send_sigterm, start, write_bytes }
+
+with scenarios
+
+fn with_server(scenario: fn()) {
+  scenarios.run(main, settings: ["--listen", "127.0.0.1:8090"], scenario)
+}
+
+// Sends a line on the named connection, which stays open, and returns what arrives.
+fn send(connection: Str, line: Str) -> Text {
+  write_bytes(connection, "{line}\n", 1s).bytes().utf8_lossy().trim_end()
+}
+
+// Joins on a connection that has the player's name, and returns the line that signs them in again.
+fn join(name: Str) -> Text {
+  reply = send(name, "join {name}")
+  line = reply.cut_text("come back with: ").1 else panic("couldn't join: {reply}")
+  line.cut('\n').0
+}
+
+test "a player comes back with their key, even after a power failure" {
+  with_server(() => {
+    login = join("ann")
+    expect send("ann", "join bo") == "no: You're signed in already."
+    power_loss()
+    start([])
+    expect send("again", login).contains("ok: Welcome back, ann.")
+  })
+}
+
+test "a wrong key or a stranger's nonsense closes the connection" {
+  with_server(() => {
+    bo_key = join("bo").cut_last(' ').1 else ""
+    _ = join("ann")
+    for line in ["login ann {bo_key}", "login nobody {bo_key}", "EHLO there"] {
+      reply = write_bytes(line, "{line}\njoin eve\n", 1s)
+      expect reply.is_closed() and not reply.bytes().contains("ok:")
+    }
+
+    expect send("ann", "swom") == "no: That isn't a command. Try: help"
+    expect send("ann", "quit") == "ok: Goodbye."
+  })
+}
+
+test "a name can't pass for another, or hold anything that a terminal would obey" {
+  with_server(() => {
+    _ = join("ann")
+    expect send("other", "JOIN  Ann\r").contains("no: That name is taken.")
+    for name in ["7up", "a\u{1b}b", "änn", "a".repeat(17)] {
+      expect send("other", "join {name}").starts_with("no: A name is")
+    }
+  })
+}
+
+test "when several players want one name at once, only one gets it" {
+  with_server(() => {
+    replies = simulate(only: [], () => tasks.map_index(3, i => send("client-{i}", "join ann")))
+    expect replies.count(reply => reply.contains("ok: Welcome, ann.")) == 1
+  })
+}
+
+test "a line that's too long ends the connection, and says why" {
+  with_server(() => {
+    expect send("a", "x".repeat(300)).ends_with("bye: That line was too long.")
+  })
+}
+
+test "a shutdown doesn't wait for an idle player" {
+  with_server(() => {
+    _ = join("ann")
+    since = checkpoint()
+    send_sigterm()
+    expect since.exit_codes() == [0]
+    elapsed_ms = checkpoint().at - since.at
+    expect elapsed_ms < 1000
+  })
+}

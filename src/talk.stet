@@ -1,0 +1,92 @@
+// Handles one connection. A command that changes something gets its reply once that's on disk.
+import codec
+import error
+import net
+import tasks
+import server/listener
+import server/rules
+import ./protocol { Request }
+import ./refusal { Refusal }
+import ./state { database, Name }
+
+const max_line_size = 256
+const key_bytes = 16
+
+pub const options: listener.Options = listener.Options {
+  idle_timeout: 5m,
+  request_read_timeout: 5m,
+  shutdown_timeout: 4s,
+  files_per_connection: 0,
+  limits: tasks.Limits { cpu: :per_slice(10s), memory: 8 << 20 },
+}
+
+const welcome = """
+  THE LONGEST ANIMAL
+  Far below the light, a colony is growing, and it needs a crew.
+  New here: join NAME    Coming back: login NAME KEY    Also: help
+  """
+
+// `name` is none until the player has signed in.
+type Session { name: Name? = none, is_over: Bool = false }
+
+pub fn handle_connection(edit connection: listener.Connection) {
+  var session = Session {}
+  connection.send("{welcome}\n")
+  while not session.is_over {
+    connection.mark_idle()  // A shutdown doesn't wait for a connection that is between requests.
+    reply = session.respond(connection.read_line(max_line_size))
+    if not reply.is_empty() { connection.send("{reply}\n") }
+  }
+}
+
+fn Session.respond(edit self, line: [u8]) -> Text {
+  @run(protocol.parse(line)) catch e {
+    match e {
+      Refusal(reason) => {
+        // A stranger may be guessing keys or speaking another protocol. A player just mistyped.
+        @is_over = @name is none and reason is :unknown_command | :wrong_key
+        "no: {reason.message}"
+      }
+      error.Error(failure) => {
+        Log.line("can't save a change: {failure}")
+        "error: The server couldn't confirm that. It may or may not have been saved."
+      }
+    }
+  }
+}
+
+fn Session.run(edit self, request: Request) -> Text {
+  match request {
+    :nothing => ""
+    :quit => {
+      @is_over = true
+      "ok: Goodbye."
+    }
+    :join(name) => {
+      if @name is not none { fail Refusal.signed_in }
+      key = codec.hex(Random.bytes(key_bytes))
+      database.change(rules.no_caller(), (state, _) => state.join(name, key))
+      @name = name
+      "ok: Welcome, {name}. Keep this line, to come back with: login {name} {key}"
+    }
+    :login(name, key) => {
+      if @name is not none { fail Refusal.signed_in }
+      if not database.state().is_key_of(name, key) { fail Refusal.wrong_key }
+      @name = name
+      "ok: Welcome back, {name}."
+    }
+  }
+}
+
+// The listener calls this whenever a connection ends, unless handle_connection returned normally.
+pub fn send_goodbye(socket: net.Conn, reason: listener.EndReason) {
+  why = match reason {
+    :full => "The server is full."
+    :draining => "The server is stopping."
+    :idle => "You were silent for too long."
+    :too_long => "That line was too long."
+    :stopped(_) | :closed | :aborted => return
+  }
+
+  _ = Net.write(socket, "bye: {why}\n")
+}
