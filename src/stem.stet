@@ -1,0 +1,94 @@
+// What the stem carries. A stem is a list of bodies, with the head first.
+import ./body { Body, Food, max_prey, Prey }
+
+const stomach_size = 4  // A digester hands on any prey beyond this.
+
+// Moves food and signals one step, and returns the bodies as they are after that.
+pub fn pass_along(stem: [Body]) -> List<Body> {
+  claim result.size == stem.size
+  claim every i in 0..stem.size {
+    result[i] == receive(stem.get(i - 1), stem[i], stem.get(i + 1))
+  }
+
+  claim every i in 0..stem.size {
+    result[i].id == stem[i].id and result[i].kind == stem[i].kind
+  }
+
+  // Each signal moves exactly one step, and none comes in from beyond either end.
+  claim every i in 1..stem.size {
+    result[i].tailward == stem[i - 1].tailward and result[i - 1].headward == stem[i].headward
+  }
+
+  claim if stem.size > 0 {
+    result[0].tailward.is_empty() and result[stem.size - 1].headward.is_empty()
+  }
+
+  // No nourishment is made or lost.
+  claim result.sum(body => body.food) == stem.sum(body => body.food)
+
+  // What arrived in this step isn't passed on: a body gets at most what its neighbors began with.
+  claim every i in 0..stem.size {
+    result[i].food <= food_at(stem, i - 1) + stem[i].food + food_at(stem, i + 1)
+  }
+
+  claim every i in 0..stem.size {
+    result[i].prey <= stem[i].prey + if i + 1 < stem.size { stem[i + 1].prey } else { 0 }
+  }
+
+  var next = List<Body>()
+  for at, body in stem {
+    invariant next.size == at
+    invariant every i in 0..at {
+      next[i] == receive(stem.get(i - 1), stem[i], stem.get(i + 1))
+    }
+
+    invariant next.sum(each => each.food)
+      == stem[..at].sum(each => each.food)
+        + if 0 < at < stem.size { flow(stem[at].food, stem[at - 1].food) } else { 0 }
+
+    next.push(receive(stem.get(at - 1), body, stem.get(at + 1)))
+  }
+
+  next
+}
+
+spec fn food_at(stem: [Body], at: Int) -> Int {
+  if 0 <= at < stem.size { stem[at].food } else { 0 }
+}
+
+// What a body holds after a step depends on nothing further away than its two neighbors.
+pub proof fn only_neighbors_matter(one: [Body], other: [Body], at: Size) {
+  require one.size == other.size and at < one.size
+  require one.get(at - 1) == other.get(at - 1)
+  require one[at] == other[at]
+  require one.get(at + 1) == other.get(at + 1)
+
+  claim pass_along(one)[at] == pass_along(other)[at]
+}
+
+fn receive(ahead: Body?, body: Body, behind: Body?) -> Body {
+  var next = Body { ..body, prey: prey_kept(body), headward: [], tailward: [] }
+  var food: Int = body.food
+  if ahead is some(neighbor) {
+    food += flow(neighbor.food, body.food)
+    next.tailward = neighbor.tailward
+  }
+
+  if behind is some(neighbor) {
+    food += flow(neighbor.food, body.food)
+    next.headward = neighbor.headward
+    next.prey = min(next.prey + neighbor.prey - prey_kept(neighbor), max_prey)  // The rest falls.
+  }
+
+  next.food = food
+  next
+}
+
+// Nourishment seeps from the fuller of two neighbors to the emptier. At a third of the difference,
+// a body can feed both sides at once and not run dry.
+fn flow(from: Food, to: Food) -> Int { (from - to) / 3 }
+
+// Prey is handed toward the head until a digester has room for it. The head drops what's left.
+fn prey_kept(body: Body) -> Prey {
+  if body.kind is :digester { min(body.prey, stomach_size) } else { 0 }
+}
