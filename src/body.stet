@@ -1,7 +1,13 @@
-// One body of the colony.
+// One body of the colony, and what it can do by itself.
 
 pub const max_food = 1000
 pub const max_prey = 9
+pub const food_per_prey = 100
+pub const full_growth = 10       // how many ticks of budding make a new body
+pub const starvation_ticks = 30  // how long a body lasts with no nourishment
+
+const upkeep = 2
+const knots_in_a_tangle = 8
 
 pub type Food = Int where 0 <= it <= max_food
 pub type Prey = Int where 0 <= it <= max_prey
@@ -11,6 +17,25 @@ pub type Kind = swimmer | stinger | digester | bud
 // The words that a nerve can carry. Each means whatever the reflexes that hear it make of it.
 pub type Signal = alarm | rise | sink | spread | furl | hungry | grow | hello
 
+pub type Heading = up | down
+pub type Tentacle = furled | spread | tangled(knots: Size)
+
+pub type Action =
+  | rest
+  | swim(Heading)
+  | spread
+  | furl
+  | sting
+  | digest
+  | bud(Kind?)  // With none, the bud follows `growth_pattern`.
+
+// What an action does beyond the body that performs it.
+pub type Effect = nothing | stroke(Heading) | sting | birth(Kind)
+
+// Each new body goes right behind its bud, so from the head this reads in reverse: a digester, the
+// stingers that feed it, and a swimmer.
+const growth_pattern: [Kind; 5] = [:swimmer, :stinger, :stinger, :stinger, :digester]
+
 pub data Body {
   id: BodyId,
   kind: Kind,
@@ -18,4 +43,116 @@ pub data Body {
   prey: Prey = 0,               // animals that are caught, but not yet digested
   headward: List<Signal> = [],  // the signals that are passing through toward the head
   tailward: List<Signal> = [],
+  tentacle: Tentacle = :furled,  // Only a stinger's is ever out.
+  growth: Size = 0,              // how far along a bud's next body is
+  births: Size = 0,
+  starved: Size = 0,  // for how many ticks it has had no nourishment
+}
+
+// Returns the only kind of body that can perform this action, or none if any can.
+pub table specialist(action: Action) -> Kind? {
+  :rest                      => none
+  :swim(_)                   => :swimmer
+  :spread or :furl or :sting => :stinger
+  :digest                    => :digester
+  :bud(_)                    => :bud
+}
+
+pub table cost(action: Action) -> Food {
+  :rest or :spread or :furl or :digest => 0
+  :swim(_)                             => 8
+  :sting                               => 20
+  :bud(_)                              => 30
+}
+
+pub fn Kind.can(self, action: Action) -> Bool { (specialist(action) else self) == self }
+
+pub fn Body.is_hungry(self) -> Bool { @food < max_food / 5 }
+
+pub fn Body.is_fed(self) -> Bool { @food >= max_food / 2 }
+
+pub fn Body.is_tangled(self) -> Bool { @tentacle is :tangled(_) }
+
+pub fn Body.is_withered(self) -> Bool { @starved >= starvation_ticks }
+
+pub fn Body.hears(self, signal: Signal) -> Bool { @headward.has(signal) or @tailward.has(signal) }
+
+// Does nothing if this is the wrong kind of body, or it hasn't the strength.
+pub fn Body.perform(edit self, action: Action) -> Effect {
+  claim @id == old @id and @kind == old @kind
+  claim @headward == old @headward and @tailward == old @tailward
+
+  // A body performs only its own specialty.
+  claim if @kind is not :swimmer { result is not :stroke(_) }
+  claim if @kind is not :stinger { result is not :sting and @tentacle == old @tentacle }
+  claim if @kind is not :digester { @food <= old @food and @prey == old @prey }
+  claim if @kind is not :bud { result is not :birth(_) and @growth == old @growth }
+
+  // Nourishment only ever comes from prey.
+  claim @food + @prey * food_per_prey <= old @food + old @prey * food_per_prey
+
+  if not @kind.can(action) or @food < cost(action) { return :nothing }
+  @food -= cost(action)
+  match action {
+    :rest => {}
+    :swim(heading) => return :stroke(heading)
+    :spread => if not @is_tangled() { @tentacle = :spread }
+    :furl => @furl()
+    :sting => if not @is_tangled() { return :sting }
+    :digest => @digest()
+    :bud(kind) => return @bud(kind)
+  }
+
+  :nothing
+}
+
+fn Body.furl(edit self) {
+  @tentacle = match @tentacle {
+    :tangled(knots) if knots > 1 => :tangled(knots - 1)
+    :tangled(_) | :spread | :furled => :furled
+  }
+}
+
+fn Body.digest(edit self) {
+  if @prey > 0 and @food + food_per_prey <= max_food {
+    @prey -= 1
+    @food += food_per_prey
+  }
+}
+
+fn Body.bud(edit self, chosen: Kind?) -> Effect {
+  @growth += 1
+  if @growth < full_growth { return :nothing }
+  kind = chosen else growth_pattern[@births % growth_pattern.size]
+  @growth = 0
+  @births += 1
+  :birth(kind)
+}
+
+// Starts a signal in both directions. Any body can, as it works.
+pub fn Body.send(edit self, signal: Signal) {
+  @headward.push_unique(signal)
+  @tailward.push_unique(signal)
+}
+
+// Prey has touched this body, and is caught if there's a tentacle out.
+pub fn Body.touch_prey(edit self) {
+  claim if old @tentacle is not :spread { @prey == old @prey }
+
+  if @tentacle is :spread and @prey < max_prey { @prey += 1 }
+}
+
+// The colony has moved, which tangles a tentacle that's out.
+pub fn Body.drag(edit self) {
+  if @tentacle is :spread { @tentacle = :tangled(knots_in_a_tangle) }
+}
+
+// Spends what it takes to live for a tick.
+pub fn Body.live(edit self) {
+  if @food >= upkeep {
+    @food -= upkeep
+    @starved = 0
+  } else {
+    @starved += 1
+  }
 }
