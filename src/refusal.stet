@@ -1,9 +1,12 @@
 // Why a command was refused, in the words that the player is given.
-pub table Refusal | message: Str {
-  unknown_command | "That isn't a command. Try: help"
-  bad_name        | "A name is 1 to 16 letters and digits, and begins with a letter."
-  name_taken      | "That name is taken. If it's yours: login NAME KEY"
-  crew_full       | "There's no room for more players."
-  signed_in       | "You're signed in already."
-  wrong_key       | "That name and key don't match."
+pub table Refusal    | message: Str {
+  unknown_command    | "That isn't a command. Try: help"
+  bad_name           | "A name is 1 to 16 letters and digits, and begins with a letter."
+  name_taken         | "That name is taken. If it's yours: login NAME KEY"
+  crew_full          | "There's no room for more players."
+  signed_in          | "You're signed in already."
+  wrong_key          | "That name and key don't match."
+  not_your_specialty | "Your body can't do that. To ask the bodies that can, send a signal."
+  too_many_reflexes  | "Your body can't hold another reflex. Make room with: forget NUMBER"
+  no_such_reflex     | "No reflex has that number. See: reflexes"
 }
