@@ -1,0 +1,139 @@
+// One unbroken length of stem, and a tick of its life. A piece is given no other piece, so nothing
+// can pass between two of them.
+import random
+import ./body { Body, BodyId, Effect, Kind }
+import ./helm { Helm, Senses }
+import ./stem
+import ./water { Depth }
+
+const stroke_force = 4
+const spread_drag = 1  // This and the next are in bodies' weights.
+const tangled_drag = 2
+const wake_ticks = 4     // For this long after a step, the piece is still felt to be moving.
+const curtain_reach = 2  // Tentacles that are at most this far apart help each other.
+const scent_margin = 2   // A stinger is content within this many steps of the swarm's middle.
+
+pub type PieceId = distinct Int
+
+// The helms of the bodies that have players.
+pub type Helms = Map<BodyId, Helm>
+
+// Gives out the ids of new bodies, while the sea has room for them.
+pub data Nursery { next_id: Int, room: Int }
+
+pub fn Nursery.hatch(edit self, kind: Kind) -> Body {
+  @room -= 1
+  @next_id += 1
+  Body { id: BodyId(@next_id - 1), kind }
+}
+
+pub data Piece {
+  id: PieceId,
+  bodies: List<Body>,  // from head to tail
+  depth: Depth,
+  momentum: Int = 0,  // downward, if it's positive
+  wake: Size = 0,
+}
+
+pub fn Piece.advance(
+  edit self,
+  tick: Int,
+  helms: Helms,
+  edit nursery: Nursery,
+  edit rng: random.Rng,
+) {
+  // Only pass_along moves anything between bodies, so a tick mustn't call it twice.
+  claim stem.pass_along.calls.size <= 1
+
+  effects = @work(tick, helms, nursery.room > 0)
+  @fish(tick, edit rng)
+  @bodies = stem.pass_along(@bodies)
+  @swim(effects)
+  @grow_and_wither(effects, edit nursery)
+}
+
+pub fn Piece.senses(self, at: Size, tick: Int) -> Senses {
+  // Only a stinger can scent the swarm, so the swimmers have to be told where it is.
+  can_scent = @bodies[at].kind is :stinger
+  below = water.swarm_depth(tick) - @depth
+  Senses {
+    is_moving: @wake > 0,
+    is_prey_above: can_scent and below < -scent_margin,
+    is_prey_below: can_scent and below > scent_margin,
+  }
+}
+
+// Each body acts on what it holds itself. Returns an effect for each.
+fn Piece.work(edit self, tick: Int, helms: Helms, can_grow: Bool) -> List<Effect> {
+  var effects = List<Effect>()
+  for at in 0..@bodies.size {
+    senses = @senses(at, tick)
+    edit body = @bodies[at]
+    decision = match helms.get(body.id) {
+      some(crewed) => crewed.decide(body, senses, tick)
+      none => helm.instincts(body.kind).decide(body, senses, tick)
+    }
+
+    is_futile = decision.action is :bud(_) and not can_grow
+    effects.push(body.perform(if is_futile { :rest } else { decision.action }))
+    if decision.signal is some(signal) { body.send(signal) }
+    body.live()
+  }
+
+  effects
+}
+
+// ## Fishing
+
+// How many tentacles are spread at this place and close beside it.
+pub fn Piece.curtain(self, at: Size) -> Size {
+  @around(at, curtain_reach).count(body => body.tentacle is :spread)
+}
+
+pub fn Piece.around(self, at: Size, reach: Size) -> [Body] {
+  @bodies[max(at - reach, 0)..min(at + reach + 1, @bodies.size)]
+}
+
+fn Piece.fish(edit self, tick: Int, edit rng: random.Rng) {
+  richness = water.richness(@depth, tick)
+  for at in 0..@bodies.size {
+    if rng.below(100) < richness * @curtain(at) { @bodies[at].touch_prey() }
+  }
+}
+
+// ## Swimming
+
+// The momentum that it takes to move the piece one step.
+pub fn Piece.weight(self) -> Int {
+  @bodies.sum(body => match body.tentacle {
+    :furled => 1
+    :spread => 1 + spread_drag
+    :tangled(_) => 1 + tangled_drag
+  })
+}
+
+// Strokes add up from tick to tick, and those in opposite directions cancel out.
+fn Piece.swim(edit self, effects: [Effect]) {
+  strokes = effects.count(effect => effect is :stroke(:down))
+    - effects.count(effect => effect is :stroke(:up))
+  @momentum = if strokes == 0 { @momentum * 3 / 4 } else { @momentum + strokes * stroke_force }
+  if @wake > 0 { @wake -= 1 }
+  if @momentum.abs() < @weight() { return }
+
+  next_depth = Depth.of(@depth + @momentum.sign())
+  @momentum = 0
+  @depth = next_depth else return
+  @wake = wake_ticks
+  for edit body in @bodies { body.drag() }
+}
+
+// ## Growing
+
+// A new body starts empty, and the stem closes up where one withers, so neither moves any food.
+fn Piece.grow_and_wither(edit self, effects: [Effect], edit nursery: Nursery) {
+  for at, effect in reverse effects {
+    if effect is :birth(kind) and nursery.room > 0 { @bodies.insert(at + 1, nursery.hatch(kind)) }
+  }
+
+  @bodies.retain(body => not body.is_withered())
+}
