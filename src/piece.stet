@@ -3,6 +3,7 @@
 import random
 import ./body { Body, BodyId, Effect, Kind }
 import ./helm { Helm, Senses }
+import ./predator { Predator }
 import ./stem
 import ./water { Depth }
 
@@ -33,6 +34,8 @@ pub data Piece {
   depth: Depth,
   momentum: Int = 0,  // downward, if it's positive
   wake: Size = 0,
+  predator: Predator? = none,
+  broke_at: Int? = none,  // the tick of its last break
 }
 
 pub fn Piece.advance(
@@ -49,6 +52,7 @@ pub fn Piece.advance(
   @fish(tick, edit rng)
   @bodies = stem.pass_along(@bodies)
   @swim(effects)
+  @sting(effects)
   @grow_and_wither(effects, edit nursery)
 }
 
@@ -58,6 +62,7 @@ pub fn Piece.senses(self, at: Size, tick: Int) -> Senses {
   below = water.swarm_depth(tick) - @depth
   Senses {
     is_moving: @wake > 0,
+    is_predator_near: @predator_near(at) is not none,
     is_prey_above: can_scent and below < -scent_margin,
     is_prey_below: can_scent and below > scent_margin,
   }
@@ -136,4 +141,59 @@ fn Piece.grow_and_wither(edit self, effects: [Effect], edit nursery: Nursery) {
   }
 
   @bodies.retain(body => not body.is_withered())
+}
+
+// ## Predators
+
+// Returns the predator, if it's close enough to this body to be sensed and stung.
+pub fn Piece.predator_near(self, at: Size) -> Predator? {
+  hunter = try @predator
+  if @around(at, predator.reach).any(body => body.id == hunter.target) { hunter } else { none }
+}
+
+fn Piece.sting(edit self, effects: [Effect]) {
+  for at, effect in effects {
+    if effect is :sting and @predator_near(at) is not none and edit @predator is some(hunter) {
+      hunter.stings += 1
+    }
+  }
+}
+
+// Gives the predator its turn, or perhaps brings one. If it bites through the stem, this keeps the
+// head's end, and returns the rest as a piece with the spare id.
+pub fn Piece.face_predator(
+  edit self,
+  tick: Int,
+  spare_id: PieceId,
+  edit rng: random.Rng,
+) -> Piece? {
+  // Each body ends up in exactly one of the pieces, in the same order and with all that it held.
+  claim match result {
+    some(rest) => @bodies + rest.bodies == old @bodies and @bodies.size > 0 and rest.bodies.size > 0
+    none => @bodies == old @bodies
+  }
+
+  var hunter = @predator.take() else {
+    @predator = predator.perhaps_appear(@bodies, @depth, edit rng)
+    return none
+  }
+
+  match hunter.close_in(@depth) {
+    :circles => @predator = hunter
+    :gives_up => {}
+    :bites => {
+      // Its target may have withered, or all that was behind it.
+      at = try @bodies.find_where(body => body.id == hunter.target)
+      if at + 1 == @bodies.size { return none }
+      @broke_at = tick
+      return Piece {
+        id: spare_id,
+        bodies: @bodies.split_off(at + 1),
+        depth: @depth,
+        broke_at: tick,
+      }
+    }
+  }
+
+  none
 }

@@ -106,3 +106,49 @@ test "the stem closes up where a body withers" {
   run(edit piece, 1)
   expect piece.bodies.map(body => Int(body.id)) == [0, 2]
 }
+
+fn hunted(letters: Str, target: Int) -> Piece {
+  Piece { ..piece_of(letters), predator: Predator { target: BodyId(target), depth: 50 } }
+}
+
+// Runs until the predator is gone, and returns what it bit off.
+fn finish_hunt(edit piece: Piece, helms: Helms) -> Piece? {
+  var nursery = Nursery { next_id: 1000, room: 0 }, rng = random.new(1)
+  for tick in 0..20 {
+    piece.advance(tick, helms, edit nursery, edit rng)
+    rest = piece.face_predator(tick, PieceId(2), edit rng)
+    if piece.predator is none { return rest }
+  }
+
+  panic("the predator is still there")
+}
+
+test "only the bodies near a predator sense it" {
+  piece = hunted("WWWWWWWWWW", 5)
+  for at in 0..10 {
+    expect piece.senses(at, 0).is_predator_near == (2 <= at <= 8)
+  }
+}
+
+test "an alarm saves a colony if it reaches the swimmers in time" {
+  (target, survives) = each((8, true), (27, false))
+  var piece = hunted("WWWWWW" + "D".repeat(24), target)
+  rest = finish_hunt(edit piece, Map())
+  expect (rest is none) == survives
+  expect piece.bodies.size == if survives { 30 } else { 28 }
+}
+
+test "it takes two stingers, close to a predator, to drive it off" {
+  (stingers, survives) = each(([0, 0], false), ([0, 6], true), ([0, 7], false))
+  var piece = hunted("SSSSSSSS", 3)
+  var helms = all_resting(piece)
+  for at in stingers { helms[BodyId(at)] = always_doing(:sting) }
+
+  expect (finish_hunt(edit piece, helms) is none) == survives
+}
+
+test "a predator can't bite off nothing" {
+  var piece = hunted("DDD", each(2, 99))
+  expect finish_hunt(edit piece, Map()) is none
+  expect piece.bodies.size == 3
+}
