@@ -7,12 +7,12 @@ import ./predator { Predator }
 import ./stem
 import ./water { Depth }
 
-const stroke_force = 4
+const stroke_force = 3
 const spread_drag = 1  // This and the next are in bodies' weights.
 const tangled_drag = 2
 const wake_ticks = 4     // For this long after a step, the piece is still felt to be moving.
 const curtain_reach = 2  // Tentacles that are at most this far apart help each other.
-const scent_margin = 2   // A stinger is content within this many steps of the swarm's middle.
+const scent_margin = 4   // A stinger is content within this many steps of the swarm's middle.
 
 pub type PieceId = distinct Int
 
@@ -35,7 +35,8 @@ pub data Piece {
   momentum: Int = 0,  // downward, if it's positive
   wake: Size = 0,
   predator: Predator? = none,
-  broke_at: Int? = none,  // the tick of its last break
+  broke_at: Int? = none,    // the tick of its last break
+  abandoned_for: Size = 0,  // in ticks
 }
 
 pub fn Piece.advance(

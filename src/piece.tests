@@ -41,8 +41,8 @@ fn depth_after_strokes(headings: [body.Heading]) -> Depth {
 }
 
 test "swimmers are faster together, and get nowhere against each other" {
-  expect depth_after_strokes([:down]) == 53
-  expect depth_after_strokes([:up, :up]) == 44
+  expect depth_after_strokes([:down]) == 52
+  expect depth_after_strokes([:up, :up]) == 47
   expect depth_after_strokes([:up, :down]) == 50
 }
 
@@ -58,7 +58,7 @@ test "swimming tangles the tentacles that are out" {
   var helms = all_resting(piece)
   helms[BodyId(0)] = always_doing(:swim(:up))
   helms[BodyId(1)] = always_doing(:spread)
-  run(edit piece, 1, helms)
+  run(edit piece, 2, helms)
   expect piece.bodies.map(body => body.is_tangled()) == [false, true, false]
 }
 
@@ -77,7 +77,7 @@ fn catch_of(letters: Str, depth: Depth) -> Int {
 test "a curtain catches more than scattered tentacles, and nothing outside the swarm" {
   expect catch_of("SSSWWWW", 50) > 2 * catch_of("SWWSWWS", 50)
   expect catch_of("SWWSWWS", 50) > 0
-  expect catch_of("SSSWWWW", 55) == 0
+  expect catch_of("SSSWWWW", 62) == 0
 }
 
 test "stingers guide the swimmers to the swarm" {

@@ -9,7 +9,7 @@ pub type Depth = Int where min_depth <= it <= max_depth
 const swarm_top = 50
 const swarm_range = 30
 const ticks_per_swarm_step = 40
-const richest = 5
+const richest = 12
 
 // The prey lives in one layer, which slowly sinks and rises again. Returns its middle.
 pub fn swarm_depth(tick: Int) -> Depth {
@@ -17,7 +17,7 @@ pub fn swarm_depth(tick: Int) -> Depth {
   swarm_top + min(phase, 2 * swarm_range - phase)
 }
 
-// How much prey there is, from 0 outside the swarm to 5 in its middle.
+// How much prey there is, from 0 outside the swarm to 12 in its middle.
 pub fn richness(depth: Depth, tick: Int) -> Size {
   max(richest - (depth - swarm_depth(tick)).abs(), 0)
 }
@@ -28,5 +28,5 @@ test "the swarm moves a step at a time, and comes back each day" {
   }
 
   expect [0, 1200, 2400].map(tick => swarm_depth(tick)) == [50, 80, 50]
-  expect [45, 46, 50, 52].map(depth => richness(depth, 0)) == [0, 1, 5, 3]
+  expect [38, 39, 50, 52].map(depth => richness(depth, 0)) == [0, 1, 12, 10]
 }

@@ -1,0 +1,118 @@
+// All the pieces of the colony, and the passing of time.
+import random
+import ./body { Body, BodyId, Kind }
+import ./piece { Helms, Nursery, Piece, PieceId }
+import ./water
+
+pub const max_bodies = 1000
+pub const drift_ticks = 150
+
+const larva_food = 800
+
+const larva: [Kind; 13] = [
+  :swimmer,
+  :swimmer,
+  :digester,
+  :bud,
+  :digester,
+  :stinger,
+  :stinger,
+  :stinger,
+  :swimmer,
+  :digester,
+  :stinger,
+  :stinger,
+  :stinger,
+]
+
+pub data Sea {
+  tick: Int = 0,  // the tick that will run next
+  pieces: List<Piece> = [],
+  next_body_id: Int = 1,
+  next_piece_id: Int = 1,
+  record: Size = 0,  // the most bodies that one piece has ever had
+}
+
+// Where a body is. `at` counts from the head.
+pub data Place { piece: read Piece, at: Size }
+
+pub fn Place.body(self) -> read Body { @piece.bodies[@at] }
+
+pub fn Sea.new() -> Sea {
+  var sea = Sea {}
+  sea.hatch_if_barren()
+  sea
+}
+
+pub fn Sea.find(self, id: BodyId) -> Place? {
+  for piece in @pieces {
+    if piece.bodies.find_where(body => body.id == id) is some(at) { return Place { piece, at } }
+  }
+
+  none
+}
+
+pub fn Sea.population(self) -> Int { @pieces.sum(piece => piece.bodies.size) }
+
+pub fn Sea.has_each_body_once(self) -> Bool {
+  ids = @pieces.flat_map(piece => piece.bodies.map(body => body.id))
+  Set.of(ids).size == ids.size
+}
+
+// The main stem is the longest piece that can still grow, or the oldest if there's a tie.
+pub fn Sea.main_stem(self) -> read Piece? {
+  @pieces[try @pieces.find_max_by(piece => (can_grow(piece), piece.bodies.size, -Int(piece.id)))]
+}
+
+// To go on growing takes a body of every kind.
+fn can_grow(piece: Piece) -> Bool {
+  Kind.all.all(kind => piece.bodies.any(body => body.kind == kind))
+}
+
+pub fn Sea.advance(edit self, helms: Helms, edit rng: random.Rng) {
+  var nursery = @nursery(), broken_off = List<Piece>()
+  for edit piece in @pieces {
+    piece.advance(@tick, helms, edit nursery, edit rng)
+    if piece.face_predator(@tick, PieceId(@next_piece_id), edit rng) is some(rest) {
+      broken_off.push(rest)
+      @next_piece_id += 1
+    }
+  }
+
+  @pieces.append(broken_off)
+  @next_body_id = nursery.next_id
+  @tick += 1
+  @lose_strays(helms)
+  @hatch_if_barren()
+  for piece in @pieces { @record = max(@record, piece.bodies.size) }
+}
+
+fn Sea.nursery(self) -> Nursery {
+  Nursery { next_id: @next_body_id, room: max_bodies - @population() }
+}
+
+// Pieces that nobody lives in drift off, or they'd take the room that the main stem grows into.
+fn Sea.lose_strays(edit self, helms: Helms) {
+  main_id = @main_stem()?.id
+  for edit piece in @pieces {
+    is_wanted = piece.id == main_id or piece.bodies.any(body => helms.has(body.id))
+    piece.abandoned_for = if is_wanted { 0 } else { piece.abandoned_for + 1 }
+  }
+
+  @pieces.retain(piece => not piece.bodies.is_empty() and piece.abandoned_for < drift_ticks)
+}
+
+// If nothing in the sea can grow any more, the game starts again from a larva.
+fn Sea.hatch_if_barren(edit self) {
+  var nursery = @nursery()
+  if @pieces.any(can_grow) or nursery.room < larva.size { return }
+
+  var bodies = List<Body>()
+  for kind in larva {
+    bodies.push(Body { ..nursery.hatch(kind), food: larva_food })
+  }
+
+  @pieces.push(Piece { id: PieceId(@next_piece_id), bodies, depth: water.swarm_depth(@tick) })
+  @next_piece_id += 1
+  @next_body_id = nursery.next_id
+}
