@@ -1,4 +1,4 @@
-// longest-animal --listen HOST:PORT [--data DIR]
+// longest-animal --listen HOST:PORT [--data DIR] [--tick DURATION]
 //
 // Serves The Longest Animal to line-by-line clients. README.md says how to play.
 import cli
@@ -6,13 +6,29 @@ import net
 import system
 import tasks
 import server/listener
+import server/rules
 import server/saved_state
 import ./state { database }
 import ./talk
 
+type TickLength = Duration where 10ms <= it <= 1h
+
 data Options is cli.Cli {
-  listen: net.Address,  // where players connect
-  data: cli.File?,      // the folder that holds the game (data by default)
+  listen: net.Address,    // where players connect
+  data: cli.File?,        // the folder that holds the game (data by default)
+  tick: TickLength = 2s,  // the pause between ticks
+}
+
+// A tick that can't be saved didn't happen, so the game waits for the disk.
+fn keep_time(tick: Duration) {
+  while tasks.sleep(tick) is :woke {
+    seed = Random.bytes(8).load_le64(0)
+    tasks.isolated(
+      () => database.change(rules.no_caller(), (state, _) => state.advance(seed))
+    ) catch e {
+      if not tasks.is_canceled() { Log.line("a tick failed: {e}") }
+    }
+  }
 }
 
 fn serve(options: Options) {
@@ -24,6 +40,7 @@ fn serve(options: Options) {
     port => Console.line("listening on {address.line_with_port(port)}"),
     connection => talk.handle_connection(edit connection),
     talk.send_goodbye,
+    background: () => keep_time(options.tick),
   )
   if not has_listened { tasks.quit(1) }
 }

@@ -1,6 +1,8 @@
 // These tests run the real main on a simulated network, disk and clock.
 import tasks
-import server/scenarios { checkpoint, power_loss, send_sigterm, start, write_bytes }
+import server/scenarios {
+  checkpoint, power_loss, send_sigterm, set_disk_fault, start, wait, write_bytes,
+}
 
 with scenarios
 
@@ -75,5 +77,36 @@ test "a shutdown doesn't wait for an idle player" {
     expect since.exit_codes() == [0]
     elapsed_ms = checkpoint().at - since.at
     expect elapsed_ms < 1000
+  })
+}
+
+// Asks on a new connection.
+fn current_tick(connection: Str) -> Int {
+  reply = send(connection, "sea")
+  after = reply.cut_text("Tick ").1 else panic("no tick in: {reply}")
+  after.cut('.').0.to_int() else panic("no tick in: {reply}")
+}
+
+test "time passes with nobody there, and goes on from where it was after a power failure" {
+  with_server(() => {
+    wait(61s)
+    expect current_tick("before") == 30
+    expect send("before", "chart").starts_with("Piece 1: 16 bodies at 500 m.")
+    expect send("before", "chart 2") == "no: There's no such piece. See: sea"
+    power_loss()
+    start([])
+    expect current_tick("after") == 30
+  })
+}
+
+test "time stands still while the disk is full" {
+  with_server(() => {
+    wait(5s)
+    set_disk_fault(:full)
+    wait(20s)
+    expect current_tick("a") == 2
+    set_disk_fault(:ok)
+    wait(20s)
+    expect current_tick("a") > 2
   })
 }

@@ -9,4 +9,5 @@ pub table Refusal    | message: Str {
   not_your_specialty | "Your body can't do that. To ask the bodies that can, send a signal."
   too_many_reflexes  | "Your body can't hold another reflex. Make room with: forget NUMBER"
   no_such_reflex     | "No reflex has that number. See: reflexes"
+  no_such_piece      | "There's no such piece. See: sea"
 }

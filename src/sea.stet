@@ -41,6 +41,7 @@ pub fn Place.body(self) -> read Body { @piece.bodies[@at] }
 pub fn Sea.new() -> Sea {
   var sea = Sea {}
   sea.hatch_if_barren()
+  sea.record = larva.size
   sea
 }
 
@@ -51,6 +52,8 @@ pub fn Sea.find(self, id: BodyId) -> Place? {
 
   none
 }
+
+pub fn Sea.piece(self, id: PieceId) -> read Piece? { @pieces.first_where(piece => piece.id == id) }
 
 pub fn Sea.population(self) -> Int { @pieces.sum(piece => piece.bodies.size) }
 

@@ -1,10 +1,13 @@
 // What's saved, and the rules that every change to it has to follow.
+import random
 import sha256
 import server/saved_state
 import server/store
 import ./refusal { Refusal }
+import ./sea { Sea }
 
 const max_players = 100_000
+const sea_key = 0
 
 pub type Name = Text where is_name(it)
 
@@ -15,15 +18,40 @@ fn is_name(text: Str) -> Bool {
 // A key is random and long, so a plain hash is enough to protect it.
 pub data Player { key_hash: [u8; 32] }
 
-pub type State { players: store.Table<Name, Player> = store.Table(max_rows: max_players) }
+pub type State {
+  players: store.Table<Name, Player> = store.Table(max_rows: max_players),
+
+  // The sea is a table's only row, so that other changes neither copy it nor write it.
+  seas: store.Table<Int, Frozen<Sea>> = store.Table(),
+}
 
 pub State is store.Tables
 
 pub const database = saved_state.Database<State>.new()
 
 pub State is saved_state.Stored {
-  fn rules(_before: State, _after: State, edit _tx: saved_state.Tx) {}
+  // This runs after every change, and nothing is saved if a rule is broken.
+  fn rules(before: State, after: State, edit tx: saved_state.Tx) {
+    has_each_body_once = after.seas.all_changes(before.seas, (_, _, now) => {
+      now is some(sea) and sea.has_each_body_once()
+    })
+
+    tx.guard_rule("no body is in two places", has_each_body_once)
+  }
 }
+
+// ## The sea
+
+pub fn State.sea(self) -> Frozen<Sea> { @seas.get(sea_key) else Frozen.of(Sea.new()) }
+
+// Runs one tick.
+pub fn State.advance(edit self, seed: u64) {
+  var sea = @sea(), rng = random.new(seed)
+  sea.edit_value(next => next.advance(Map(), edit rng))
+  @seas.put(sea_key, sea)
+}
+
+// ## Players
 
 pub fn State.join(edit self, name: Name, key: Str) {
   if @players.has(name) { fail Refusal.name_taken }

@@ -5,6 +5,7 @@ import net
 import tasks
 import server/listener
 import server/rules
+import ./chart
 import ./protocol { Request }
 import ./refusal { Refusal }
 import ./state { database, Name }
@@ -74,6 +75,12 @@ fn Session.run(edit self, request: Request) -> Text {
       if not database.state().is_key_of(name, key) { fail Refusal.wrong_key }
       @name = name
       "ok: Welcome back, {name}."
+    }
+    :sea => chart.of_sea(database.state().sea())
+    :chart(id) => {
+      sea = database.state().sea()
+      piece = if id is some(chosen) { sea.piece(chosen) } else { sea.main_stem() }
+      chart.of_piece(piece else fail Refusal.no_such_piece)
     }
   }
 }

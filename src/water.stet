@@ -1,6 +1,6 @@
 // The water. Depths are counted in steps of ten meters, from the surface down.
 
-pub const meters_per_step = 10
+const meters_per_step = 10
 pub const min_depth = 20
 pub const max_depth = 120
 
@@ -10,6 +10,8 @@ const swarm_top = 50
 const swarm_range = 30
 const ticks_per_swarm_step = 40
 const richest = 12
+
+pub fn meters(steps: Int) -> Text { "{steps * meters_per_step} m" }
 
 // The prey lives in one layer, which slowly sinks and rises again. Returns its middle.
 pub fn swarm_depth(tick: Int) -> Depth {
