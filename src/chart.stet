@@ -1,5 +1,6 @@
 // Charts of the colony. They show neither signals nor predators, so those have to be told by nerve.
 import ./body { Body, Kind }
+import ./crew { Crew }
 import ./piece { Piece }
 import ./sea { Sea }
 import ./water
@@ -25,19 +26,23 @@ pub fn of_sea(sea: Sea) -> Text {
   lines.join("\n")
 }
 
-pub fn of_piece(piece: Piece) -> Text {
+pub fn of_piece(piece: Piece, crew: Crew, viewer: Str?) -> Text {
   var lines: List<Text> = ["{title(piece)}."]
   for start in 0..piece.bodies.size by bodies_per_row {
     row = piece.bodies[start..].first_items(bodies_per_row)
     lines.push("")
     lines.push("  place  {ruler(start, row.size)}".trim_end())
+    marks = row.map(body => crew_mark(crew.player_in(body.id), viewer)).join(" ")
+    if not marks.is_blank() { lines.push("  crew   {marks}".trim_end()) }
     lines.push("  stem   {row.map(body => letter(body.kind)).join("-")}")
     lines.push("         {row.map(body => mark(body)).join(" ")}".trim_end())
     lines.push("  food   {row.map(body => gauge(body)).join(" ")}")
   }
 
   lines.push("")
-  lines.push("W swimmer, S stinger, D digester, B bud; | spread, & tangled, + growing; food 0-9")
+  lines.push("W swimmer  S stinger  D digester  B bud  @ you  * another player")
+  lines.push("| spread   & tangled  + growing   food from 0 to 9")
+  lines.push("Crew: {roster(piece, crew)}")
   lines.push("Hungry: {places(piece, body => body.is_hungry())}")
   lines.push("Tangled: {places(piece, body => body.is_tangled())}")
   lines.push("Growing: {places(piece, body => body.growth > 0)}")
@@ -63,6 +68,22 @@ table letter(kind: Kind) -> Str {
   :stinger  => "S"
   :digester => "D"
   :bud      => "B"
+}
+
+fn crew_mark(player: Text?, viewer: Str?) -> Str {
+  from constants
+
+  name = player else return " "
+  if viewer is some(own) and own == name { "@" } else { "*" }
+}
+
+fn roster(piece: Piece, crew: Crew) -> Text {
+  var entries = List<Text>()
+  for at, body in piece.bodies {
+    if crew.player_in(body.id) is some(name) { entries.push("{name} at {at + 1}") }
+  }
+
+  if entries.is_empty() { "nobody" } else { entries.join(", ") }
 }
 
 fn mark(body: Body) -> Str {

@@ -1,3 +1,4 @@
+import ./body { BodyId }
 import ./fixtures { piece_of }
 import ./piece { PieceId }
 
@@ -8,15 +9,21 @@ test "a chart shows where a piece is hungry, tangled and growing" {
   piece.bodies[4].tentacle = :tangled(2)
   for at, food in [199, 1000, 400, 200, 400, 100, 99, 0] { piece.bodies[at].food = food }
 
-  expect of_piece(piece) == """
+  var crew = Crew.new()
+  crew.inhabit("ann", BodyId(3), :stinger, Moment.epoch())
+  crew.inhabit("bo", BodyId(0), :swimmer, Moment.epoch())
+  expect of_piece(piece, crew, "ann") == """
     Piece 1: 8 bodies at 500 m.
 
       place  1         6
+      crew   *     @
       stem   W-D-B-S-S-S-W-D
                  + | &
       food   1 9 4 2 4 1 0 0
 
-    W swimmer, S stinger, D digester, B bud; | spread, & tangled, + growing; food 0-9
+    W swimmer  S stinger  D digester  B bud  @ you  * another player
+    | spread   & tangled  + growing   food from 0 to 9
+    Crew: bo at 1, ann at 4
     Hungry: 1, 6-8
     Tangled: 5
     Growing: 3
@@ -24,7 +31,7 @@ test "a chart shows where a piece is hungry, tangled and growing" {
 }
 
 test "a long piece goes on in more rows" {
-  lines = of_piece(piece_of("W".repeat(30) + "DS")).lines().map(line => copy line)
+  lines = of_piece(piece_of("W".repeat(30) + "DS"), Crew.new(), none).lines().map(line => copy line)
   expect lines.has("  place  31") and lines.has("  stem   D-S") and lines.has("Tangled: nowhere")
 }
 

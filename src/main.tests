@@ -110,3 +110,28 @@ test "time stands still while the disk is full" {
     expect current_tick("a") > 2
   })
 }
+
+test "when several players want one body at once, only one gets it" {
+  with_server(() => {
+    names = ["ann", "bo", "cy"]
+    for name in names { _ = join(name) }
+
+    replies = simulate(only: [], () => tasks.map(names, name => send(name, "inhabit bud")))
+    expect replies.count(reply => reply.starts_with("ok: You are the bud at place 4")) == 1
+    expect replies.count(reply => reply.starts_with("no: No body of that kind is free.")) == 2
+    expect send("stranger", "leave").contains("no: Sign in first")
+  })
+}
+
+// This runs many times, with a crash, a power loss or a disk fault at each step in turn.
+test "whatever fails, a player who changes bodies has exactly one, and a confirmed move is kept" {
+  with_server(() => {
+    _ = join("ann")
+    expect send("ann", "inhabit 1").starts_with("ok:")
+    reply = simulate(() => send("ann", "inhabit 2"))
+
+    shown = send("reader", "chart")
+    expect shown.contains("Crew: ann at 2\n")
+      or (shown.contains("Crew: ann at 1\n") and not reply.starts_with("ok:"))
+  })
+}

@@ -10,4 +10,9 @@ pub table Refusal    | message: Str {
   too_many_reflexes  | "Your body can't hold another reflex. Make room with: forget NUMBER"
   no_such_reflex     | "No reflex has that number. See: reflexes"
   no_such_piece      | "There's no such piece. See: sea"
+  not_signed_in      | "Sign in first, with: join NAME, or login NAME KEY"
+  no_body            | "You have no body. See the chart, and then: inhabit KIND, or inhabit PLACE"
+  body_taken         | "That body is taken."
+  none_free          | "No body of that kind is free. A bud could grow one."
+  no_such_place      | "Name a place from the chart, or a kind: swimmer, stinger, digester or bud."
 }

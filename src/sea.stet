@@ -57,8 +57,12 @@ pub fn Sea.piece(self, id: PieceId) -> read Piece? { @pieces.first_where(piece =
 
 pub fn Sea.population(self) -> Int { @pieces.sum(piece => piece.bodies.size) }
 
+pub fn Sea.body_ids(self) -> List<BodyId> {
+  @pieces.flat_map(piece => piece.bodies.map(body => body.id))
+}
+
 pub fn Sea.has_each_body_once(self) -> Bool {
-  ids = @pieces.flat_map(piece => piece.bodies.map(body => body.id))
+  ids = @body_ids()
   Set.of(ids).size == ids.size
 }
 

@@ -3,6 +3,7 @@ import random
 import sha256
 import server/saved_state
 import server/store
+import ./crew { Crew }
 import ./refusal { Refusal }
 import ./sea { Sea }
 
@@ -20,6 +21,7 @@ pub data Player { key_hash: [u8; 32] }
 
 pub type State {
   players: store.Table<Name, Player> = store.Table(max_rows: max_players),
+  pub crew: Crew = Crew.new(),
 
   // The sea is a table's only row, so that other changes neither copy it nor write it.
   seas: store.Table<Int, Frozen<Sea>> = store.Table(),
@@ -37,6 +39,7 @@ pub State is saved_state.Stored {
     })
 
     tx.guard_rule("no body is in two places", has_each_body_once)
+    tx.guard_rule("nobody takes another's body", after.crew.displaces_nobody(before.crew))
   }
 }
 
@@ -45,9 +48,11 @@ pub State is saved_state.Stored {
 pub fn State.sea(self) -> Frozen<Sea> { @seas.get(sea_key) else Frozen.of(Sea.new()) }
 
 // Runs one tick.
-pub fn State.advance(edit self, seed: u64) {
+pub fn State.advance(edit self, seed: u64, now: Moment) {
   var sea = @sea(), rng = random.new(seed)
-  sea.edit_value(next => next.advance(Map(), edit rng))
+  helms = @crew.helms()
+  sea.edit_value(next => next.advance(helms, edit rng))
+  @crew.release_lapsed(sea, now)
   @seas.put(sea_key, sea)
 }
 

@@ -6,6 +6,7 @@ import tasks
 import server/listener
 import server/rules
 import ./chart
+import ./commands
 import ./protocol { Request }
 import ./refusal { Refusal }
 import ./state { database, Name }
@@ -73,14 +74,24 @@ fn Session.run(edit self, request: Request) -> Text {
     :login(name, key) => {
       if @name is not none { fail Refusal.signed_in }
       if not database.state().is_key_of(name, key) { fail Refusal.wrong_key }
+      database.change(rules.no_caller(), (state, tx) => state.crew.mark_seen(name, tx.now))
       @name = name
       "ok: Welcome back, {name}."
     }
     :sea => chart.of_sea(database.state().sea())
     :chart(id) => {
-      sea = database.state().sea()
-      piece = if id is some(chosen) { sea.piece(chosen) } else { sea.main_stem() }
-      chart.of_piece(piece else fail Refusal.no_such_piece)
+      state = database.state()
+      sea = state.sea()
+      chart.of_piece(commands.choose_piece(state.crew, sea, @name, id), state.crew, @name)
+    }
+    :command(command) => {
+      name = @name else fail Refusal.not_signed_in
+      reply = database.change(rules.no_caller(), (state, tx) => {
+        sea = state.sea()
+        commands.run(edit state.crew, sea, name, command, tx.now)
+      })
+
+      "ok: {reply}"
     }
   }
 }

@@ -1,0 +1,53 @@
+// The commands that change something for a player who has signed in. Each edits a draft of the
+// State, which is discarded if the command is refused. None of them can edit the sea.
+import ./crew { Crew }
+import ./piece { Piece, PieceId }
+import ./protocol { Choice, Command }
+import ./refusal { Refusal }
+import ./sea { Place, Sea }
+
+// Returns the reply.
+pub fn run(edit crew: Crew, sea: Sea, player: Str, command: Command, now: Moment) -> Text {
+  crew.mark_seen(player, now)
+  match command {
+    :inhabit(choice, piece) => {
+      place = choose_body(crew, sea, player, choice, piece)
+      crew.inhabit(player, place.body().id, place.body().kind, now)
+      "You are the {place.body().kind.name} at place {place.at + 1} of piece {Int(place.piece.id)}."
+    }
+    :leave => {
+      crew.leave(player)
+      "You leave your body to its instincts."
+    }
+  }
+}
+
+fn choose_body(crew: Crew, sea: Sea, player: Str, choice: Choice, id: PieceId?) -> Place {
+  from sea
+
+  match choice {
+    :kind(kind) => {
+      piece = choose_piece(crew, sea, none, id)
+      at = piece.bodies.find_where(body => body.kind == kind and crew.player_in(body.id) is none)
+        else fail Refusal.none_free
+      Place { piece, at }
+    }
+    :place(number) => {
+      piece = choose_piece(crew, sea, player, id)
+      if not 1 <= number <= piece.bodies.size { fail Refusal.no_such_place }
+      Place { piece, at: number - 1 }
+    }
+  }
+}
+
+// Returns the piece that was named, or else the player's own, or else the main stem.
+pub fn choose_piece(crew: Crew, sea: Sea, player: Str?, id: PieceId?) -> read Piece {
+  from sea
+
+  if id is some(named) { return sea.piece(named) else fail Refusal.no_such_piece }
+  if player is some(name) and crew.body_of(name) is some(body) and sea.find(body) is some(place) {
+    return place.piece
+  }
+
+  sea.main_stem() else fail Refusal.no_such_piece
+}

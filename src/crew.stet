@@ -1,0 +1,74 @@
+// Who lives in which body. Other modules reach a helm only by its player's name.
+import server/store
+import ./body { BodyId, Kind }
+import ./helm { Helm }
+import ./piece { Helms }
+import ./refusal { Refusal }
+import ./sea { Sea }
+
+const longest_absence = 24h * 7
+
+pub data Berth { player: Text, kind: Kind, helm: Helm, last_seen: Moment }
+
+data BerthIndexes { player: store.Index<Text> }
+
+BerthIndexes is store.Indexes<Int, Berth> {
+  fn add_keys(edit self, _body: Int, berth: Berth) { @player.add_unique(berth.player) }
+}
+
+// A berth's key is its body's id. So a body has one player at most, and by the index, a player has
+// one body at most.
+pub type Crew { berths: store.Table<Int, Berth, store.InMemory, BerthIndexes> = store.Table() }
+
+pub Crew is store.Tables
+
+pub fn Crew.new() -> Crew { Crew {} }
+
+pub fn Crew.berth_of(self, player: Str) -> (BodyId, Berth)? {
+  (id, berth) = try @berths.find(it => it.player, player)
+  (BodyId(id), berth)
+}
+
+pub fn Crew.body_of(self, player: Str) -> BodyId? { (try @berth_of(player)).0 }
+
+pub fn Crew.player_in(self, body: BodyId) -> Text? {
+  @berths.read(Int(body), berth => berth.player)
+}
+
+pub fn Crew.helms(self) -> Helms {
+  var helms: Helms = Map()
+  for row in @berths.all() { helms[BodyId(row.key())] = row.value().helm }
+
+  helms
+}
+
+// The player leaves any body that they had, and starts with the new one's instincts.
+pub fn Crew.inhabit(edit self, player: Str, body: BodyId, kind: Kind, now: Moment) {
+  if @berths.has(Int(body)) { fail Refusal.body_taken }
+  if @body_of(player) is some(former) { @berths.remove(Int(former)) }
+  @berths.insert(Int(body), Berth { player, kind, helm: helm.instincts(kind), last_seen: now })
+}
+
+pub fn Crew.leave(edit self, player: Str) {
+  @berths.remove(Int(@body_of(player) else fail Refusal.no_body))
+}
+
+pub fn Crew.mark_seen(edit self, player: Str, now: Moment) {
+  id = @body_of(player) else return
+  _ = @berths.update(Int(id), berth => { berth.last_seen = now })
+}
+
+// Ends the berths whose bodies have withered, or whose players have stayed away too long.
+pub fn Crew.release_lapsed(edit self, sea: Sea, now: Moment) {
+  living = Set.of(sea.body_ids())
+  for (id, berth) in @berths.all().to_list() {
+    if not living.has(BodyId(id)) or now - berth.last_seen > longest_absence { @berths.remove(id) }
+  }
+}
+
+// Returns false if a change has put one player in another's place.
+pub fn Crew.displaces_nobody(self, before: Crew) -> Bool {
+  @berths.all_changes(before.berths, (_, was, now) => {
+    was is none or now is none or was?.player == now?.player
+  })
+}
