@@ -1,6 +1,8 @@
 // The commands that change something for a player who has signed in. Each edits a draft of the
 // State, which is discarded if the command is refused. None of them can edit the sea.
 import ./crew { Crew }
+import ./helm
+import ./phrases
 import ./piece { Piece, PieceId }
 import ./protocol { Choice, Command }
 import ./refusal { Refusal }
@@ -18,6 +20,30 @@ pub fn run(edit crew: Crew, sea: Sea, player: Str, command: Command, now: Moment
     :leave => {
       crew.leave(player)
       "You leave your body to its instincts."
+    }
+    :order(response, ticks) => {
+      crew.steer(player, (own, kind) => own.order(kind, response, sea.tick, ticks))
+      "You will {phrases.of_response(response)} for {phrases.of_ticks(ticks)}."
+    }
+    :stop => {
+      crew.steer(player, (own, _) => own.orders.clear())
+      "Your reflexes take over."
+    }
+    :learn(reflex) => {
+      crew.steer(player, (own, kind) => own.learn(kind, reflex))
+      "Your first reflex is now: {phrases.of_reflex(reflex)}"
+    }
+    :forget(number) => {
+      crew.steer(player, (own, _) => own.forget(number))
+      "Reflex {number} is forgotten, and the later ones move up."
+    }
+    :forget_all => {
+      crew.steer(player, (own, _) => own.reflexes.clear())
+      "You have no reflexes now."
+    }
+    :reset => {
+      crew.steer(player, (own, kind) => { own.reflexes = helm.instincts(kind).reflexes })
+      "Your reflexes are your instincts again."
     }
   }
 }

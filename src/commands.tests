@@ -47,3 +47,67 @@ test "a place or a piece that isn't there is refused" {
 
   expect crew.say("ann", "inhabit 1 3") == "no_such_piece"
 }
+
+fn Crew.helm_of(self, player: Str) -> helm.Helm? { (try @berth_of(player)).1.helm }
+
+test "an order runs from the next tick, for ten unless it says how many" {
+  var crew = Crew.new()
+  expect crew.say("ann", "bud") == "no_body"
+  _ = crew.say("ann", "inhabit bud")
+  expect crew.say("ann", "bud digester") == "You will bud digester for 10 ticks."
+  expect crew.say("ann", "signal hello 1") == "You will signal hello for 1 tick."
+  expect crew.helm_of("ann")?.orders.map(order => order.until) == [110, 101]
+  _ = crew.say("ann", "stop")
+  expect crew.helm_of("ann") == helm.instincts(:bud)
+}
+
+test "a bad order or reflex is refused for the right reason" {
+  (line, reason) = each(
+    ("swim up", "not_your_specialty"),
+    ("when predator sting", "not_your_specialty"),
+    ("swim", "bad_action"),
+    ("bud fin", "bad_action"),
+    ("when fed", "bad_action"),
+    ("signal", "bad_signal"),
+    ("when heard boo rest", "bad_signal"),
+    ("when bored rest", "bad_cue"),
+    ("bud 0", "bad_ticks"),
+    ("bud 61", "bad_ticks"),
+    ("forget 5", "no_such_reflex"),
+    ("7", "unknown_command"),
+  )
+  var crew = Crew.new()
+  _ = crew.say("ann", "inhabit bud")
+  expect crew.say("ann", line) == reason
+}
+
+test "reflexes can be learned, forgotten and put back" {
+  var crew = Crew.new()
+  for line in [
+    "inhabit digester",
+    "forget all",
+    "always digest",
+    "when fed signal grow",
+    "forget 2",
+  ] {
+    _ = crew.say("ann", line)
+  }
+
+  expect crew.helm_of("ann")?.reflexes.map(phrases.of_reflex) == ["when fed signal grow"]
+  _ = crew.say("ann", "instincts")
+  expect crew.helm_of("ann") == helm.instincts(:digester)
+}
+
+test "nothing that one player does touches another's body" (steps: List<Command>) {
+  var crew = Crew.new()
+  for line in ["inhabit stinger", "when predator sting", "furl 3"] { _ = crew.say("ann", line) }
+
+  _ = crew.say("bo", "inhabit stinger")
+  before = crew.berth_of("ann")
+  for step in steps {
+    _ = run(edit crew, two_pieces(), "bo", step, Moment.epoch() + 1h) catch _ { "" }
+    expect crew.berth_of("ann") == before
+  }
+
+  expect crew.player_in(BodyId(3)) == "ann"
+}

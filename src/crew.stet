@@ -53,6 +53,12 @@ pub fn Crew.leave(edit self, player: Str) {
   @berths.remove(Int(@body_of(player) else fail Refusal.no_body))
 }
 
+// Edits the helm of this player's body, which is of the given kind.
+pub fn Crew.steer(edit self, player: Str, make_edit: fn(edit Helm, Kind) fails Refusal) {
+  id = @body_of(player) else fail Refusal.no_body
+  _ = @berths.update(Int(id), berth => make_edit(edit berth.helm, berth.kind))
+}
+
 pub fn Crew.mark_seen(edit self, player: Str, now: Moment) {
   id = @body_of(player) else return
   _ = @berths.update(Int(id), berth => { berth.last_seen = now })

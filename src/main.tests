@@ -135,3 +135,17 @@ test "whatever fails, a player who changes bodies has exactly one, and a confirm
       or (shown.contains("Crew: ann at 1\n") and not reply.starts_with("ok:"))
   })
 }
+
+test "a reflex acts for a player who's away, even after a power failure" {
+  with_server(() => {
+    login = join("ann")
+    for line in ["inhabit bud", "always bud bud"] { expect send("ann", line).starts_with("ok:") }
+
+    power_loss()
+    start([])
+    wait(21s)
+    expect send("reader", "chart").contains("W-W-D-B-B-D-S")
+    _ = send("again", login)
+    expect send("again", "reflexes").contains("  1. always bud bud\n")
+  })
+}

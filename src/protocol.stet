@@ -1,8 +1,12 @@
 // Turns a line from a player into a request.
 import ./body { Kind }
+import ./helm { OrderTicks, Reflex, Response }
+import ./phrases
 import ./piece { PieceId }
 import ./refusal { Refusal }
 import ./state { Name }
+
+const default_order_ticks = 10
 
 pub type Request =
   | nothing
@@ -11,15 +15,26 @@ pub type Request =
   | login(Name, key: Text)
   | sea
   | chart(PieceId?)
+  | reflexes
   | command(Command)
 
-pub type Command = inhabit(Choice, PieceId?) | leave
+pub type Command =
+  | inhabit(Choice, PieceId?)
+  | leave
+  | order(Response, OrderTicks)
+  | stop
+  | learn(Reflex)
+  | forget(Int)
+  | forget_all
+  | reset
+
 pub type Choice = kind(Kind) | place(Int)
 
 // Capital letters and extra spaces make no difference.
 pub fn parse(line: [u8]) -> Request fails Refusal {
   text = (line.utf8() else fail Refusal.unknown_command).lower_ascii()
-  match text.words().list() {
+  words = text.words().list()
+  match words {
     [] => :nothing
     ["quit"] => :quit
     ["join", name] => :join(parse_name(name))
@@ -31,8 +46,22 @@ pub fn parse(line: [u8]) -> Request fails Refusal {
     ["inhabit", choice] => :command(:inhabit(parse_choice(choice), none))
     ["inhabit", choice, piece] => :command(:inhabit(parse_choice(choice), parse_piece(piece)))
     ["leave"] => :command(:leave)
-    else => fail Refusal.unknown_command
+    ["stop"] => :command(:stop)
+    ["reflexes"] => :reflexes
+    ["when" | "always", ..] => :command(:learn(phrases.parse_reflex(words)))
+    ["forget", "all"] => :command(:forget_all)
+    ["forget", number] => :command(:forget(number.to_int() else fail Refusal.no_such_reflex))
+    ["instincts"] => :command(:reset)
+    else => :command(parse_order(words))
   }
+}
+
+// An order is an action or a signal, and then perhaps a number of ticks.
+fn parse_order(words: [Str]) -> Command {
+  ticks = words.last()?.to_int()
+  response = phrases.parse_response(if ticks is none { words } else { words[..words.size - 1] })
+    else fail Refusal.unknown_command
+  :order(response, OrderTicks.of(ticks else default_order_ticks) else fail Refusal.bad_ticks)
 }
 
 fn parse_name(word: Str) -> Name { Name.of(word) else fail Refusal.bad_name }

@@ -7,6 +7,7 @@ import server/listener
 import server/rules
 import ./chart
 import ./commands
+import ./phrases
 import ./protocol { Request }
 import ./refusal { Refusal }
 import ./state { database, Name }
@@ -83,6 +84,11 @@ fn Session.run(edit self, request: Request) -> Text {
       state = database.state()
       sea = state.sea()
       chart.of_piece(commands.choose_piece(state.crew, sea, @name, id), state.crew, @name)
+    }
+    :reflexes => {
+      name = @name else fail Refusal.not_signed_in
+      (_, berth) = database.state().crew.berth_of(name) else fail Refusal.no_body
+      phrases.of_reflexes(berth.helm.reflexes)
     }
     :command(command) => {
       name = @name else fail Refusal.not_signed_in
