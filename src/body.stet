@@ -46,6 +46,7 @@ pub data Body {
   tentacle: Tentacle = :furled,  // Only a stinger's is ever out.
   growth: Size = 0,              // how far along a bud's next body is
   births: Size = 0,
+  catches: Size = 0,
   starved: Size = 0,  // for how many ticks it has had no nourishment
 }
 
@@ -139,7 +140,10 @@ pub fn Body.send(edit self, signal: Signal) {
 pub fn Body.touch_prey(edit self) {
   claim if old @tentacle is not :spread { @prey == old @prey }
 
-  if @tentacle is :spread and @prey < max_prey { @prey += 1 }
+  if @tentacle is :spread and @prey < max_prey {
+    @prey += 1
+    @catches += 1
+  }
 }
 
 // The colony has moved, which tangles a tentacle that's out.

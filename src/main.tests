@@ -149,3 +149,12 @@ test "a reflex acts for a player who's away, even after a power failure" {
     expect send("again", "reflexes").contains("  1. always bud bud\n")
   })
 }
+
+test "a player needs a body to look from" {
+  with_server(() => {
+    _ = join("ann")
+    expect send("ann", "look").starts_with("no: You have no body.")
+    _ = send("ann", "inhabit digester")
+    expect send("ann", "look").starts_with("You are the digester at place 3 of 13, in piece 1.")
+  })
+}

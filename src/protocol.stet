@@ -15,6 +15,7 @@ pub type Request =
   | login(Name, key: Text)
   | sea
   | chart(PieceId?)
+  | look
   | reflexes
   | command(Command)
 
@@ -39,6 +40,7 @@ pub fn parse(line: [u8]) -> Request fails Refusal {
     ["quit"] => :quit
     ["join", name] => :join(parse_name(name))
     ["login", name, key] => :login(parse_name(name), key)
+    ["look"] => :look
     ["sea"] => :sea
     ["chart"] => :chart(none)
     ["chart", piece] => :chart(parse_piece(piece))

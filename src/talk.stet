@@ -5,12 +5,15 @@ import net
 import tasks
 import server/listener
 import server/rules
+import ./body { BodyId }
 import ./chart
 import ./commands
+import ./crew { Berth }
+import ./look
 import ./phrases
 import ./protocol { Request }
 import ./refusal { Refusal }
-import ./state { database, Name }
+import ./state { database, Name, State }
 
 const max_line_size = 256
 const key_bytes = 16
@@ -85,9 +88,15 @@ fn Session.run(edit self, request: Request) -> Text {
       sea = state.sea()
       chart.of_piece(commands.choose_piece(state.crew, sea, @name, id), state.crew, @name)
     }
+    :look => {
+      state = database.state()
+      sea = state.sea()
+      (id, berth) = @berth(state)
+      place = sea.find(id) else panic("a berth ends with its body")
+      look.around(place, berth.helm, state.crew, sea.tick)
+    }
     :reflexes => {
-      name = @name else fail Refusal.not_signed_in
-      (_, berth) = database.state().crew.berth_of(name) else fail Refusal.no_body
+      (_, berth) = @berth(database.state())
       phrases.of_reflexes(berth.helm.reflexes)
     }
     :command(command) => {
@@ -100,6 +109,10 @@ fn Session.run(edit self, request: Request) -> Text {
       "ok: {reply}"
     }
   }
+}
+
+fn Session.berth(self, state: State) -> (BodyId, Berth) {
+  state.crew.berth_of(@name else fail Refusal.not_signed_in) else fail Refusal.no_body
 }
 
 // The listener calls this whenever a connection ends, unless handle_connection returned normally.
