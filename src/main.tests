@@ -158,3 +158,34 @@ test "a player needs a body to look from" {
     expect send("ann", "look").starts_with("You are the digester at place 3 of 13, in piece 1.")
   })
 }
+
+// Returns what has arrived on a connection.
+fn receive(connection: Str) -> Text { write_bytes(connection, "", 10ms).bytes().utf8_lossy() }
+
+test "a signal reaches another player after a tick for each body between them" {
+  with_server(() => {
+    for (name, place) in [("ann", 5), ("bo", 10), ("cy", 11)] {
+      _ = join(name)
+      _ = send(name, "inhabit {place}")
+    }
+
+    expect send("cy", "news off") == "ok: News is off."
+    expect send("ann", "signal hello 1").starts_with("ok:") and current_tick("clock") == 0
+    for tick in 1..=7 {
+      while current_tick("clock") < tick { wait(500ms) }
+
+      expect receive("bo").contains("~ You hear \"hello\" from the head side.\n") == (tick == 5)
+      expect receive("cy") == ""
+    }
+  })
+}
+
+test "a silent stranger is dropped, but a player may just listen" {
+  with_server(() => {
+    _ = join("ann")
+    _ = send("stranger", "sea")
+    wait(6m)
+    expect receive("stranger") == "bye: You were silent for too long.\n"
+    expect send("ann", "quit") == "ok: Goodbye."
+  })
+}

@@ -16,6 +16,7 @@ pub type Request =
   | sea
   | chart(PieceId?)
   | look
+  | news(is_wanted: Bool)
   | reflexes
   | command(Command)
 
@@ -41,6 +42,8 @@ pub fn parse(line: [u8]) -> Request fails Refusal {
     ["join", name] => :join(parse_name(name))
     ["login", name, key] => :login(parse_name(name), key)
     ["look"] => :look
+    ["news", "on"] => :news(true)
+    ["news", "off"] => :news(false)
     ["sea"] => :sea
     ["chart"] => :chart(none)
     ["chart", piece] => :chart(parse_piece(piece))

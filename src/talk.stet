@@ -10,6 +10,7 @@ import ./chart
 import ./commands
 import ./crew { Berth }
 import ./look
+import ./news { Reporter }
 import ./phrases
 import ./protocol { Request }
 import ./refusal { Refusal }
@@ -32,17 +33,45 @@ const welcome = """
   New here: join NAME    Coming back: login NAME KEY    Also: help
   """
 
-// `name` is none until the player has signed in.
-type Session { name: Name? = none, is_over: Bool = false }
+// `name` is none until the player has signed in, and `reporter` while they want no news.
+type Session { name: Name? = none, reporter: Reporter? = Reporter.new(), is_over: Bool = false }
 
 pub fn handle_connection(edit connection: listener.Connection) {
   var session = Session {}
   connection.send("{welcome}\n")
   while not session.is_over {
-    connection.mark_idle()  // A shutdown doesn't wait for a connection that is between requests.
-    reply = session.respond(connection.read_line(max_line_size))
+    line = session.next_line(edit connection) else continue
+    reply = session.respond(line)
     if not reply.is_empty() { connection.send("{reply}\n") }
   }
+}
+
+// Sends any news, and waits for a line. Returns none if a tick comes first.
+fn Session.next_line(edit self, edit connection: listener.Connection) -> List<u8>? {
+  if @name is some(name) {
+    connection.idle_timeout = forever  // A player may only listen. TCP keepalive drops a dead one.
+    if edit @reporter is some(reporter) {
+      (tick, lines) = gather_news(edit reporter, name)
+      for line in lines { connection.send("~ {line}\n") }
+
+      next_tick = database.watch(state => state.sea().tick != tick) catch _ {
+        fail listener.EndReason.aborted
+      }
+
+      connection.mark_idle()
+      return connection.read_line_or(max_line_size, next_tick.key, () => next_tick.is_due())
+    }
+  }
+
+  connection.mark_idle()  // A shutdown doesn't wait for a connection that is between requests.
+  connection.read_line(max_line_size)
+}
+
+// Also returns the tick that the news is from. The State isn't held while a slow client reads.
+fn gather_news(edit reporter: Reporter, name: Str) -> (Int, List<Text>) {
+  state = database.state()
+  sea = state.sea()
+  (sea.tick, reporter.catch_up(sea, state.crew, name))
 }
 
 fn Session.respond(edit self, line: [u8]) -> Text {
@@ -94,6 +123,10 @@ fn Session.run(edit self, request: Request) -> Text {
       (id, berth) = @berth(state)
       place = sea.find(id) else panic("a berth ends with its body")
       look.around(place, berth.helm, state.crew, sea.tick)
+    }
+    :news(is_wanted) => {
+      @reporter = if is_wanted { Reporter.new() } else { none }
+      "ok: News is {if is_wanted { "on" } else { "off" }}."
     }
     :reflexes => {
       (_, berth) = @berth(database.state())

@@ -1,0 +1,138 @@
+// What a player is told without asking. They hear only of changes, so that a quiet sea leaves them
+// room to type.
+import ./body { BodyId, Heading, Kind, Signal }
+import ./chart
+import ./crew { Crew }
+import ./look
+import ./piece { PieceId }
+import ./sea { Place, Sea }
+import ./water
+
+type Condition =
+  | hunted
+  | hears_from_head(Signal)
+  | hears_from_tail(Signal)
+  | hungry
+  | starving
+  | tangled
+  | moving
+  | scents(Heading)
+  | under_orders
+
+// What a player was last told about their body.
+data Impression {
+  body: BodyId,
+  piece: PieceId,
+  broke_at: Int?,
+  births: Size,
+  conditions: List<Condition>,
+}
+
+// Each connection has one. If it falls behind, it skips to the present.
+pub type Reporter { last: Impression? = none }
+
+pub fn Reporter.new() -> Reporter { Reporter {} }
+
+// Returns a line for each thing that has changed since the last call.
+pub fn Reporter.catch_up(edit self, sea: Sea, crew: Crew, player: Str) -> List<Text> {
+  last = @last.take()
+  (id, berth) = crew.berth_of(player) else {
+    if last is some(was) and sea.find(was.body) is none {
+      return ["Your body has starved and withered away. You can inhabit another."]
+    }
+
+    return []
+  }
+
+  place = sea.find(id) else panic("a berth ends with its body")
+  now = impression(place, berth.helm.orders.any(order => order.until > sea.tick), sea.tick)
+  var lines = List<Text>()
+  before = if last is some(was) and was.body == id {
+    was
+  } else {
+    lines.push(advice(place.body().kind))
+    Impression { ..now, conditions: [] }
+  }
+
+  if (now.piece, now.broke_at) != (before.piece, before.broke_at) {
+    lines.push(
+      "THE STEM HAS BROKEN. You are in piece {Int(now.piece)}, with {chart.count(place.piece.bodies.size)}."
+    )
+  }
+
+  if now.births > before.births {
+    lines.push(
+      "A new body unfolds behind you. The colony has {chart.count(place.piece.bodies.size)}."
+    )
+  }
+
+  for condition in before.conditions {
+    if not now.conditions.has(condition) and ending(condition, place) is some(line) {
+      lines.push(line)
+    }
+  }
+
+  for condition in now.conditions {
+    if not before.conditions.has(condition) and onset(condition, place, sea.tick) is some(line) {
+      lines.push(line)
+    }
+  }
+
+  @last = now
+  lines
+}
+
+fn impression(place: Place, has_orders: Bool, tick: Int) -> Impression {
+  own = place.body()
+  senses = place.piece.senses(place.at, tick)
+  var conditions = List<Condition>()
+  if senses.is_predator_near { conditions.push(:hunted) }
+  for signal in own.tailward { conditions.push(:hears_from_head(signal)) }
+  for signal in own.headward { conditions.push(:hears_from_tail(signal)) }
+  if own.is_hungry() { conditions.push(:hungry) }
+  if own.starved > 0 { conditions.push(:starving) }
+  if own.is_tangled() { conditions.push(:tangled) }
+  if senses.is_moving { conditions.push(:moving) }
+  if senses.is_prey_above { conditions.push(:scents(:up)) }
+  if senses.is_prey_below { conditions.push(:scents(:down)) }
+  if has_orders { conditions.push(:under_orders) }
+  Impression {
+    body: own.id,
+    piece: place.piece.id,
+    broke_at: place.piece.broke_at,
+    births: own.births,
+    conditions,
+  }
+}
+
+fn onset(condition: Condition, place: Place, tick: Int) -> Text? {
+  match condition {
+    :hunted => look.threat(place)
+    :hears_from_head(signal) => look.hearing(signal, "head")
+    :hears_from_tail(signal) => look.hearing(signal, "tail")
+    :hungry => "You are hungry."
+    :starving => "You are starving, and will wither unless food reaches you soon."
+    :tangled => "The water drags your tentacle into a tangle."
+    :moving => "The colony starts to move."
+    :scents(_) => look.scent(place, tick)
+    :under_orders => none
+  }
+}
+
+fn ending(condition: Condition, place: Place) -> Text? {
+  match condition {
+    :hunted => "The predator fades into the dark."
+    :hungry => "You are no longer hungry."
+    :tangled => "Your tentacle comes free."
+    :moving => "The colony comes to rest at {water.meters(place.piece.depth)}."
+    :under_orders => "Your orders are over, and your reflexes are in charge."
+    :hears_from_head(_) | :hears_from_tail(_) | :starving | :scents(_) => none
+  }
+}
+
+table advice(kind: Kind) -> Str {
+  :swimmer  => "You move the colony, but can't scent prey. Try: look, swim up, signal furl"
+  :stinger  => "You fish, fight and scent the swarm. Try: look, spread, furl, sting, signal rise"
+  :digester => "You turn prey into food for your neighbors. Try: look, digest, signal grow"
+  :bud      => "You decide what the colony becomes. Try: look, bud stinger, bud bud"
+}

@@ -1,0 +1,64 @@
+import random
+import ./fixtures { all_resting, piece_of }
+import ./predator { Predator }
+
+// Ann is a stinger in the middle of a stem where nobody does anything.
+type Scene { sea: Sea, crew: Crew, reporter: Reporter }
+
+fn Scene.new() -> Scene {
+  var scene = Scene {
+    sea: Sea { pieces: [piece_of("WDBSSSDW")], next_piece_id: 2, next_body_id: 8 },
+    crew: Crew.new(),
+    reporter: Reporter.new(),
+  }
+
+  scene.crew.inhabit("ann", BodyId(4), :stinger, Moment.epoch())
+  expect scene.news() == [advice(:stinger)]
+  scene
+}
+
+fn Scene.news(edit self) -> List<Text> { @reporter.catch_up(@sea, @crew, "ann") }
+
+fn Scene.tick(edit self) -> List<Text> {
+  var rng = random.new(1)
+  @sea.advance(all_resting(@sea.pieces[0]), edit rng)
+  @news()
+}
+
+test "a condition is reported as it begins and ends, and not in between" {
+  var scene = Scene.new()
+  scene.sea.pieces[0].bodies[4].tentacle = :tangled(3)
+  expect scene.news() == ["The water drags your tentacle into a tangle."]
+  expect scene.tick() == []
+  scene.sea.pieces[0].bodies[4].tentacle = :furled
+  expect scene.news() == ["Your tentacle comes free."]
+}
+
+test "a player hears a signal only when it reaches their body" {
+  var scene = Scene.new()
+  scene.sea.pieces[0].bodies[1].send(:hello)
+  expect scene.tick() == []
+  expect scene.tick() == []
+  expect scene.tick() == ["You hear \"hello\" from the head side."]
+  expect scene.tick() == []
+}
+
+test "a player on either side is told of a break" {
+  (target, piece, size) = each((3, 2, 4), (4, 1, 5))
+  var scene = Scene.new()
+  scene.sea.pieces[0].predator = Predator { target: BodyId(target), depth: 50, bites_in: 2 }
+  expect scene.tick()[0].starts_with("A PREDATOR is circling")
+  expect scene.tick() == [
+    "THE STEM HAS BROKEN. You are in piece {piece}, with {size} bodies.",
+    "The predator fades into the dark.",
+  ]
+}
+
+test "a player is told that their body withered, but not if they only left it" {
+  has_withered = each(false, true)
+  var scene = Scene.new()
+  scene.crew.leave("ann")
+  if has_withered { _ = scene.sea.pieces[0].bodies.remove(4) }
+  expect scene.news().any(line => line.contains("withered")) == has_withered
+  expect scene.news() == []
+}
