@@ -189,3 +189,10 @@ test "a silent stranger is dropped, but a player may just listen" {
     expect send("ann", "quit") == "ok: Goodbye."
   })
 }
+
+test "a newcomer can read the help before joining" {
+  with_server(() => {
+    expect send("a", "help").contains("inhabit KIND")
+    expect send("a", "help rules").starts_with("Everything on the stem")
+  })
+}

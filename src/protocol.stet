@@ -10,6 +10,8 @@ const default_order_ticks = 10
 
 pub type Request =
   | nothing
+  | help
+  | help_rules
   | quit
   | join(Name)
   | login(Name, key: Text)
@@ -38,6 +40,8 @@ pub fn parse(line: [u8]) -> Request fails Refusal {
   words = text.words().list()
   match words {
     [] => :nothing
+    ["help", "rules"] => :help_rules
+    ["help", ..] => :help
     ["quit"] => :quit
     ["join", name] => :join(parse_name(name))
     ["login", name, key] => :login(parse_name(name), key)

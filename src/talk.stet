@@ -9,6 +9,7 @@ import ./body { BodyId }
 import ./chart
 import ./commands
 import ./crew { Berth }
+import ./help
 import ./look
 import ./news { Reporter }
 import ./phrases
@@ -27,18 +28,12 @@ pub const options: listener.Options = listener.Options {
   limits: tasks.Limits { cpu: :per_slice(10s), memory: 8 << 20 },
 }
 
-const welcome = """
-  THE LONGEST ANIMAL
-  Far below the light, a colony is growing, and it needs a crew.
-  New here: join NAME    Coming back: login NAME KEY    Also: help
-  """
-
 // `name` is none until the player has signed in, and `reporter` while they want no news.
 type Session { name: Name? = none, reporter: Reporter? = Reporter.new(), is_over: Bool = false }
 
 pub fn handle_connection(edit connection: listener.Connection) {
   var session = Session {}
-  connection.send("{welcome}\n")
+  connection.send("{help.welcome}\n")
   while not session.is_over {
     line = session.next_line(edit connection) else continue
     reply = session.respond(line)
@@ -93,6 +88,8 @@ fn Session.respond(edit self, line: [u8]) -> Text {
 fn Session.run(edit self, request: Request) -> Text {
   match request {
     :nothing => ""
+    :help => help.commands
+    :help_rules => help.rules
     :quit => {
       @is_over = true
       "ok: Goodbye."

@@ -1,0 +1,45 @@
+// What the server says to a newcomer.
+
+pub const welcome = """
+  THE LONGEST ANIMAL
+  Far below the light, a colony is growing, and it needs a crew.
+  New here: join NAME    Coming back: login NAME KEY    Also: help
+  """
+
+pub const commands = """
+  Be one body of a siphonophore, and help it grow as long as it can. For how: help rules
+    join NAME, login NAME KEY, quit
+    sea                     list the pieces of the colony
+    chart [PIECE]           where it's hungry, tangled or growing, and who lives where
+    inhabit KIND [PIECE]    become a free swimmer, stinger, digester or bud
+    inhabit PLACE [PIECE]   become the body at that place on the chart
+    leave                   give your body up
+    look                    see your surroundings
+    news on, news off       whether you're told of changes, in lines that begin with ~
+  Orders last 10 ticks, or add a number up to 60. To end them: stop
+    swimmer    swim up, swim down
+    stinger    spread, furl, sting
+    digester   digest
+    bud        bud, bud KIND
+    anyone     rest, signal alarm|rise|sink|spread|furl|hungry|grow|hello
+  Reflexes act whenever you have no order, even while you're away. The newest wins.
+    when CUE ORDER          as in: when heard alarm swim up
+    always ORDER
+    reflexes, forget NUMBER, forget all, instincts
+    The cues: hungry, fed, tangled, moving, predator, prey above, prey below, heard SIGNAL
+  """
+
+pub const rules = """
+  Everything on the stem travels one body a tick: prey, food and signals.
+  FISHING  Spread tentacles catch prey, more so side by side and in the heart of the swarm,
+           which slowly sinks and rises. Only stingers can scent it. A catch is handed toward
+           the head until a digester has room, and food seeps out from there.
+  SWIMMING The longer the colony, the more strokes it takes to move. Any tentacle that's out
+           gets tangled, and takes 8 ticks of furling to free. So signal furl first.
+  DANGER   A predator circles for 20 ticks, and is sensed only within 3 bodies. Flee 30 m,
+           or sting it 24 times, which takes two. Otherwise it bites the stem in two.
+  GROWING  A bud makes a body behind itself in 10 ticks, for 30% of its food. A body with no
+           food withers in 30 ticks. A broken piece drifts off unless someone lives in it.
+  Bodies with no player act on instinct. They all call at once, overshoot the swarm and
+  never sting, so the colony stays short. A crew can do much better.
+  """
