@@ -1,4 +1,4 @@
-// longest-animal --listen HOST:PORT [--data DIR] [--tick DURATION]
+// longest-animal --listen HOST:PORT [--data DIR] [--tick DURATION] [--joins-per-hour N]
 //
 // Serves The Longest Animal to line-by-line clients. README.md says how to play.
 import cli
@@ -6,6 +6,7 @@ import net
 import system
 import tasks
 import server/listener
+import server/rate
 import server/rules
 import server/saved_state
 import ./state { database }
@@ -13,10 +14,13 @@ import ./talk
 
 type TickLength = Duration where 10ms <= it <= 1h
 
+type JoinLimit = Int where 1 <= it <= 1_000_000
+
 data Options is cli.Cli {
-  listen: net.Address,    // where players connect
-  data: cli.File?,        // the folder that holds the game (data by default)
-  tick: TickLength = 2s,  // the pause between ticks
+  listen: net.Address,             // where players connect
+  data: cli.File?,                 // the folder that holds the game (data by default)
+  tick: TickLength = 2s,           // the pause between ticks
+  joins_per_hour: JoinLimit = 30,  // how many new players may come from one address
 }
 
 // A tick that can't be saved didn't happen, so the game waits for the disk.
@@ -33,12 +37,13 @@ fn keep_time(tick: Duration) {
 
 fn serve(options: Options) {
   address = options.listen
+  joins = rate.Rate { name: "joins", n: options.joins_per_hour, per: 1h }
   has_listened = listener.serve(
     address.host,
     address.port,
     talk.options,
     port => Console.line("listening on {address.line_with_port(port)}"),
-    connection => talk.handle_connection(edit connection),
+    connection => talk.handle_connection(edit connection, joins),
     talk.send_goodbye,
     background: () => keep_time(options.tick),
   )

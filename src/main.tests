@@ -1,7 +1,7 @@
 // These tests run the real main on a simulated network, disk and clock.
 import tasks
 import server/scenarios {
-  checkpoint, power_loss, send_sigterm, set_disk_fault, start, wait, write_bytes,
+  checkpoint, power_loss, send_sigterm, set_disk_fault, start, wait, write_bytes, write_bytes_until,
 }
 
 with scenarios
@@ -194,5 +194,25 @@ test "a newcomer can read the help before joining" {
   with_server(() => {
     expect send("a", "help").contains("inhabit KIND")
     expect send("a", "help rules").starts_with("Everything on the stem")
+  })
+}
+
+test "one address gets thirty new names an hour" {
+  with_server(() => {
+    for i in 0..30 { _ = join("p{i}") }
+
+    expect send("late", "join late").contains("no: Too many players have joined")
+    wait(61m, jumps: 10)
+    expect send("later", "join late").contains("ok: Welcome, late.")
+  })
+}
+
+test "a flood of lines is slowed down, and all of it is answered" {
+  with_server(() => {
+    since = checkpoint()
+    flood = "help rules\n" + "\n".repeat(149) + "quit\n"
+    reply = write_bytes_until("a", flood, 30s, so_far => so_far.bytes().contains("Goodbye"))
+    elapsed_ms = checkpoint().at - since.at
+    expect reply.bytes().ends_with("ok: Goodbye.\n") and 10_000 <= elapsed_ms <= 11_000
   })
 }

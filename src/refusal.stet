@@ -19,4 +19,5 @@ pub table Refusal    | message: Str {
   bad_signal         | "The signals are: alarm, rise, sink, spread, furl, hungry, grow, hello."
   bad_cue            | "The cues are: hungry, fed, tangled, moving, predator, prey above|below, heard SIGNAL."
   bad_ticks          | "An order lasts from 1 to 60 ticks."
+  too_many_joins     | "Too many players have joined from your address. Try again later."
 }

@@ -58,8 +58,10 @@ pub fn State.advance(edit self, seed: u64, now: Moment) {
 
 // ## Players
 
+pub fn State.has_player(self, name: Name) -> Bool { @players.has(name) }
+
 pub fn State.join(edit self, name: Name, key: Str) {
-  if @players.has(name) { fail Refusal.name_taken }
+  if @has_player(name) { fail Refusal.name_taken }
   if @players.size() >= max_players { fail Refusal.crew_full }
   @players.insert(name, Player { key_hash: sha256.sha256(key) })
 }

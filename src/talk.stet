@@ -2,8 +2,10 @@
 import codec
 import error
 import net
+import rate_limit
 import tasks
 import server/listener
+import server/rate
 import server/rules
 import ./body { BodyId }
 import ./chart
@@ -19,6 +21,7 @@ import ./state { database, Name, State }
 
 const max_line_size = 256
 const key_bytes = 16
+const pace = rate_limit.BucketLimit { n: 10, per: 1s, burst: 50 }  // lines from one connection
 
 pub const options: listener.Options = listener.Options {
   idle_timeout: 5m,
@@ -29,15 +32,31 @@ pub const options: listener.Options = listener.Options {
 }
 
 // `name` is none until the player has signed in, and `reporter` while they want no news.
-type Session { name: Name? = none, reporter: Reporter? = Reporter.new(), is_over: Bool = false }
+type Session {
+  source: Text,
+  joins: rate.Rate,
+  name: Name? = none,
+  reporter: Reporter? = Reporter.new(),
+  is_over: Bool = false,
+}
 
-pub fn handle_connection(edit connection: listener.Connection) {
-  var session = Session {}
+pub fn handle_connection(edit connection: listener.Connection, joins: rate.Rate) {
+  var session = Session { source: "{connection.source()}", joins }
+  var allowance = rate_limit.Bucket.full(pace, Clock.monotonic())
   connection.send("{help.welcome}\n")
   while not session.is_over {
     line = session.next_line(edit connection) else continue
+    keep_pace(edit connection, edit allowance)
     reply = session.respond(line)
     if not reply.is_empty() { connection.send("{reply}\n") }
+  }
+}
+
+// A client that sends too fast is slowed down, and loses no lines.
+fn keep_pace(edit connection: listener.Connection, edit allowance: rate_limit.Bucket) {
+  while allowance.try_take(pace, Clock.monotonic()) is :wait(pause) {
+    connection.flush()
+    if tasks.sleep(pause) is not :woke { fail listener.EndReason.draining }
   }
 }
 
@@ -96,6 +115,8 @@ fn Session.run(edit self, request: Request) -> Text {
     }
     :join(name) => {
       if @name is not none { fail Refusal.signed_in }
+      if database.state().has_player(name) { fail Refusal.name_taken }  // This costs no join.
+      if not rate.spend(@joins, @source, 1) { fail Refusal.too_many_joins }
       key = codec.hex(Random.bytes(key_bytes))
       database.change(rules.no_caller(), (state, _) => state.join(name, key))
       @name = name
