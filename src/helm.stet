@@ -44,6 +44,7 @@ pub fn instincts(kind: Kind) -> Helm {
     :swimmer => [
       (:predator, :perform(:swim(:down))),
       (:heard(:alarm), :perform(:swim(:down))),
+      (:hungry, :perform(:rest)),
       (:heard(:rise), :perform(:swim(:up))),
       (:heard(:sink), :perform(:swim(:down))),
     ]

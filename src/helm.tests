@@ -16,6 +16,12 @@ test "a swimmer that senses a predator dives and raises the alarm in the same ti
     == Decision { action: :swim(:down), signal: :alarm }
 }
 
+test "a hungry swimmer saves its strength for an alarm" {
+  (signal, action) = each((Signal.rise, Action.rest), (Signal.alarm, Action.swim(:down)))
+  hungry = Body { ..body_of(:swimmer), food: 100, headward: [signal] }
+  expect instincts(:swimmer).decide(hungry, Senses {}, 0).action == action
+}
+
 test "an order overrides reflexes for exactly as long as it was given" {
   var helm = instincts(:stinger)
   helm.order(:stinger, :perform(:rest), 10, 50)
@@ -33,7 +39,7 @@ test "the newest reflex wins, until it's forgotten" {
   expect helm.decide(alarmed, Senses {}, 0).action == :swim(:up)
   helm.forget(1)
   expect helm == instincts(:swimmer)
-  expect helm.forget(each(0, 6, Int.min_value())) fails :no_such_reflex
+  expect helm.forget(each(0, 7, Int.min_value())) fails :no_such_reflex
 }
 
 test "another body's specialty is refused, as an order and as a reflex" {

@@ -91,11 +91,13 @@ test "time passes with nobody there, and goes on from where it was after a power
   with_server(() => {
     wait(61s)
     expect current_tick("before") == 30
-    expect send("before", "chart").starts_with("Piece 1: 16 bodies at 500 m.")
+    shown = send("before", "chart")
+    expect shown.starts_with("Piece 1: 15 bodies at 500 m.")
     expect send("before", "chart 2") == "no: There's no such piece. See: sea"
     power_loss()
     start([])
     expect current_tick("after") == 30
+    expect send("after", "chart") == shown
   })
 }
 

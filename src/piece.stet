@@ -51,10 +51,13 @@ pub fn Piece.advance(
 
   effects = @work(tick, helms, nursery.room > 0)
   @fish(tick, edit rng)
-  @bodies = stem.pass_along(@bodies)
   @swim(effects)
   @sting(effects)
-  @grow_and_wither(effects, edit nursery)
+  @grow(effects, edit nursery)
+  @bodies = stem.pass_along(@bodies)
+
+  // The stem closes up last, or something could cross a withered body's place in one step.
+  @bodies.retain(body => not body.is_withered())
 }
 
 pub fn Piece.senses(self, at: Size, tick: Int) -> Senses {
@@ -135,13 +138,11 @@ fn Piece.swim(edit self, effects: [Effect]) {
 
 // ## Growing
 
-// A new body starts empty, and the stem closes up where one withers, so neither moves any food.
-fn Piece.grow_and_wither(edit self, effects: [Effect], edit nursery: Nursery) {
+// A new body starts empty, and is fed by its neighbors like any other.
+fn Piece.grow(edit self, effects: [Effect], edit nursery: Nursery) {
   for at, effect in reverse effects {
     if effect is :birth(kind) and nursery.room > 0 { @bodies.insert(at + 1, nursery.hatch(kind)) }
   }
-
-  @bodies.retain(body => not body.is_withered())
 }
 
 // ## Predators

@@ -100,6 +100,13 @@ test "a new body goes right behind its bud, if the sea has room" {
   }
 }
 
+test "a new body is fed in the tick that it's born" {
+  var piece = piece_of("BD")
+  piece.bodies[0].growth = 9
+  run(edit piece, 1, Map.of_pairs([(BodyId(0), always_doing(:bud(:digester)))]))
+  expect piece.bodies.size == 3 and not piece.bodies[1].is_hungry()
+}
+
 test "the stem closes up where a body withers" {
   var piece = piece_of("WDW")
   piece.bodies[1] = Body { ..piece.bodies[1], food: 0, starved: 29 }
