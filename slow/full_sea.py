@@ -1,0 +1,131 @@
+#!/usr/bin/env python3
+# A crew of bots grows the colony until the sea is full, with a connected player in most bodies, and
+# then times ticks and commands. It shows that teamwork pays, and what the largest game costs.
+# Usage: slow/full_sea.py PROGRAM PORT
+import asyncio
+import re
+import resource
+import subprocess
+import sys
+import tempfile
+import time
+
+PROGRAM, PORT = sys.argv[1], int(sys.argv[2])
+MAX_BODIES = 1000
+DEADLINE = time.monotonic() + 540
+
+# Nobody flees or calls for the swarm. The stingers fight, and one scout does the steering.
+REFLEXES = {
+    "S": ["always spread", "when moving furl", "when tangled furl", "when predator sting"],
+    "W": ["when heard rise swim up", "when heard sink swim down"],
+    "D": ["always digest"],
+    "B": ["when fed bud"],
+}
+
+
+class Bot:
+    async def join(self, name):
+        self.reader, self.writer = await asyncio.open_connection("127.0.0.1", PORT)
+        self.lines = asyncio.Queue()
+        self.listener = asyncio.create_task(self.listen())
+        await self.ask(f"join {name}")
+        return self
+
+    async def listen(self):
+        while line := (await self.reader.readline()).decode():
+            if not line.startswith("~"):
+                self.lines.put_nowait(line)
+
+    # Returns the reply, up to the line that begins with `last`.
+    async def ask(self, line, last="ok:"):
+        self.writer.write(line.encode() + b"\n")
+        reply = ""
+        while True:
+            part = await asyncio.wait_for(self.lines.get(), 30)
+            assert not part.startswith("error:"), part
+            reply += part
+            if part.startswith((last, "no:")):
+                return reply
+
+    async def settle(self, kind):
+        if (await self.ask(f"inhabit {kind}")).startswith("no:"):
+            return False
+        for line in ["forget all"] + REFLEXES[{"swimmer": "W"}.get(kind, kind[0].upper())]:
+            await self.ask(line)
+        return True
+
+    # Returns the tick, and the length of each piece.
+    async def sea(self):
+        self.writer.write(b"sea\n")
+        reply = await self.ask("news on")
+        return int(re.search(r"Tick (\d+)", reply)[1]), [int(n) for n in re.findall(r": (\d+) bod", reply)]
+
+
+async def steer(scout):
+    while True:
+        seen = await scout.ask("look", "Next")
+        if seen.startswith("no:"):
+            await scout.settle("stinger")
+        elif (far := re.search(r"swarm (\d+) m (above|below)", seen)) and int(far[1]) > 30:
+            await scout.ask(f"signal {'rise' if far[2] == 'above' else 'sink'} 6")
+        await asyncio.sleep(2)
+
+
+async def tend(bud):
+    while True:
+        if (await bud.ask("bud bud 12")).startswith("no:"):
+            await bud.settle("bud")
+        await asyncio.sleep(4)
+
+
+async def play(server):
+    watcher, scout, gardener = [await Bot().join(name) for name in ["watcher", "scout", "gardener"]]
+    await scout.settle("stinger")
+    await gardener.settle("bud")
+    helpers = [asyncio.create_task(steer(scout)), asyncio.create_task(tend(gardener))]
+
+    bots = []
+
+    async def fill(kind):
+        spare = None
+        while True:
+            if spare is None:
+                spare = Bot()
+                bots.append(spare)
+                await spare.join(f"bot{len(bots)}")
+            if await spare.settle(kind):
+                spare = None
+            else:
+                await asyncio.sleep(0.2)
+
+    helpers += [asyncio.create_task(fill(kind))
+                for kind in ["stinger"] * 12 + ["swimmer", "digester", "bud"] * 4]
+    while sum((await watcher.sea())[1]) < MAX_BODIES:
+        assert time.monotonic() < DEADLINE, f"it only grew to {await watcher.sea()}"
+        await asyncio.sleep(1)
+
+    first, _ = await watcher.sea()
+    await asyncio.sleep(10)
+    last, lengths = await watcher.sea()
+    print(f"pieces {lengths} at tick {last}, with {len(bots)} bots")
+    print(f"a tick and its pause of 30 ms take {10_000 / (last - first):.0f} ms")
+    for line, end in [("chart", "Growing"), ("look", "Next"), ("stop", "ok:")]:
+        began = time.monotonic()
+        await bots[0].ask(line, end)
+        print(f"{line} takes {1000 * (time.monotonic() - began):.0f} ms")
+    print(re.search(r"VmHWM.*", open(f"/proc/{server.pid}/status").read())[0])
+    assert not any(helper.done() for helper in helpers)
+
+
+resource.setrlimit(resource.RLIMIT_NOFILE, (4096, resource.getrlimit(resource.RLIMIT_NOFILE)[1]))
+with tempfile.TemporaryDirectory() as folder:
+    server = subprocess.Popen(
+        [PROGRAM, "--listen", f"127.0.0.1:{PORT}", "--data", f"{folder}/data",
+         "--tick", "30ms", "--joins-per-hour", "10000"],
+        stdout=subprocess.PIPE)
+    try:
+        server.stdout.readline()
+        asyncio.run(play(server))
+    finally:
+        server.terminate()
+        server.wait()
