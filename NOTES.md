@@ -2,16 +2,46 @@
 
 ## Open questions
 - **May the chart know more than a body could?** SPEC.md has signals travel slowly, and also asks for
-  a chart of the colony. Here the chart is always up to date, but shows neither signals nor
-  predators, so a warning still has to travel along the stem.
+  a chart of the colony. Here anyone can chart any piece as it is now, but a chart shows neither
+  signals nor predators, so a warning still has to travel along the stem. For the same reason there's
+  no chat, only the eight signals.
 - **Is swimming a signal?** Here it isn't. A piece moves as one, and all of its bodies feel that at
   once.
 - **Can pieces join again?** Here a break is for good.
 
 ## Rules that must always hold
 1. Food and signals move only between neighbors on the stem, at most one step per tick.
-2. The stem neither makes nor loses nourishment, and never drops a signal on its way.
+2. Passing things along the stem neither makes nor loses nourishment, and drops no signal.
 3. My body performs only its own specialty, whatever I or my reflexes tell it.
 4. If the stem breaks, every body belongs to exactly one piece, and nothing passes across the break.
 5. Nobody else can take or steer my body.
 6. While I'm away my reflexes act for me, and what the server confirmed survives a restart.
+
+## Other rules
+`help` and `help rules` in the game give the commands and the main numbers.
+- In a tick, a body performs one action and may also send one signal, which goes both ways.
+- Reflexes act whenever no order is in force, even if the player is connected. A body holds 20.
+- A player starts in a body with its instincts. Their reflexes are lost when they leave it.
+- A player loses their body after a week without signing in or giving it a command, not counting
+  commands that only look. The name stays theirs.
+- A body is hungry below 20% food, and fed from 50%. Living costs 0.2% a tick, a stroke 0.8%, a sting
+  2% and a tick of budding 3%. One prey gives 10%. A body that can't pay for an action does nothing.
+- A digester keeps 4 prey, and a body carries at most 9. Any more, or any that passes the head, is
+  lost.
+- A plain `bud` makes a swimmer, three stingers and a digester in turn, and never another bud.
+- A withered body takes what it held with it, and the stem closes up without breaking.
+- A predator comes about every 120 ticks to a piece of 10 bodies or more. A tangled stinger can't
+  sting it. After a bite, the head's end keeps the piece's number.
+- The colony stays between 200 m and 1,200 m. The swarm goes from 500 m to 800 m and back in 2,400
+  ticks.
+- The main stem is the longest piece that has all four kinds of body. If there's none, a larva of 13
+  hatches. Any other piece drifts off after 150 ticks with no player in it.
+- `inhabit KIND` looks on the main stem. `inhabit PLACE` and `chart` mean the player's own piece, if
+  they have one. Places shift as bodies are born.
+- The sea holds 1,000 bodies in all. When it's full, buds rest and no larva hatches.
+- No time passes while the server is down, or can't save.
+- There's room for 100,000 names. A lost key can't be replaced, even if it was the reply to `join`
+  that was lost.
+- Before signing in, a wrong key, a line that isn't a command or five silent minutes ends the
+  connection. A line over 256 bytes always does.
+- After a burst of 50 lines, a connection is slowed to 10 a second.
