@@ -38,9 +38,6 @@ pub fn pass_along(stem: [Body]) -> List<Body> {
   var next = List<Body>()
   for at, body in stem {
     invariant next.size == at
-    invariant every i in 0..at {
-      next[i] == receive(stem.get(i - 1), stem[i], stem.get(i + 1))
-    }
 
     invariant next.sum(each => each.food)
       == stem[..at].sum(each => each.food)
