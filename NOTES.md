@@ -22,8 +22,8 @@
 - In a tick, a body performs one action and may also send one signal, which goes both ways.
 - Reflexes act whenever no order is in force, even if the player is connected. A body holds 20.
 - A player starts in a body with its instincts. Their reflexes are lost when they leave it.
-- A player loses their body after a week without signing in or giving it a command, not counting
-  commands that only look. The name stays theirs.
+- A player loses their body after 302,400 ticks (a week at the usual speed) without signing in or
+  giving it a command, not counting commands that only look. The name stays theirs.
 - A body is hungry below 20% food, and fed from 50%. Living costs 0.2% a tick, a stroke 0.8%, a sting
   2% and a tick of budding 3%. One prey gives 10%. A body that can't pay for an action does nothing.
 - A digester keeps 4 prey, and a body carries at most 9. Any more, or any that passes the head, is

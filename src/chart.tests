@@ -10,8 +10,8 @@ test "a chart shows where a piece is hungry, tangled and growing" {
   for at, food in [199, 1000, 400, 200, 400, 100, 99, 0] { piece.bodies[at].food = food }
 
   var crew = Crew.new()
-  crew.inhabit("ann", BodyId(3), :stinger, Moment.epoch())
-  crew.inhabit("bo", BodyId(0), :swimmer, Moment.epoch())
+  crew.inhabit("ann", BodyId(3), :stinger, 0)
+  crew.inhabit("bo", BodyId(0), :swimmer, 0)
   expect of_piece(piece, crew, "ann") == """
     Piece 1: 8 bodies at 500 m.
 

@@ -9,12 +9,12 @@ import ./refusal { Refusal }
 import ./sea { Place, Sea }
 
 // Returns the reply.
-pub fn run(edit crew: Crew, sea: Sea, player: Str, command: Command, now: Moment) -> Text {
-  crew.mark_seen(player, now)
+pub fn run(edit crew: Crew, sea: Sea, player: Str, command: Command) -> Text {
+  crew.mark_seen(player, sea.tick)
   match command {
     :inhabit(choice, piece) => {
       place = choose_body(crew, sea, player, choice, piece)
-      crew.inhabit(player, place.body().id, place.body().kind, now)
+      crew.inhabit(player, place.body().id, place.body().kind, sea.tick)
       "You are the {place.body().kind.name} at place {place.at + 1} of piece {Int(place.piece.id)}."
     }
     :leave => {

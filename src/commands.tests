@@ -12,7 +12,7 @@ fn two_pieces() -> Sea {
 fn Crew.say(edit self, player: Str, line: Str) -> Text {
   {
     :command(command) = protocol.parse(line) else panic("not a command: {line}")
-    run(edit self, two_pieces(), player, command, Moment.epoch())
+    run(edit self, two_pieces(), player, command)
   } catch reason {
     copy reason.name
   }
@@ -105,7 +105,7 @@ test "nothing that one player does touches another's body" (steps: List<Command>
   _ = crew.say("bo", "inhabit stinger")
   before = crew.berth_of("ann")
   for step in steps {
-    _ = run(edit crew, two_pieces(), "bo", step, Moment.epoch() + 1h) catch _ { "" }
+    _ = run(edit crew, two_pieces(), "bo", step) catch _ { "" }
     expect crew.berth_of("ann") == before
   }
 

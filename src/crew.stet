@@ -1,4 +1,4 @@
-// Who lives in which body. Other modules reach a helm only by its player's name.
+// Who lives in which body. Other modules can edit a helm only by its player's name.
 import server/store
 import ./body { BodyId, Kind }
 import ./helm { Helm }
@@ -6,9 +6,11 @@ import ./piece { Helms }
 import ./refusal { Refusal }
 import ./sea { Sea }
 
-const longest_absence = 24h * 7
+// This is a week at the usual speed. It's in ticks so that nobody loses a body to the server's own
+// absence.
+const longest_absence = 302_400
 
-pub data Berth { player: Text, kind: Kind, helm: Helm, last_seen: Moment }
+pub data Berth { player: Text, kind: Kind, helm: Helm, last_seen: Int }
 
 data BerthIndexes { player: store.Index<Text> }
 
@@ -43,10 +45,10 @@ pub fn Crew.helms(self) -> Helms {
 }
 
 // The player leaves any body that they had, and starts with the new one's instincts.
-pub fn Crew.inhabit(edit self, player: Str, body: BodyId, kind: Kind, now: Moment) {
+pub fn Crew.inhabit(edit self, player: Str, body: BodyId, kind: Kind, tick: Int) {
   if @berths.has(Int(body)) { fail Refusal.body_taken }
   if @body_of(player) is some(former) { @berths.remove(Int(former)) }
-  @berths.insert(Int(body), Berth { player, kind, helm: helm.instincts(kind), last_seen: now })
+  @berths.insert(Int(body), Berth { player, kind, helm: helm.instincts(kind), last_seen: tick })
 }
 
 pub fn Crew.leave(edit self, player: Str) {
@@ -59,16 +61,18 @@ pub fn Crew.steer(edit self, player: Str, make_edit: fn(edit Helm, Kind) fails R
   _ = @berths.update(Int(id), berth => make_edit(edit berth.helm, berth.kind))
 }
 
-pub fn Crew.mark_seen(edit self, player: Str, now: Moment) {
+pub fn Crew.mark_seen(edit self, player: Str, tick: Int) {
   id = @body_of(player) else return
-  _ = @berths.update(Int(id), berth => { berth.last_seen = now })
+  _ = @berths.update(Int(id), berth => { berth.last_seen = tick })
 }
 
 // Ends the berths whose bodies have withered, or whose players have stayed away too long.
-pub fn Crew.release_lapsed(edit self, sea: Sea, now: Moment) {
+pub fn Crew.release_lapsed(edit self, sea: Sea) {
   living = Set.of(sea.body_ids())
   for (id, berth) in @berths.all().to_list() {
-    if not living.has(BodyId(id)) or now - berth.last_seen > longest_absence { @berths.remove(id) }
+    if not living.has(BodyId(id)) or sea.tick - berth.last_seen > longest_absence {
+      @berths.remove(id)
+    }
   }
 }
 

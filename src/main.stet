@@ -28,7 +28,7 @@ fn keep_time(tick: Duration) {
   while tasks.sleep(tick) is :woke {
     seed = Random.bytes(8).load_le64(0)
     tasks.isolated(
-      () => database.change(rules.no_caller(), (state, tx) => state.advance(seed, tx.now))
+      () => database.change(rules.no_caller(), (state, _) => state.advance(seed))
     ) catch e {
       if not tasks.is_canceled() { Log.line("a tick failed: {e}") }
     }

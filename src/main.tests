@@ -1,7 +1,8 @@
 // These tests run the real main on a simulated network, disk and clock.
 import tasks
 import server/scenarios {
-  checkpoint, power_loss, send_sigterm, set_disk_fault, start, wait, write_bytes, write_bytes_until,
+  checkpoint, move_clock, power_loss, send_sigterm, set_disk_fault, start, wait, write_bytes,
+  write_bytes_until,
 }
 
 with scenarios
@@ -216,5 +217,17 @@ test "a flood of lines is slowed down, and all of it is answered" {
     reply = write_bytes_until("a", flood, 30s, so_far => so_far.bytes().contains("Goodbye"))
     elapsed_ms = checkpoint().at - since.at
     expect reply.bytes().ends_with("ok: Goodbye.\n") and 10_000 <= elapsed_ms <= 11_000
+  })
+}
+
+test "nobody loses their body because the server was down for a month" {
+  with_server(() => {
+    _ = join("ann")
+    _ = send("ann", "inhabit 1")
+    power_loss()
+    move_clock(720h)
+    start([])
+    wait(5s)
+    expect send("reader", "chart").contains("Crew: ann at 1\n")
   })
 }

@@ -12,7 +12,7 @@ fn Scene.new() -> Scene {
     reporter: Reporter.new(),
   }
 
-  scene.crew.inhabit("ann", BodyId(4), :stinger, Moment.epoch())
+  scene.crew.inhabit("ann", BodyId(4), :stinger, 0)
   expect scene.news() == [advice(:stinger)]
   scene
 }

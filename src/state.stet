@@ -48,11 +48,11 @@ pub State is saved_state.Stored {
 pub fn State.sea(self) -> Frozen<Sea> { @seas.get(sea_key) else Frozen.of(Sea.new()) }
 
 // Runs one tick.
-pub fn State.advance(edit self, seed: u64, now: Moment) {
+pub fn State.advance(edit self, seed: u64) {
   var sea = @sea(), rng = random.new(seed)
   helms = @crew.helms()
   sea.edit_value(next => next.advance(helms, edit rng))
-  @crew.release_lapsed(sea, now)
+  @crew.release_lapsed(sea)
   @seas.put(sea_key, sea)
 }
 

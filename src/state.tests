@@ -3,8 +3,8 @@ import ./body { BodyId }
 // Ann lives in the larva's first body.
 fn with_ann() -> State {
   var state = State {}
-  state.crew.inhabit("ann", BodyId(1), :swimmer, Moment.epoch())
-  state.advance(1, Moment.epoch())
+  state.crew.inhabit("ann", BodyId(1), :swimmer, 0)
+  state.advance(1)
   state
 }
 
@@ -23,21 +23,21 @@ fn is_allowed(make_edit: fn(edit State) fails Refusal) -> Bool {
 }
 
 test "a change can't put a body in two pieces, or one player in another's place" {
-  expect is_allowed(state => state.advance(1, Moment.epoch()))
+  expect is_allowed(state => state.advance(1))
   expect not is_allowed(state => state.edit_sea(sea => sea.pieces.push(copy sea.pieces[0])))
   expect not is_allowed(state => {
     state.crew.leave("ann")
-    state.crew.inhabit("bo", BodyId(1), :swimmer, Moment.epoch())
+    state.crew.inhabit("bo", BodyId(1), :swimmer, 0)
   })
 }
 
-test "a player keeps their body for a week after they were last seen" {
+test "a player keeps their body for a week of ticks after they were last seen" {
   var state = with_ann()
-  seen = Moment.epoch() + 5h
-  state.crew.mark_seen("ann", seen)
-  state.advance(1, seen + 168h)
+  state.crew.mark_seen("ann", 500)
+  state.edit_sea(sea => { sea.tick = 500 + 302_400 - 1 })
+  state.advance(1)
   expect state.crew.body_of("ann") == BodyId(1)
-  state.advance(1, seen + 168h + 1s)
+  state.advance(1)
   expect state.crew.body_of("ann") is none
 }
 
@@ -48,6 +48,6 @@ test "a player whose body withers has none" {
     sea.pieces[0].bodies[0].starved = 29
   })
 
-  state.advance(1, Moment.epoch())
+  state.advance(1)
   expect state.crew.body_of("ann") is none
 }

@@ -125,7 +125,7 @@ fn Session.run(edit self, request: Request) -> Text {
     :login(name, key) => {
       if @name is not none { fail Refusal.signed_in }
       if not database.state().is_key_of(name, key) { fail Refusal.wrong_key }
-      database.change(rules.no_caller(), (state, tx) => state.crew.mark_seen(name, tx.now))
+      database.change(rules.no_caller(), (state, _) => state.crew.mark_seen(name, state.sea().tick))
       @name = name
       "ok: Welcome back, {name}."
     }
@@ -152,9 +152,9 @@ fn Session.run(edit self, request: Request) -> Text {
     }
     :command(command) => {
       name = @name else fail Refusal.not_signed_in
-      reply = database.change(rules.no_caller(), (state, tx) => {
+      reply = database.change(rules.no_caller(), (state, _) => {
         sea = state.sea()
-        commands.run(edit state.crew, sea, name, command, tx.now)
+        commands.run(edit state.crew, sea, name, command)
       })
 
       "ok: {reply}"
