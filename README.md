@@ -43,15 +43,15 @@ that begins with `no:` is a refusal. A chart looks like this:
 ## What's proved
 - **One step at a time.** After the stem's step, what a body holds depends only on what it and its
   two neighbors held before. Each signal moves exactly one body, and none comes in at either end.
-  The step neither makes nor loses nourishment, and a piece takes at most one step in a tick. That
-  the rest of a tick moves nothing between bodies is only tested.
+  The step neither makes nor loses nourishment, and a piece's turn has at most one step. That a tick
+  gives each piece one turn, and moves nothing else between bodies, is only tested.
 - **Specialties.** Whatever action a body is given, only a swimmer makes a stroke, only a stinger
   stings or works a tentacle, only a digester turns prey into nourishment, and only a bud grows a
   body. No action makes nourishment except from prey. That each kind can do its own work, and that
   strokes, stings, catches and births come about in no other way, is only tested.
-- **Breaks.** A bite leaves two pieces, neither empty, that hold exactly the bodies of the old one,
-  in order and unchanged. That the sea then keeps both, and that nothing passes between them, is
-  only tested.
+- **Breaks.** When a bite breaks the stem, it leaves two pieces, neither empty, that hold exactly
+  the bodies of the old one, in order and unchanged. That the sea then keeps both, and that nothing
+  passes between them, is only tested.
 
 ## What's checked as it runs
 A change isn't saved if it would put a body in two places, give a player two bodies, or put one
