@@ -62,7 +62,7 @@ Everything else. That includes orders and reflexes, that no command touches anot
 signing in, the charts and the news, players who race for a name or a body, and that confirmed
 commands survive crashes and power failures. test/play.py runs the built server with 300 players.
 `slow/full_sea.py tmp/main 7001` has bots fill the sea, which takes about a minute. With its 1,000
-bodies and 900 players, a tick took about 4 ms, and the server 22 MB.
+bodies and about as many players, a tick took 3 to 13 ms, and the server 25 MB.
 
 ## The code
 - **body**, **stem**, **helm**, **water**, **predator**, **piece** and **sea** are the simulation.

@@ -71,18 +71,17 @@ async def steer(scout):
         await asyncio.sleep(2)
 
 
+# Every bud makes another now and then, so that a break can't leave the main stem short of them.
 async def tend(bud):
     while True:
-        if (await bud.ask("bud bud 12")).startswith("no:"):
-            await bud.settle("bud")
-        await asyncio.sleep(4)
+        await asyncio.sleep(6)
+        await bud.ask("bud bud 12")
 
 
 async def play(server):
-    watcher, scout, gardener = [await Bot().join(name) for name in ["watcher", "scout", "gardener"]]
+    watcher, scout = [await Bot().join(name) for name in ["watcher", "scout"]]
     await scout.settle("stinger")
-    await gardener.settle("bud")
-    helpers = [asyncio.create_task(steer(scout)), asyncio.create_task(tend(gardener))]
+    helpers = [asyncio.create_task(steer(scout))]
 
     bots = []
 
@@ -94,6 +93,8 @@ async def play(server):
                 bots.append(spare)
                 await spare.join(f"bot{len(bots)}")
             if await spare.settle(kind):
+                if kind == "bud":
+                    helpers.append(asyncio.create_task(tend(spare)))
                 spare = None
             else:
                 await asyncio.sleep(0.2)
