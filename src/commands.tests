@@ -73,7 +73,10 @@ test "a bad order or reflex is refused for the right reason" {
     ("when bored rest", "bad_cue"),
     ("bud 0", "bad_ticks"),
     ("bud 61", "bad_ticks"),
+    ("when fed bud 5", "timed_reflex"),
     ("forget 5", "no_such_reflex"),
+    ("forget", "no_such_reflex"),
+    ("news", "bad_news"),
     ("7", "unknown_command"),
   )
   var crew = Crew.new()

@@ -40,10 +40,20 @@ test "a wrong key or a stranger's nonsense closes the connection" {
     for line in ["login ann {bo_key}", "login nobody {bo_key}", "EHLO there"] {
       reply = write_bytes(line, "{line}\njoin eve\n", 1s)
       expect reply.is_closed() and not reply.bytes().contains("ok:")
+      expect reply.bytes().ends_with("\nbye: Connect again to have another try.\n")
     }
 
     expect send("ann", "swom") == "no: That isn't a command. Try: help"
     expect send("ann", "quit") == "ok: Goodbye."
+  })
+}
+
+test "a newcomer who fumbles signing in is told how, and can try again" {
+  with_server(() => {
+    for line in ["join", "join Mary Ann"] { expect send("mary", line).contains("no: A name is") }
+
+    expect send("mary", "login mary").starts_with("no: To come back,")
+    expect send("mary", "join mary").starts_with("ok: Welcome, mary.")
   })
 }
 

@@ -36,6 +36,7 @@ pub fn parse_reflex(words: [Str]) -> Reflex fails Refusal {
     else => fail Refusal.bad_cue
   }
 
+  if words.last()?.to_int() is not none { fail Refusal.timed_reflex }
   Reflex { cue, response: parse_response(words[size..]) else fail Refusal.bad_action }
 }
 

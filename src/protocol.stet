@@ -44,10 +44,13 @@ pub fn parse(line: [u8]) -> Request fails Refusal {
     ["help", ..] => :help
     ["quit"] => :quit
     ["join", name] => :join(parse_name(name))
+    ["join", ..] => fail Refusal.bad_name
     ["login", name, key] => :login(parse_name(name), key)
+    ["login", ..] => fail Refusal.bad_login
     ["look"] => :look
     ["news", "on"] => :news(true)
     ["news", "off"] => :news(false)
+    ["news", ..] => fail Refusal.bad_news
     ["sea"] => :sea
     ["chart"] => :chart(none)
     ["chart", piece] => :chart(parse_piece(piece))
@@ -60,6 +63,7 @@ pub fn parse(line: [u8]) -> Request fails Refusal {
     ["when" | "always", ..] => :command(:learn(phrases.parse_reflex(words)))
     ["forget", "all"] => :command(:forget_all)
     ["forget", number] => :command(:forget(number.to_int() else fail Refusal.no_such_reflex))
+    ["forget", ..] => fail Refusal.no_such_reflex
     ["instincts"] => :command(:reset)
     else => :command(parse_order(words))
   }

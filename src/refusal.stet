@@ -2,6 +2,7 @@
 pub table Refusal    | message: Str {
   unknown_command    | "That isn't a command. Try: help"
   bad_name           | "A name is 1 to 16 letters and digits, and begins with a letter."
+  bad_login          | "To come back, send the line that you were given: login NAME KEY"
   name_taken         | "That name is taken. If it's yours: login NAME KEY"
   crew_full          | "There's no room for more players."
   signed_in          | "You're signed in already."
@@ -19,5 +20,7 @@ pub table Refusal    | message: Str {
   bad_signal         | "The signals are: alarm, rise, sink, spread, furl, hungry, grow, hello."
   bad_cue            | "The cues are: hungry, fed, tangled, moving, predator, prey above|below, heard SIGNAL."
   bad_ticks          | "An order lasts from 1 to 60 ticks."
+  timed_reflex       | "A reflex lasts as long as its cue, so it takes no number of ticks."
+  bad_news           | "Say which: news on, or news off"
   too_many_joins     | "Too many players have joined from your address. Try again later."
 }

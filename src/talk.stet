@@ -95,6 +95,7 @@ fn Session.respond(edit self, line: [u8]) -> Text {
         // A stranger may be guessing keys or speaking another protocol. A player just mistyped.
         @is_over = @name is none and reason is :unknown_command | :wrong_key
         "no: {reason.message}"
+          + if @is_over { "\nbye: Connect again to have another try." } else { "" }
       }
       error.Error(failure) => {
         Log.line("can't save a change: {failure}")
