@@ -29,19 +29,21 @@ data Impression {
 }
 
 // Each connection has one. If it falls behind, it skips to the present.
-pub type Reporter { last: Impression? = none }
+pub type Reporter { last: Impression? = none, is_new: Bool = true }
 
 pub fn Reporter.new() -> Reporter { Reporter {} }
 
 // Returns a line for each thing that has changed since the last call.
 pub fn Reporter.catch_up(edit self, sea: Sea, crew: Crew, player: Str) -> List<Text> {
   last = @last.take()
+  is_new = replace(edit @is_new, false)
   (id, berth) = crew.berth_of(player) else {
     if last is some(was) and sea.find(was.body) is none {
       return ["Your body has starved and withered away. You can inhabit another."]
     }
 
-    return []
+    if last is none and not is_new { return [] }
+    return ["You have no body. Try: chart, inhabit swimmer|stinger|digester|bud"]
   }
 
   place = sea.find(id) else panic("a berth ends with its body")

@@ -54,6 +54,14 @@ test "a player on either side is told of a break" {
   ]
 }
 
+test "a player who arrives with no body, or loses it, is told once how to get one" {
+  var scene = Scene.new()
+  scene.crew.leave("ann")
+  if each(false, true) { scene.reporter = Reporter.new() }
+  expect scene.news() == ["You have no body. Try: chart, inhabit swimmer|stinger|digester|bud"]
+  expect scene.tick() == []
+}
+
 test "a player is told that their body withered, but not if they only left it" {
   has_withered = each(false, true)
   var scene = Scene.new()
