@@ -1,3 +1,4 @@
+import ./body { Action }
 import ./fixtures { all_resting, always_doing, piece_of, run }
 import ./helm { Reflex }
 
@@ -158,4 +159,39 @@ test "a predator can't bite off nothing" {
   var piece = hunted("DDD", each(2, 99))
   expect finish_hunt(edit piece, Map()) is none
   expect piece.bodies.size == 3
+}
+
+// Every body is given the same reflexes, without the check that a player's go through.
+test "whatever its bodies are told, a piece can't do the work of a kind that it lacks" (
+  reflexes: List<Reflex>,
+) {
+  (lacking, letters, work) = each(
+    (Kind.swimmer, "SSDBSS", Action.swim(:down)),
+    (Kind.stinger, "WWDBWW", Action.spread),
+    (Kind.stinger, "WWDBWW", Action.sting),
+    (Kind.digester, "WSSBSW", Action.digest),
+    (Kind.bud, "WSSDSW", Action.bud(none)),
+  )
+  var piece = hunted(letters, 2)
+  told = Helm { reflexes: reflexes + always_doing(work).reflexes }
+  helms = Map.of(piece.bodies, body => (body.id, told))
+  for edit body in piece.bodies { body.prey = 3 }
+
+  for _ in 0..12 {
+    before = copy piece
+    run(edit piece, 1, helms)
+    match lacking {
+      :swimmer => expect piece.depth == 50 and piece.momentum == 0
+      :stinger => {
+        expect piece.predator?.stings == 0 and piece.bodies.all(body => body.catches == 0)
+      }
+      :digester => {
+        expect piece.bodies.sum(body => body.food) < before.bodies.sum(body => body.food)
+      }
+      :bud => expect piece.bodies.size == letters.size
+    }
+
+    // A bud may just have made one.
+    if lacking is not :bud and piece.bodies.any(body => body.kind == lacking) { return }
+  }
 }
