@@ -60,7 +60,8 @@ player in another's place.
 ## What's only tested
 Everything else. That includes orders and reflexes, that no command touches another player's body,
 signing in, the charts and the news, players who race for a name or a body, and that confirmed
-commands survive crashes and power failures. test/play.py runs the built server with 300 players.
+commands survive crashes and power failures. test/play.py runs the built server with 300 players,
+and test/full_roster.py takes all of its 100,000 names.
 `slow/full_sea.py tmp/main 7001` has bots fill the sea, which takes about a minute. With its 1,000
 bodies and about as many players, a tick took 3 to 13 ms, and the server 25 MB.
 
