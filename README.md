@@ -22,8 +22,8 @@ Connect with any line-by-line client, such as `nc 127.0.0.1 7000`, and try:
     chart
 
 `join` gives you a key to come back with. `help` lists the commands, and `help rules` explains
-fishing, swimming, predators and growth. A line that begins with `~` is news from your body, and one
-that begins with `no:` is a refusal. A chart looks like this:
+fishing, swimming, predators and growth. A line that begins with `~` is news from your body, one that
+begins with `no:` is a refusal, and `bye:` ends the connection. A chart looks like this:
 
     Piece 1: 8 bodies at 500 m.
 
@@ -50,8 +50,8 @@ that begins with `no:` is a refusal. A chart looks like this:
   body. No action makes nourishment except from prey. That each kind can do its own work, and that
   strokes, stings, catches and births come about in no other way, is only tested.
 - **Breaks.** When a bite breaks the stem, it leaves two pieces, neither empty, that hold exactly
-  the bodies of the old one, in order and unchanged. That the sea then keeps both, and that nothing
-  passes between them, is only tested.
+  the bodies of the old one, in order and unchanged. When and where a bite breaks it, that the sea
+  then keeps both, and that nothing passes between them, is only tested.
 
 ## What's checked as it runs
 A change isn't saved if it would put a body in two places, give a player two bodies, or put one
