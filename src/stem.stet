@@ -26,6 +26,15 @@ pub fn pass_along(stem: [Body]) -> List<Body> {
   // No nourishment is made or lost.
   claim result.sum(body => body.food) == stem.sum(body => body.food)
 
+  // Whatever one body gives, its neighbor gets.
+  claim is_one_step(stem, result)
+
+  // No prey is made, and none is lost but at the head or at a body that's full.
+  claim result.sum(body => body.prey) <= stem.sum(body => body.prey) - prey_across(stem, 0)
+  claim if every body in result { body.prey < max_prey } {
+    result.sum(body => body.prey) == stem.sum(body => body.prey) - prey_across(stem, 0)
+  }
+
   // What arrived in this step isn't passed on: a body gets at most what its neighbors began with.
   claim every i in 0..stem.size {
     result[i].food <= food_at(stem, i - 1) + stem[i].food + food_at(stem, i + 1)
@@ -43,10 +52,51 @@ pub fn pass_along(stem: [Body]) -> List<Body> {
       == stem[..at].sum(each => each.food)
         + if 0 < at < stem.size { flow(stem[at].food, stem[at - 1].food) } else { 0 }
 
+    invariant next.sum(each => each.prey) + prey_across(stem, 0)
+      <= stem[..at].sum(each => each.prey) + prey_across(stem, at)
+
+    invariant if every each in next { each.prey < max_prey } {
+      next.sum(each => each.prey) + prey_across(stem, 0)
+        == stem[..at].sum(each => each.prey) + prey_across(stem, at)
+    }
+
     next.push(receive(stem.get(at - 1), body, stem.get(at + 1)))
   }
 
   next
+}
+
+// The step as a ledger of what crosses each link. Link `i` is just ahead of body `i`, and one
+// amount is both taken from the body on one side of it and given to the body on the other. This
+// shares no function or number with `receive`, so that a slip there can't change both.
+pub spec fn is_one_step(was: [Body], now: [Body]) -> Bool {
+  now.size == was.size and every i in 0..was.size {
+    now[i].food == was[i].food + food_across(was, i) - food_across(was, i + 1)
+      and now[i].prey == min(was[i].prey - prey_across(was, i) + prey_across(was, i + 1), 9)
+      and (if i > 0 { now[i].tailward == was[i - 1].tailward } else { now[i].tailward.size == 0 })
+      and (if i + 1 < was.size {
+        now[i].headward == was[i + 1].headward
+      } else {
+        now[i].headward.size == 0
+      })
+      and unladen(now[i]) == unladen(was[i])
+  }
+}
+
+// The nourishment that crosses a link toward the tail, or if it's negative, toward the head.
+spec fn food_across(stem: [Body], link: Int) -> Int {
+  if 0 < link < stem.size { (stem[link - 1].food - stem[link].food) / 3 } else { 0 }
+}
+
+// The prey that crosses a link toward the head. At link 0, it falls into the water.
+spec fn prey_across(stem: [Body], link: Int) -> Int {
+  if not 0 <= link < stem.size { return 0 }
+  if stem[link].kind is :digester { max(stem[link].prey - 4, 0) } else { stem[link].prey }
+}
+
+// All of a body that the stem doesn't carry.
+spec fn unladen(body: Body) -> Body {
+  Body { ..body, food: 0, prey: 0, headward: [], tailward: [] }
 }
 
 spec fn food_at(stem: [Body], at: Int) -> Int {

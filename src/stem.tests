@@ -34,3 +34,10 @@ test "prey is handed toward the head, and stops at a digester that has room" {
     expect stem.map(body => body.prey) == expected
   }
 }
+
+test "prey that a body has no room for falls, and so does prey that passes the head" {
+  var stem = stem_of([:stinger, :digester, :stinger])
+  for at, prey in [2, 4, 9] { stem[at].prey = prey }
+
+  expect pass_along(stem).map(body => body.prey) == [0, 9, 0]
+}
