@@ -31,5 +31,5 @@ pub fn all_resting(piece: Piece) -> Helms {
 // Advances a piece from tick 0, with the same luck every time.
 pub fn run(edit piece: Piece, ticks: Int, helms: Helms = Map(), room: Int = 100) {
   var nursery = Nursery { next_id: 1000, room }, rng = random.new(1)
-  for tick in 0..ticks { piece.advance(tick, helms, edit nursery, edit rng) }
+  for tick in 0..ticks { _ = piece.advance(tick, helms, edit nursery, edit rng) }
 }

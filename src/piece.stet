@@ -2,9 +2,10 @@
 // can pass between two of them.
 import random
 import ./body { Body, BodyId, Effect, Kind }
-import ./helm { Helm, Senses }
+import ./helm { Decision, Helm, Senses }
 import ./predator { Predator }
 import ./stem
+import ./turn { Turn }
 import ./water { Depth }
 
 const stroke_force = 3
@@ -39,25 +40,32 @@ pub data Piece {
   abandoned_for: Size = 0,  // in ticks
 }
 
+// Gives the piece its turn. The result is only for proofs.
 pub fn Piece.advance(
   edit self,
   tick: Int,
   helms: Helms,
   edit nursery: Nursery,
   edit rng: random.Rng,
-) {
+) -> ProofOnly<Turn> {
   // Only pass_along moves anything between bodies, so a tick mustn't call it twice.
   claim stem.pass_along.calls.size <= 1
+
+  claim turn.is_turn(old self, tick, helms, result) and @bodies == result.survivors()
 
   effects = @work(tick, helms, nursery.room > 0)
   @fish(tick, edit rng)
   @swim(effects)
   @sting(effects)
-  @grow(effects, edit nursery)
+  spec worked = @bodies
+  origins = @grow(effects, edit nursery)
+  spec grown = @bodies
   @bodies = stem.pass_along(@bodies)
+  spec stepped = @bodies
 
   // The stem closes up last, or something could cross a withered body's place in one step.
   @bodies.retain(body => not body.is_withered())
+  proof_only(Turn { worked, grown, origins, stepped })
 }
 
 pub fn Piece.senses(self, at: Size, tick: Int) -> Senses {
@@ -74,15 +82,26 @@ pub fn Piece.senses(self, at: Size, tick: Int) -> Senses {
 
 // Each body acts on what it holds itself. Returns an effect for each.
 fn Piece.work(edit self, tick: Int, helms: Helms, can_grow: Bool) -> List<Effect> {
+  claim result.size == @bodies.size and @bodies.size == old @bodies.size
+  claim every i in 0..@bodies.size {
+    turn.is_own_work((old @bodies)[i], turn.started(old self, i, tick, helms), @bodies[i])
+      and @bodies[i].catches == (old @bodies)[i].catches
+      and turn.is_own_effect(@bodies[i].kind, result[i])
+  }
+
   var effects = List<Effect>()
   for at in 0..@bodies.size {
-    senses = @senses(at, tick)
-    edit body = @bodies[at]
-    decision = match helms.get(body.id) {
-      some(crewed) => crewed.decide(body, senses, tick)
-      none => helm.instincts(body.kind).decide(body, senses, tick)
+    invariant effects.size == at and @bodies.size == old @bodies.size
+    invariant every i in at..@bodies.size { @bodies[i] == (old @bodies)[i] }
+    invariant every i in 0..at {
+      turn.is_own_work((old @bodies)[i], turn.started(old self, i, tick, helms), @bodies[i])
+        and @bodies[i].catches == (old @bodies)[i].catches
+        and turn.is_own_effect(@bodies[i].kind, effects[i])
     }
 
+    senses = @senses(at, tick)
+    edit body = @bodies[at]
+    decision = decide(body, senses, tick, helms)
     is_futile = decision.action is :bud(_) and not can_grow
     effects.push(body.perform(if is_futile { :rest } else { decision.action }))
     if decision.signal is some(signal) { body.send(signal) }
@@ -90,6 +109,14 @@ fn Piece.work(edit self, tick: Int, helms: Helms, can_grow: Bool) -> List<Effect
   }
 
   effects
+}
+
+// A body is steered by its player's helm, or if it has no player, by instinct.
+pub fn decide(body: Body, senses: Senses, tick: Int, helms: Helms) -> Decision {
+  match helms.get(body.id) {
+    some(crewed) => crewed.decide(body, senses, tick)
+    none => helm.instincts(body.kind).decide(body, senses, tick)
+  }
 }
 
 // ## Fishing
@@ -104,6 +131,15 @@ pub fn Piece.around(self, at: Size, reach: Size) -> [Body] {
 }
 
 fn Piece.fish(edit self, tick: Int, edit rng: random.Rng) {
+  claim @bodies.size == old @bodies.size
+  claim every i, was in old @bodies {
+    @bodies[i] == was
+      or (was.tentacle is :spread
+        and was.prey < 9
+        and @bodies[i] == Body { ..was, prey: was.prey + 1, catches: @bodies[i].catches }
+        and @bodies[i].catches == was.catches + 1)
+  }
+
   richness = water.richness(@depth, tick)
   for at in 0..@bodies.size {
     if rng.below(100) < richness * @curtain(at) { @bodies[at].touch_prey() }
@@ -123,6 +159,12 @@ pub fn Piece.weight(self) -> Int {
 
 // Strokes add up from tick to tick, and those in opposite directions cancel out.
 fn Piece.swim(edit self, effects: [Effect]) {
+  claim @bodies.size == old @bodies.size
+  claim every i, was in old @bodies {
+    @bodies[i] == was
+      or (was.tentacle is :spread and @bodies[i] == Body { ..was, tentacle: @bodies[i].tentacle })
+  }
+
   strokes = effects.count(effect => effect is :stroke(:down))
     - effects.count(effect => effect is :stroke(:up))
   @momentum = if strokes == 0 { @momentum * 3 / 4 } else { @momentum + strokes * stroke_force }
@@ -139,10 +181,23 @@ fn Piece.swim(edit self, effects: [Effect]) {
 // ## Growing
 
 // A new body starts empty, and is fed by its neighbors like any other.
-fn Piece.grow(edit self, effects: [Effect], edit nursery: Nursery) {
+fn Piece.grow(edit self, effects: [Effect], edit nursery: Nursery) -> ProofOnly<List<Int>> {
+  proved require effects.size == @bodies.size
+  proved require every i, effect in effects { turn.is_own_effect(@bodies[i].kind, effect) }
+  claim turn.is_growth(old @bodies, result, @bodies)
+
+  spec var origins = range_list(0, effects.size)
   for at, effect in reverse effects {
-    if effect is :birth(kind) and nursery.room > 0 { @bodies.insert(at + 1, nursery.hatch(kind)) }
+    invariant turn.is_growth(old @bodies, origins, @bodies) and at <= origins.size
+    invariant every j in 0..min(at + 1, effects.size) { j < origins.size and origins[j] == j }
+
+    if effect is :birth(kind) and nursery.room > 0 {
+      @bodies.insert(at + 1, nursery.hatch(kind))
+      spec origins = origins[..at + 1] + [at] + origins[at + 1..]
+    }
   }
+
+  proof_only(origins)
 }
 
 // ## Predators

@@ -123,7 +123,7 @@ fn hunted(letters: Str, target: Int) -> Piece {
 fn finish_hunt(edit piece: Piece, helms: Helms) -> Piece? {
   var nursery = Nursery { next_id: 1000, room: 0 }, rng = random.new(1)
   for tick in 0..20 {
-    piece.advance(tick, helms, edit nursery, edit rng)
+    _ = piece.advance(tick, helms, edit nursery, edit rng)
     rest = piece.face_predator(tick, PieceId(2), edit rng)
     if piece.predator is none { return rest }
   }

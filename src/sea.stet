@@ -79,7 +79,7 @@ fn can_grow(piece: Piece) -> Bool {
 pub fn Sea.advance(edit self, helms: Helms, edit rng: random.Rng) {
   var nursery = @nursery(), broken_off = List<Piece>()
   for edit piece in @pieces {
-    piece.advance(@tick, helms, edit nursery, edit rng)
+    _ = piece.advance(@tick, helms, edit nursery, edit rng)
     if piece.face_predator(@tick, PieceId(@next_piece_id), edit rng) is some(rest) {
       broken_off.push(rest)
       @next_piece_id += 1

@@ -1,0 +1,87 @@
+// What a piece's turn may do, for claims to use. None of this runs.
+import ./body { Body, Effect, Kind, Signal }
+import ./piece { Helms, Piece }
+import ./stem
+
+// The stages that a stem goes through in one turn.
+pub spec data Turn {
+  worked: List<Body>,   // the old bodies, once each has done its own work
+  grown: List<Body>,    // those, with any newborns among them
+  origins: List<Int>,   // for each of the grown, its old place, or a newborn's bud's
+  stepped: List<Body>,  // the grown, after the stem's step
+}
+
+// In a turn, each body works by itself, buds give birth, and the stem takes exactly one step.
+pub spec fn is_turn(was: Piece, tick: Int, helms: Helms, turn: Turn) -> Bool {
+  turn.worked.size == was.bodies.size
+    and (every i in 0..was.bodies.size {
+      is_own_work(was.bodies[i], started(was, i, tick, helms), turn.worked[i])
+    })
+    and is_growth(turn.worked, turn.origins, turn.grown)
+    and stem.is_one_step(turn.grown, turn.stepped)
+}
+
+// The bodies that a turn ends with. Only those that have starved for thirty ticks are gone.
+pub spec fn Turn.survivors(self) -> [Body] { @stepped.filter(body => body.starved < 30) }
+
+// The signal that a body starts, going only by its own helm and what it held and sensed before.
+pub fn started(was: Piece, at: Size, tick: Int, helms: Helms) -> Signal? {
+  piece.decide(was.bodies[at], was.senses(at, tick), tick, helms).signal
+}
+
+// As a body works, it gets nothing from any other body, and does only what its kind can.
+pub spec fn is_own_work(was: Body, sent: Signal?, now: Body) -> Bool {
+  caught = now.catches - was.catches
+  digested = was.prey + caught - now.prey
+  spent = was.food + 100 * digested - now.food
+  now.id == was.id
+    and now.kind == was.kind
+    and now.headward == with_signal(was.headward, sent)
+    and now.tailward == with_signal(was.tailward, sent)
+    and 0 <= spent <= 32
+    and (now.starved == 0 or (now.starved == was.starved + 1 and now.food < 2))
+    and (digested == 0 or (digested == 1 and was.kind is :digester))
+    and (caught == 0 or (caught == 1 and has_tentacle(was)))
+    and (now.tentacle is :furled or has_tentacle(was))
+    and (was.kind is :bud or (now.growth == was.growth and now.births == was.births))
+}
+
+pub spec fn is_own_effect(kind: Kind, effect: Effect) -> Bool {
+  match effect {
+    :nothing => true
+    :stroke(_) => kind is :swimmer
+    :sting => kind is :stinger
+    :birth(_) => kind is :bud
+  }
+}
+
+// In a sound sea, this is true only of a stinger.
+spec fn has_tentacle(body: Body) -> Bool { body.kind is :stinger or body.tentacle is not :furled }
+
+pub spec fn with_signal(signals: [Signal], sent: Signal?) -> [Signal] {
+  if sent is some(signal) and not signals.has(signal) { signals + [signal] } else { signals }
+}
+
+// Every body is kept, unchanged and in order. Right behind a bud there may be one new, empty body.
+pub spec fn is_growth(was: [Body], origins: [Int], now: [Body]) -> Bool {
+  origins.size == now.size
+    and (if now.size == 0 {
+      was.size == 0
+    } else {
+      origins[0] == 0 and origins[now.size - 1] == was.size - 1
+    })
+    and (every j in 0..now.size { 0 <= origins[j] < was.size })
+    and every j in 0..now.size {
+      if is_newborn(origins, j) {
+        was[origins[j]].kind is :bud
+          and not is_newborn(origins, j - 1)
+          and now[j] == Body { id: now[j].id, kind: now[j].kind }
+      } else {
+        now[j] == was[origins[j]] and (j == 0 or origins[j] == origins[j - 1] + 1)
+      }
+    }
+}
+
+pub spec fn is_newborn(origins: [Int], at: Int) -> Bool {
+  0 < at < origins.size and origins[at] == origins[at - 1]
+}
