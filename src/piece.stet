@@ -52,8 +52,10 @@ pub fn Piece.advance(
   claim stem.pass_along.calls.size <= 1
 
   claim turn.is_turn(old self, tick, helms, result) and @bodies == result.survivors()
+  claim turn.is_by_specialists(old self, self)
 
   effects = @work(tick, helms, nursery.room > 0)
+  proof turn.only_specialists_count(old @bodies, effects)
   @fish(tick, edit rng)
   @swim(effects)
   @sting(effects)
@@ -159,6 +161,8 @@ pub fn Piece.weight(self) -> Int {
 
 // Strokes add up from tick to tick, and those in opposite directions cancel out.
 fn Piece.swim(edit self, effects: [Effect]) {
+  spec most_momentum = (old @momentum).abs() + 3 * effects.count(effect => effect is :stroke(_))
+  claim @momentum.abs() <= most_momentum and (@depth - old @depth).abs() <= min(most_momentum, 1)
   claim @bodies.size == old @bodies.size
   claim every i, was in old @bodies {
     @bodies[i] == was
@@ -204,12 +208,22 @@ fn Piece.grow(edit self, effects: [Effect], edit nursery: Nursery) -> ProofOnly<
 
 // Returns the predator, if it's close enough to this body to be sensed and stung.
 pub fn Piece.predator_near(self, at: Size) -> Predator? {
+  claim (result is not none)
+    == (@predator is some(hunter)
+      and any i, body in @bodies { body.id == hunter.target and (i - at).abs() <= 3 })
+
   hunter = try @predator
   if @around(at, predator.reach).any(body => body.id == hunter.target) { hunter } else { none }
 }
 
 fn Piece.sting(edit self, effects: [Effect]) {
+  claim (@predator?.stings else 0)
+    <= ((old @predator)?.stings else 0) + effects.count(effect => effect is :sting)
+
   for at, effect in effects {
+    invariant (@predator?.stings else 0)
+      <= ((old @predator)?.stings else 0) + effects[..at].count(each => each is :sting)
+
     if effect is :sting and @predator_near(at) is not none and edit @predator is some(hunter) {
       hunter.stings += 1
     }

@@ -21,6 +21,17 @@ pub spec fn is_turn(was: Piece, tick: Int, helms: Helms, turn: Turn) -> Bool {
     and stem.is_one_step(turn.grown, turn.stepped)
 }
 
+// A piece gains momentum only by a stroke from each swimmer, moves only by momentum, and its
+// predator gets at most one sting from each stinger.
+pub spec fn is_by_specialists(was: Piece, now: Piece) -> Bool {
+  most_momentum = was.momentum.abs() + 3 * count_of(was, :swimmer)
+  now.momentum.abs() <= most_momentum
+    and (now.depth - was.depth).abs() <= min(most_momentum, 1)
+    and (now.predator?.stings else 0) <= (was.predator?.stings else 0) + count_of(was, :stinger)
+}
+
+spec fn count_of(piece: Piece, kind: Kind) -> Int { piece.bodies.count(body => body.kind == kind) }
+
 // The bodies that a turn ends with. Only those that have starved for thirty ticks are gone.
 pub spec fn Turn.survivors(self) -> [Body] { @stepped.filter(body => body.starved < 30) }
 
@@ -40,7 +51,7 @@ pub spec fn is_own_work(was: Body, sent: Signal?, now: Body) -> Bool {
     and now.tailward == with_signal(was.tailward, sent)
     and 0 <= spent <= 32
     and (now.starved == 0 or (now.starved == was.starved + 1 and now.food < 2))
-    and (digested == 0 or (digested == 1 and was.kind is :digester))
+    and (digested == 0 or (digested == 1 and was.kind is :digester and was.prey > 0))
     and (caught == 0 or (caught == 1 and has_tentacle(was)))
     and (now.tentacle is :furled or has_tentacle(was))
     and (was.kind is :bud or (now.growth == was.growth and now.births == was.births))
@@ -52,6 +63,17 @@ pub spec fn is_own_effect(kind: Kind, effect: Effect) -> Bool {
     :stroke(_) => kind is :swimmer
     :sting => kind is :stinger
     :birth(_) => kind is :bud
+  }
+}
+
+pub proof fn only_specialists_count(stem: [Body], effects: [Effect]) {
+  require effects.size == stem.size
+  require every i, effect in effects { is_own_effect(stem[i].kind, effect) }
+  claim effects.count(effect => effect is :stroke(_)) <= stem.count(body => body.kind == :swimmer)
+  claim effects.count(effect => effect is :sting) <= stem.count(body => body.kind == :stinger)
+
+  if stem.size > 0 {
+    only_specialists_count(stem[..stem.size - 1], effects[..stem.size - 1])
   }
 }
 
@@ -84,4 +106,42 @@ pub spec fn is_growth(was: [Body], origins: [Int], now: [Body]) -> Bool {
 
 pub spec fn is_newborn(origins: [Int], at: Int) -> Bool {
   0 < at < origins.size and origins[at] == origins[at - 1]
+}
+
+// The harm that a turn must never do, told in the places that the bodies had before it, so that a
+// birth or a death can't hide a jump. A newborn is between its bud and the body that was behind it.
+pub proof fn nothing_skips_a_body(was: Piece, tick: Int, helms: Helms, turn: Turn, j: Size) {
+  require is_turn(was, tick, helms, turn) and j < turn.stepped.size
+
+  spec now = turn.stepped[j]
+  spec at = turn.origins[j]
+  spec ahead = if is_newborn(turn.origins, j) { at } else { at - 1 }
+  claim is_newborn(turn.origins, j) or now.id == was.bodies[at].id
+
+  // A body hears only what its old neighbors were passing its way, or started themselves.
+  claim every signal in now.tailward {
+    ahead >= 0
+      and (was.bodies[ahead].tailward.has(signal) or started(was, ahead, tick, helms) == signal)
+  }
+
+  claim every signal in now.headward {
+    at + 1 < was.bodies.size
+      and (was.bodies[at + 1].headward.has(signal) or started(was, at + 1, tick, helms) == signal)
+  }
+
+  // It holds no more than it and they had, or could digest or catch.
+  claim now.food
+    <= most_food(was.bodies, at - 1) + most_food(was.bodies, at) + most_food(was.bodies, at + 1)
+
+  claim now.prey <= most_prey(was.bodies, at) + most_prey(was.bodies, at + 1)
+}
+
+spec fn most_food(stem: [Body], at: Int) -> Int {
+  body = stem.get(at) else return 0
+  body.food + if body.kind is :digester and body.prey > 0 { 100 } else { 0 }
+}
+
+spec fn most_prey(stem: [Body], at: Int) -> Int {
+  body = stem.get(at) else return 0
+  body.prey + if has_tentacle(body) { 1 } else { 0 }
 }
