@@ -53,6 +53,9 @@ pub fn Piece.advance(
 
   claim turn.is_turn(old self, tick, helms, result) and @bodies == result.survivors()
   claim turn.is_by_specialists(old self, self)
+  claim @predator?.target == (old @predator)?.target
+    and @predator?.bites_in == (old @predator)?.bites_in
+  claim nursery.next_id >= old nursery.next_id
 
   effects = @work(tick, helms, nursery.room > 0)
   proof turn.only_specialists_count(old @bodies, effects)

@@ -2,6 +2,7 @@
 import random
 import ./body { Body, BodyId, Kind }
 import ./piece { Helms, Nursery, Piece, PieceId }
+import ./tick { Fate }
 import ./water
 
 pub const max_bodies = 1000
@@ -77,10 +78,49 @@ fn can_grow(piece: Piece) -> Bool {
 }
 
 pub fn Sea.advance(edit self, helms: Helms, edit rng: random.Rng) {
+  claim any fates: List<Fate> { tick.is_tick(old self, helms, fates, self) }
+
+  fates = @take_turns(helms, edit rng)
+  @tick += 1
+  @lose_strays(helms)
+  @hatch_if_barren()
+  for piece in @pieces { @record = max(@record, piece.bodies.size) }
+
+  prove tick.is_tick(old self, helms, fates, self)
+}
+
+// What's broken off joins the sea last, so that it doesn't get a second turn.
+fn Sea.take_turns(edit self, helms: Helms, edit rng: random.Rng) -> ProofOnly<List<Fate>> {
+  claim result.size == old @pieces.size and @next_body_id >= old @next_body_id
+  claim every i, fate in result { tick.is_fate((old @pieces)[i], @tick, helms, fate) }
+  claim every piece in @pieces {
+    any fate in result { piece == fate.head or fate.tail == piece }
+  }
+
+  claim every fate in result {
+    @pieces.has(fate.head) and (if fate.tail is some(tail) { @pieces.has(tail) })
+  }
+
   var nursery = @nursery(), broken_off = List<Piece>()
-  for edit piece in @pieces {
-    _ = piece.advance(@tick, helms, edit nursery, edit rng)
-    if piece.face_predator(@tick, PieceId(@next_piece_id), edit rng) is some(rest) {
+  spec var fates: List<Fate> = []
+  for at, edit piece in @pieces {
+    invariant fates.size == at and nursery.next_id >= old @next_body_id
+    invariant every i, fate in fates {
+      tick.is_fate((old @pieces)[i], @tick, helms, fate) and @pieces[i] == fate.head
+    }
+
+    invariant every tail in broken_off {
+      any fate in fates { fate.tail == tail }
+    }
+
+    invariant every fate in fates {
+      if fate.tail is some(tail) { broken_off.has(tail) }
+    }
+
+    turn = piece.advance(@tick, helms, edit nursery, edit rng)
+    tail = piece.face_predator(@tick, PieceId(@next_piece_id), edit rng)
+    spec fates = fates + [Fate { turn, head: piece, tail }]
+    if tail is some(rest) {
       broken_off.push(rest)
       @next_piece_id += 1
     }
@@ -88,10 +128,7 @@ pub fn Sea.advance(edit self, helms: Helms, edit rng: random.Rng) {
 
   @pieces.append(broken_off)
   @next_body_id = nursery.next_id
-  @tick += 1
-  @lose_strays(helms)
-  @hatch_if_barren()
-  for piece in @pieces { @record = max(@record, piece.bodies.size) }
+  proof_only(fates)
 }
 
 fn Sea.nursery(self) -> Nursery {
@@ -100,6 +137,12 @@ fn Sea.nursery(self) -> Nursery {
 
 // Pieces that nobody lives in drift off, or they'd take the room that the main stem grows into.
 fn Sea.lose_strays(edit self, helms: Helms) {
+  claim every piece in @pieces {
+    any was in old @pieces { tick.is_same(piece, was) }
+  }
+
+  claim every was in old @pieces { tick.is_among(@pieces, was) or tick.may_go(was, helms) }
+
   main_id = @main_stem()?.id
   for edit piece in @pieces {
     is_wanted = piece.id == main_id or piece.bodies.any(body => helms.has(body.id))
@@ -111,6 +154,9 @@ fn Sea.lose_strays(edit self, helms: Helms) {
 
 // If nothing in the sea can grow any more, the game starts again from a larva.
 fn Sea.hatch_if_barren(edit self) {
+  claim (old @pieces).is_prefix_of(@pieces)
+  claim every piece in @pieces[old @pieces.size..] { tick.is_larva(piece, old self) }
+
   var nursery = @nursery()
   if @pieces.any(can_grow) or nursery.room < larva.size { return }
 

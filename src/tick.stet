@@ -1,0 +1,67 @@
+// What a tick of the whole sea may do, for claims to use. None of this runs.
+import ./body { Body }
+import ./piece { Helms, Piece }
+import ./sea { Sea }
+import ./turn { Turn }
+
+// What became of one piece: its turn, and then its two ends if it was bitten, or else just `head`.
+pub spec data Fate { turn: Turn, head: Piece, tail: Piece? }
+
+// Each piece has one turn, by itself. All that's in the sea afterward comes from one such turn or
+// is a new larva, and all that comes from a turn is still there, unless it has drifted off.
+pub spec fn is_tick(was: Sea, helms: Helms, fates: [Fate], now: Sea) -> Bool {
+  now.tick == was.tick + 1
+    and fates.size == was.pieces.size
+    and (every i, fate in fates { is_fate(was.pieces[i], was.tick, helms, fate) })
+    and (every piece in now.pieces { is_larva(piece, was) or is_left_by(fates, piece) })
+    and every fate in fates {
+      (is_among(now.pieces, fate.head) or may_go(fate.head, helms))
+        and (if fate.tail is some(tail) { is_among(now.pieces, tail) })
+    }
+}
+
+// The bite comes after the stem's step, so in the tick of a break too, the two ends hold just what
+// their bodies held on the whole stem. A stem breaks only behind the body that a predator circled.
+pub spec fn is_fate(was: Piece, tick: Int, helms: Helms, fate: Fate) -> Bool {
+  turn.is_turn(was, tick, helms, fate.turn)
+    and turn.is_by_specialists(was, fate.head)
+    and fate.head.id == was.id
+    and fate.head.abandoned_for == was.abandoned_for
+    and match fate.tail {
+      none => fate.head.bodies == fate.turn.survivors()
+      some(tail) => fate.head.bodies + tail.bodies == fate.turn.survivors()
+        and tail.bodies.size > 0
+        and was.predator is some(hunter)
+        and hunter.bites_in <= 1
+        and fate.head.bodies.last()?.id == hunter.target
+        and tail
+          == Piece { id: tail.id, bodies: tail.bodies, depth: fate.head.depth, broke_at: tick }
+    }
+}
+
+pub spec fn is_left_by(fates: [Fate], piece: Piece) -> Bool {
+  any fate in fates {
+    is_same(piece, fate.head) or (fate.tail is some(tail) and is_same(piece, tail))
+  }
+}
+
+pub spec fn is_among(pieces: [Piece], piece: Piece) -> Bool {
+  any other in pieces { is_same(other, piece) }
+}
+
+pub spec fn is_same(one: Piece, other: Piece) -> Bool {
+  one == Piece { ..other, abandoned_for: one.abandoned_for }
+}
+
+// A piece may go if all of it has withered, or on its 150th tick with no player.
+pub spec fn may_go(piece: Piece, helms: Helms) -> Bool {
+  piece.bodies.size == 0
+    or (piece.abandoned_for >= 149 and every body in piece.bodies { not helms.has(body.id) })
+}
+
+// A larva's bodies are all new, and carry nothing from the old sea.
+pub spec fn is_larva(piece: Piece, was: Sea) -> Bool {
+  every body in piece.bodies {
+    Int(body.id) >= was.next_body_id and body == Body { id: body.id, kind: body.kind, food: 800 }
+  }
+}
