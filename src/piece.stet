@@ -55,7 +55,7 @@ pub fn Piece.advance(
   claim turn.is_by_specialists(old self, self)
   claim @predator?.target == (old @predator)?.target
     and @predator?.bites_in == (old @predator)?.bites_in
-  claim nursery.next_id >= old nursery.next_id
+  claim turn.adds_only(old @bodies, old nursery.next_id, nursery.next_id, @bodies)
 
   effects = @work(tick, helms, nursery.room > 0)
   proof turn.only_specialists_count(old @bodies, effects)
@@ -67,6 +67,8 @@ pub fn Piece.advance(
   spec grown = @bodies
   @bodies = stem.pass_along(@bodies)
   spec stepped = @bodies
+  proof turn.same_ids(old @bodies, worked)
+  proof turn.same_ids(grown, stepped)
 
   // The stem closes up last, or something could cross a withered body's place in one step.
   @bodies.retain(body => not body.is_withered())
@@ -192,9 +194,11 @@ fn Piece.grow(edit self, effects: [Effect], edit nursery: Nursery) -> ProofOnly<
   proved require effects.size == @bodies.size
   proved require every i, effect in effects { turn.is_own_effect(@bodies[i].kind, effect) }
   claim turn.is_growth(old @bodies, result, @bodies)
+  claim turn.adds_only(old @bodies, old nursery.next_id, nursery.next_id, @bodies)
 
   spec var origins = range_list(0, effects.size)
   for at, effect in reverse effects {
+    invariant turn.adds_only(old @bodies, old nursery.next_id, nursery.next_id, @bodies)
     invariant turn.is_growth(old @bodies, origins, @bodies) and at <= origins.size
     invariant every j in 0..min(at + 1, effects.size) { j < origins.size and origins[j] == j }
 

@@ -3,6 +3,7 @@ import random
 import ./body { Body, BodyId, Kind }
 import ./piece { Helms, Nursery, Piece, PieceId }
 import ./tick { Fate }
+import ./turn { one_if }
 import ./water
 
 pub const max_bodies = 1000
@@ -40,6 +41,8 @@ pub data Place { piece: read Piece, at: Size }
 pub fn Place.body(self) -> read Body { @piece.bodies[@at] }
 
 pub fn Sea.new() -> Sea {
+  claim tick.is_sound(result)
+
   var sea = Sea {}
   sea.hatch_if_barren()
   sea.record = larva.size
@@ -79,6 +82,7 @@ fn can_grow(piece: Piece) -> Bool {
 
 pub fn Sea.advance(edit self, helms: Helms, edit rng: random.Rng) {
   claim any fates: List<Fate> { tick.is_tick(old self, helms, fates, self) }
+  claim if tick.is_sound(old self) { tick.is_sound(self) }
 
   fates = @take_turns(helms, edit rng)
   @tick += 1
@@ -86,11 +90,12 @@ pub fn Sea.advance(edit self, helms: Helms, edit rng: random.Rng) {
   @hatch_if_barren()
   for piece in @pieces { @record = max(@record, piece.bodies.size) }
 
-  prove tick.is_tick(old self, helms, fates, self)
+  proof tick.tentacles_stay_proper(old self, helms, fates, self)
 }
 
 // What's broken off joins the sea last, so that it doesn't get a second turn.
 fn Sea.take_turns(edit self, helms: Helms, edit rng: random.Rng) -> ProofOnly<List<Fate>> {
+  claim if tick.has_unique_ids(old self) { tick.has_unique_ids(self) }
   claim result.size == old @pieces.size and @next_body_id >= old @next_body_id
   claim every i, fate in result { tick.is_fate((old @pieces)[i], @tick, helms, fate) }
   claim every piece in @pieces {
@@ -104,6 +109,18 @@ fn Sea.take_turns(edit self, helms: Helms, edit rng: random.Rng) -> ProofOnly<Li
   var nursery = @nursery(), broken_off = List<Piece>()
   spec var fates: List<Fate> = []
   for at, edit piece in @pieces {
+    invariant @next_piece_id >= old @next_piece_id
+    invariant every id: BodyId {
+      tick.places_of(id, @pieces) + tick.places_of(id, broken_off)
+        <= tick.places_of(id, old @pieces) + one_if(old @next_body_id <= Int(id) < nursery.next_id)
+    }
+
+    invariant every id: PieceId {
+      tick.pieces_with(id, @pieces) + tick.pieces_with(id, broken_off)
+        <= tick.pieces_with(id, old @pieces)
+          + one_if(old @next_piece_id <= Int(id) < @next_piece_id)
+    }
+
     invariant fates.size == at and nursery.next_id >= old @next_body_id
     invariant every i, fate in fates {
       tick.is_fate((old @pieces)[i], @tick, helms, fate) and @pieces[i] == fate.head
@@ -137,6 +154,7 @@ fn Sea.nursery(self) -> Nursery {
 
 // Pieces that nobody lives in drift off, or they'd take the room that the main stem grows into.
 fn Sea.lose_strays(edit self, helms: Helms) {
+  claim if tick.has_unique_ids(old self) { tick.has_unique_ids(self) }
   claim every piece in @pieces {
     any was in old @pieces { tick.is_same(piece, was) }
   }
@@ -144,7 +162,20 @@ fn Sea.lose_strays(edit self, helms: Helms) {
   claim every was in old @pieces { tick.is_among(@pieces, was) or tick.may_go(was, helms) }
 
   main_id = @main_stem()?.id
-  for edit piece in @pieces {
+  for at, edit piece in @pieces {
+    invariant every i in 0..at {
+      tick.is_same(@pieces[i], (old @pieces)[i])
+        and (@pieces[i].abandoned_for < drift_ticks or tick.may_go((old @pieces)[i], helms))
+    }
+
+    invariant every id: BodyId {
+      tick.places_of(id, @pieces) == tick.places_of(id, old @pieces)
+    }
+
+    invariant every id: PieceId {
+      tick.pieces_with(id, @pieces) == tick.pieces_with(id, old @pieces)
+    }
+
     is_wanted = piece.id == main_id or piece.bodies.any(body => helms.has(body.id))
     piece.abandoned_for = if is_wanted { 0 } else { piece.abandoned_for + 1 }
   }
@@ -154,6 +185,7 @@ fn Sea.lose_strays(edit self, helms: Helms) {
 
 // If nothing in the sea can grow any more, the game starts again from a larva.
 fn Sea.hatch_if_barren(edit self) {
+  claim if tick.has_unique_ids(old self) { tick.has_unique_ids(self) }
   claim (old @pieces).is_prefix_of(@pieces)
   claim every piece in @pieces[old @pieces.size..] { tick.is_larva(piece, old self) }
 
@@ -162,6 +194,8 @@ fn Sea.hatch_if_barren(edit self) {
 
   var bodies = List<Body>()
   for kind in larva {
+    invariant turn.adds_only([], @next_body_id, nursery.next_id, bodies)
+
     bodies.push(Body { ..nursery.hatch(kind), food: larva_food })
   }
 

@@ -1,8 +1,8 @@
 // What a tick of the whole sea may do, for claims to use. None of this runs.
-import ./body { Body }
-import ./piece { Helms, Piece }
+import ./body { Body, BodyId }
+import ./piece { Helms, Piece, PieceId }
 import ./sea { Sea }
-import ./turn { Turn }
+import ./turn { one_if, Turn }
 
 // What became of one piece: its turn, and then its two ends if it was bitten, or else just `head`.
 pub spec data Fate { turn: Turn, head: Piece, tail: Piece? }
@@ -61,7 +61,56 @@ pub spec fn may_go(piece: Piece, helms: Helms) -> Bool {
 
 // A larva's bodies are all new, and carry nothing from the old sea.
 pub spec fn is_larva(piece: Piece, was: Sea) -> Bool {
-  every body in piece.bodies {
+  piece.bodies.size == 13 and every body in piece.bodies {
     Int(body.id) >= was.next_body_id and body == Body { id: body.id, kind: body.kind, food: 800 }
+  }
+}
+
+// ## A sound sea
+
+// This is true of a new sea, and every tick keeps it true.
+pub spec fn is_sound(sea: Sea) -> Bool {
+  has_unique_ids(sea) and every piece in sea.pieces { has_proper_tentacles(piece.bodies) }
+}
+
+// No body is in two places, no two pieces have one number, and the ids that are still to be given
+// out aren't in use.
+pub spec fn has_unique_ids(sea: Sea) -> Bool {
+  (every id: BodyId {
+    places_of(id, sea.pieces) <= one_if(Int(id) < sea.next_body_id)
+  })
+    and every id: PieceId {
+      pieces_with(id, sea.pieces) <= one_if(Int(id) < sea.next_piece_id)
+    }
+}
+
+pub spec fn places_of(id: BodyId, pieces: [Piece]) -> Int {
+  pieces.sum(piece => turn.copies_of(id, piece.bodies))
+}
+
+pub spec fn pieces_with(id: PieceId, pieces: [Piece]) -> Int {
+  pieces.count(piece => piece.id == id)
+}
+
+// Only stingers have tentacles out.
+spec fn has_proper_tentacles(stem: [Body]) -> Bool {
+  every body in stem { body.kind is :stinger or body.tentacle is :furled }
+}
+
+pub proof fn tentacles_stay_proper(was: Sea, helms: Helms, fates: [Fate], now: Sea) {
+  require is_tick(was, helms, fates, now)
+  claim if is_sound(was) {
+    every piece in now.pieces { has_proper_tentacles(piece.bodies) }
+  }
+
+  if is_sound(was) {
+    prove every i, fate in fates {
+      has_proper_tentacles(fate.head.bodies) and has_proper_tentacles(fate.tail?.bodies else [])
+    } by {
+      prove has_proper_tentacles(fate.turn.worked)
+      prove has_proper_tentacles(fate.turn.grown)
+      prove has_proper_tentacles(fate.turn.stepped)
+      prove has_proper_tentacles(fate.turn.survivors())
+    }
   }
 }

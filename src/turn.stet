@@ -1,5 +1,5 @@
 // What a piece's turn may do, for claims to use. None of this runs.
-import ./body { Body, Effect, Kind, Signal }
+import ./body { Body, BodyId, Effect, Kind, Signal }
 import ./piece { Helms, Piece }
 import ./stem
 
@@ -144,4 +144,24 @@ spec fn most_food(stem: [Body], at: Int) -> Int {
 spec fn most_prey(stem: [Body], at: Int) -> Int {
   body = stem.get(at) else return 0
   body.prey + if has_tentacle(body) { 1 } else { 0 }
+}
+
+pub spec fn copies_of(id: BodyId, stem: [Body]) -> Int { stem.count(body => body.id == id) }
+
+pub spec fn one_if(condition: Bool) -> Int {
+  if condition { 1 } else { 0 }
+}
+
+// No id is copied, and those from `first` up to `next` are given to one body each at most.
+pub spec fn adds_only(was: [Body], first: Int, next: Int, now: [Body]) -> Bool {
+  first <= next and every id: BodyId {
+    copies_of(id, now) <= copies_of(id, was) + one_if(first <= Int(id) < next)
+  }
+}
+
+pub proof fn same_ids(was: [Body], now: [Body]) {
+  require was.size == now.size and every i, body in was { now[i].id == body.id }
+  claim every id: BodyId { copies_of(id, now) == copies_of(id, was) }
+
+  if was.size > 0 { same_ids(was[..was.size - 1], now[..was.size - 1]) }
 }
