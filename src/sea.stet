@@ -70,6 +70,21 @@ pub fn Sea.has_each_body_once(self) -> Bool {
   Set.of(ids).size == ids.size
 }
 
+pub fn Sea.has_each_number_once(self) -> Bool {
+  Set.of(@pieces.map(piece => piece.id)).size == @pieces.size
+}
+
+// Returns false if a tick has left a body in no piece, though it could neither wither nor drift
+// off.
+pub fn Sea.mislays_nobody(self, before: Sea, has_player: fn(BodyId) -> Bool) -> Bool {
+  remaining = Set.of(@body_ids())
+  before.pieces.all(piece => piece.bodies.all(was => {
+    remaining.has(was.id)
+      or was.starved >= body.starvation_ticks - 1
+      or (piece.abandoned_for >= drift_ticks - 1 and not has_player(was.id))
+  }))
+}
+
 // The main stem is the longest piece that can still grow, or the oldest if there's a tie.
 pub fn Sea.main_stem(self) -> read Piece? {
   @pieces[try @pieces.find_max_by(piece => (can_grow(piece), piece.bodies.size, -Int(piece.id)))]

@@ -6,6 +6,7 @@ import server/store
 import ./crew { Crew }
 import ./refusal { Refusal }
 import ./sea { Sea }
+import ./tick { Fate }
 
 const max_players = 100_000
 const sea_key = 0
@@ -34,13 +35,29 @@ pub const database = saved_state.Database<State>.new()
 pub State is saved_state.Stored {
   // This runs after every change, and nothing is saved if a rule is broken.
   fn rules(before: State, after: State, edit tx: saved_state.Tx) {
-    has_each_body_once = after.seas.all_changes(before.seas, (_, _, now) => {
-      now is some(sea) and sea.has_each_body_once()
-    })
+    is_same_sea = after.seas.all_changes(before.seas, (_, _, _) => false)
+    if not is_same_sea {
+      (was, now) = (before.sea(), after.sea())
+      tx.guard_rule("the sea changes by one tick at a time", now.tick == was.tick + 1)
+      tx.guard_rule("no body is in two places", now.has_each_body_once())
+      tx.guard_rule("no two pieces have one number", now.has_each_number_once())
+      tx.guard_rule(
+        "no body is mislaid",
+        now.mislays_nobody(was, id => before.crew.player_in(id) is not none),
+      )
+    }
 
-    tx.guard_rule("no body is in two places", has_each_body_once)
     tx.guard_rule("nobody takes another's body", after.crew.displaces_nobody(before.crew))
+
+    if not tx.skips_proof {
+      proved require if before.is_sound() { after.is_sound() }
+    }
   }
+}
+
+// Until the first tick is saved, the sea is a new one.
+spec fn State.is_sound(self) -> Bool {
+  if @seas.row(sea_key) is some(sea) { tick.is_sound(sea) }
 }
 
 // ## The sea
@@ -49,6 +66,12 @@ pub fn State.sea(self) -> Frozen<Sea> { @seas.get(sea_key) else Frozen.of(Sea.ne
 
 // Runs one tick.
 pub fn State.advance(edit self, seed: u64) {
+  claim any fates: List<Fate> {
+    tick.is_tick((old self).sea(), (old @crew).helms(), fates, @sea())
+  }
+
+  claim if (old self).is_sound() { @is_sound() }
+
   var sea = @sea(), rng = random.new(seed)
   helms = @crew.helms()
   sea.edit_value(next => next.advance(helms, edit rng))

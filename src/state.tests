@@ -1,4 +1,5 @@
 import ./body { BodyId }
+import ./piece { Piece }
 
 // Ann lives in the larva's first body.
 fn with_ann() -> State {
@@ -14,21 +15,61 @@ fn State.edit_sea(edit self, make_edit: fn(edit Sea)) {
   @seas.put(sea_key, sea)
 }
 
-fn is_allowed(make_edit: fn(edit State) fails Refusal) -> Bool {
-  before = with_ann()
+// Returns the name of the first rule that a change breaks.
+fn broken_rule(before: State, make_edit: fn(edit State) fails Refusal) -> Text? {
   var after = copy before, tx = saved_state.fake_tx("", Moment.epoch())
+  tx.skip_proof()
   make_edit(edit after)
   saved_state.run_rules(before, after, edit tx)
-  tx.broken_rule is none
+  (try tx.broken_rule).text()
 }
 
-test "a change can't put a body in two pieces, or one player in another's place" {
-  expect is_allowed(state => state.advance(1))
-  expect not is_allowed(state => state.edit_sea(sea => sea.pieces.push(copy sea.pieces[0])))
-  expect not is_allowed(state => {
+// The same, for a tick that goes on to damage the sea.
+fn broken_by_tick(before: State, damage: fn(edit Sea)) -> Text? {
+  broken_rule(before, state => {
+    state.advance(1)
+    state.edit_sea(damage)
+  })
+}
+
+test "a change can't put one player in another's place" {
+  expect broken_rule(with_ann(), state => {
     state.crew.leave("ann")
     state.crew.inhabit("bo", BodyId(1), :swimmer, 0)
+  }) == "nobody takes another's body"
+}
+
+test "a tick can't leave a body in two pieces or in none, or two pieces with one number" {
+  before = each(State {}, with_ann())
+  expect broken_by_tick(before, _ => {}) is none
+  expect broken_by_tick(before, sea => sea.pieces.push(copy sea.pieces[0]))
+    == "no body is in two places"
+  expect broken_by_tick(before, sea => sea.pieces[0].bodies.truncate(12)) == "no body is mislaid"
+  expect broken_by_tick(before, sea => sea.pieces.clear()) == "no body is mislaid"
+  expect broken_by_tick(before, sea => {
+    bodies = sea.pieces[0].bodies.split_off(6)
+    sea.pieces.push(Piece { ..sea.pieces[0], bodies })
+  }) == "no two pieces have one number"
+}
+
+test "a body may go only on its last tick of starving, or with no player, of drifting" {
+  (starved, abandoned_for, at, may_go) =
+    each((28, 148, 1, false), (29, 0, 0, true), (0, 149, 1, true), (0, 149, 0, false))
+  var before = with_ann()
+  before.edit_sea(sea => {
+    sea.pieces[0].abandoned_for = abandoned_for
+    sea.pieces[0].bodies[at].starved = starved
   })
+
+  expect (broken_by_tick(before, sea => { _ = sea.pieces[0].bodies.remove(at) }) is none) == may_go
+}
+
+test "a change can't edit the sea between ticks, run two at once, or start it afresh" {
+  rule = "the sea changes by one tick at a time"
+  expect broken_rule(with_ann(), state => state.edit_sea(sea => { sea.pieces[0].depth = 99 }))
+    == rule
+  expect broken_rule(with_ann(), state => for _ in 0..2 { state.advance(1) }) == rule
+  expect broken_rule(with_ann(), state => { _ = state.seas.remove(sea_key) }) == rule
 }
 
 test "a player keeps their body for a week of ticks after they were last seen" {

@@ -66,6 +66,35 @@ pub spec fn is_larva(piece: Piece, was: Sea) -> Bool {
   }
 }
 
+// The harm: a tick never loses a body, unless it was on its last tick of starving, or had no player
+// and was in a piece on its last tick of drifting.
+pub proof fn no_body_is_mislaid(
+  was: Sea,
+  helms: Helms,
+  fates: [Fate],
+  now: Sea,
+  i: Size,
+  at: Size,
+) {
+  require is_tick(was, helms, fates, now) and i < was.pieces.size and at < was.pieces[i].bodies.size
+
+  spec body = was.pieces[i].bodies[at]
+  claim now.pieces.any(
+    piece => piece.bodies.any(each => each.id == body.id and each.kind == body.kind)
+  )
+    or body.starved >= 29
+    or (was.pieces[i].abandoned_for >= 149 and not helms.has(body.id))
+
+  spec fate = fates[i]
+  turn.growth_keeps(fate.turn.worked, fate.turn.origins, fate.turn.grown, at)
+  spec stepped = fate.turn.stepped[turn.new_place(fate.turn.origins, at)]
+  prove stepped.id == body.id and stepped.kind == body.kind
+  if body.starved < 29 {
+    prove fate.turn.survivors().has(stepped)
+    prove fate.head.bodies.has(stepped) or (fate.tail is some(tail) and tail.bodies.has(stepped))
+  }
+}
+
 // ## A sound sea
 
 // This is true of a new sea, and every tick keeps it true.

@@ -165,3 +165,13 @@ pub proof fn same_ids(was: [Body], now: [Body]) {
 
   if was.size > 0 { same_ids(was[..was.size - 1], now[..was.size - 1]) }
 }
+
+// Returns the place that a body has once the newborns are in.
+pub spec fn new_place(origins: [Int], at: Int) -> Int {
+  origins.find_where(origin => origin >= at) else origins.size
+}
+
+pub proof fn growth_keeps(was: [Body], origins: [Int], now: [Body], at: Size) {
+  require is_growth(was, origins, now) and at < was.size
+  claim new_place(origins, at) < now.size and now[new_place(origins, at)] == was[at]
+}
