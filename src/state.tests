@@ -1,4 +1,5 @@
 import ./body { BodyId }
+import ./fixtures { eventful_sea }
 import ./piece { Piece }
 
 // Ann lives in the larva's first body.
@@ -62,6 +63,23 @@ test "a body may go only on its last tick of starving, or with no player, of dri
   })
 
   expect (broken_by_tick(before, sea => { _ = sea.pieces[0].bodies.remove(at) }) is none) == may_go
+}
+
+// A rule that refused a fair tick could stop the game for good.
+test "the rules allow every fair tick" (seed: u64) {
+  var state = State {}, rng = random.new(seed)
+  sea = eventful_sea(edit rng)
+  for body in sea.pieces.flat_map(piece => piece.bodies) {
+    if rng.below(8) == 0 {
+      state.crew.inhabit("p{Int(body.id)}", body.id, body.kind, sea.tick)
+    }
+  }
+
+  state.seas.put(sea_key, Frozen.of(sea))
+  for luck in 0..5 {
+    expect broken_rule(state, next => next.advance(u64(luck))) is none
+    state.advance(u64(luck))
+  }
 }
 
 test "a change can't edit the sea between ticks, run two at once, or start it afresh" {
