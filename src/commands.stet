@@ -10,6 +10,8 @@ import ./sea { Place, Sea }
 
 // Returns the reply.
 pub fn run(edit crew: Crew, sea: Sea, player: Str, command: Command) -> Text {
+  claim crew.is_same_for_others(old crew, player)
+
   crew.mark_seen(player, sea.tick)
   match command {
     :inhabit(choice, piece) => {

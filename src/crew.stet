@@ -82,3 +82,28 @@ pub fn Crew.displaces_nobody(self, before: Crew) -> Bool {
     was is none or now is none or was?.player == now?.player
   })
 }
+
+// Returns false if a change has touched a berth that wasn't this player's, or made one for another.
+pub fn Crew.changes_only_own(self, before: Crew, player: Str) -> Bool {
+  @berths.all_changes(before.berths, (_, was, now) => {
+    (was is none or was?.player == player) and (now is none or now?.player == player)
+  })
+}
+
+// Returns false if a tick has done anything to a berth but end it, or has ended one without cause.
+pub fn Crew.ends_only_lapsed(self, before: Crew, sea: Sea) -> Bool {
+  @berths.all_changes(before.berths, (id, was, now) => {
+    now is none
+      and was is some(berth)
+      and (sea.find(BodyId(id)) is none or sea.tick - berth.last_seen > longest_absence)
+  })
+}
+
+// Everyone but this player has the body, the orders and the reflexes that they had.
+pub spec fn Crew.is_same_for_others(self, before: Crew, player: Str) -> Bool {
+  every id: Int {
+    (was, now) = (before.berths.row(id), @berths.row(id))
+    identical(was, now)
+      or ((was is none or was?.player == player) and (now is none or now?.player == player))
+  }
+}

@@ -7,10 +7,16 @@ import system
 import tasks
 import server/listener
 import server/rate
-import server/rules
 import server/saved_state
 import ./state { database }
 import ./talk
+
+// So no change gets past the rules and claims that these have.
+claim never uses saved_state.Database.change except [
+  state.save_tick,
+  state.save_player,
+  state.save_for,
+]
 
 type TickLength = Duration where 10ms <= it <= 1h
 
@@ -27,9 +33,7 @@ data Options is cli.Cli {
 fn keep_time(tick: Duration) {
   while tasks.sleep(tick) is :woke {
     seed = Random.bytes(8).load_le64(0)
-    tasks.isolated(
-      () => database.change(rules.no_caller(), (state, _) => state.advance(seed))
-    ) catch e {
+    tasks.isolated(() => state.save_tick(seed)) catch e {
       if not tasks.is_canceled() { Log.line("a tick failed: {e}") }
     }
   }

@@ -1,6 +1,7 @@
 // What's saved, and the rules that every change to it has to follow.
 import random
 import sha256
+import server/rules
 import server/saved_state
 import server/store
 import ./crew { Crew }
@@ -45,9 +46,15 @@ pub State is saved_state.Stored {
         "no body is mislaid",
         now.mislays_nobody(was, id => before.crew.player_in(id) is not none),
       )
+
+      tx.guard_rule("a tick ends only lapsed berths", after.crew.ends_only_lapsed(before.crew, now))
     }
 
     tx.guard_rule("nobody takes another's body", after.crew.displaces_nobody(before.crew))
+
+    keys_are_fixed = after.players.all_old_rows(before.players, _ => false)
+    kept_keys = tx.keeps_rule("a name keeps its key", keys_are_fixed)
+    proved require kept_keys
 
     if not tx.skips_proof {
       proved require if before.is_sound() { after.is_sound() }
@@ -60,12 +67,42 @@ spec fn State.is_sound(self) -> Bool {
   if @seas.row(sea_key) is some(sea) { tick.is_sound(sea) }
 }
 
+// ## Saving
+// main.stet claims that the server saves in these three ways alone.
+
+pub fn save_tick(seed: u64) {
+  database.change(rules.no_caller(), (state, _) => state.advance(seed))
+}
+
+pub fn save_player(name: Name, key: Str) {
+  database.change(rules.no_caller(), (state, _) => state.join(name, key))
+}
+
+// Saves a change that a player makes to the crew, and returns its reply.
+pub fn save_for(player: Name, change: CrewChange) -> Text {
+  database.change(rules.no_caller(), (state, tx) => state.change_for(player, edit tx, change))
+}
+
+// The last argument is the player's name.
+type CrewChange = pure fn(edit Crew, Sea, Str) -> Text fails Refusal
+
+// `State.rules` isn't told who a change is for, so this rule is here.
+fn State.change_for(edit self, player: Name, edit tx: saved_state.Tx, change: CrewChange) -> Text {
+  before = copy @crew
+  sea = @sea()
+  reply = change(edit @crew, sea, player)
+  kept =
+    tx.keeps_rule("a player changes only their own berth", @crew.changes_only_own(before, player))
+  proved require kept
+  reply
+}
+
 // ## The sea
 
 pub fn State.sea(self) -> Frozen<Sea> { @seas.get(sea_key) else Frozen.of(Sea.new()) }
 
 // Runs one tick.
-pub fn State.advance(edit self, seed: u64) {
+fn State.advance(edit self, seed: u64) {
   claim any fates: List<Fate> {
     tick.is_tick((old self).sea(), (old @crew).helms(), fates, @sea())
   }
@@ -83,7 +120,7 @@ pub fn State.advance(edit self, seed: u64) {
 
 pub fn State.has_player(self, name: Name) -> Bool { @players.has(name) }
 
-pub fn State.join(edit self, name: Name, key: Str) {
+fn State.join(edit self, name: Name, key: Str) {
   if @has_player(name) { fail Refusal.name_taken }
   if @players.size() >= max_players { fail Refusal.crew_full }
   @players.insert(name, Player { key_hash: sha256.sha256(key) })

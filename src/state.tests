@@ -1,6 +1,8 @@
 import ./body { BodyId }
+import ./commands
 import ./fixtures { eventful_sea }
 import ./piece { Piece }
+import ./protocol { Command }
 
 // Ann lives in the larva's first body.
 fn with_ann() -> State {
@@ -40,6 +42,43 @@ test "a change can't put one player in another's place" {
   }) == "nobody takes another's body"
 }
 
+fn broken_by_bo(change: CrewChange) -> Text? {
+  var state = with_ann(), tx = saved_state.fake_tx("", Moment.epoch())
+  state.crew.inhabit("bo", BodyId(2), :swimmer, 0)
+  tx.skip_proof()
+  _ = state.change_for("bo", edit tx, change)
+  (try tx.broken_rule).text()
+}
+
+test "a player's change can't steer another, turn them out, move them or keep them alive" {
+  (target, rule): (Str, Text?) =
+    each(("bo", none), ("ann", some("a player changes only their own berth")))
+  command = each(Command.forget_all, :order(:perform(:rest), 5), :leave, :inhabit(:place(5), none))
+  expect broken_by_bo((crew, sea, _) => commands.run(edit crew, sea, target, command)) == rule
+  expect broken_by_bo((crew, _, _) => {
+    crew.mark_seen(target, 77)
+    ""
+  }) == rule
+}
+
+test "a tick can't steer a player, or turn out one whose body lives" {
+  command = each(Command.forget_all, :leave)
+  expect broken_rule(with_ann(), state => {
+    state.advance(1)
+    sea = state.sea()
+    _ = commands.run(edit state.crew, sea, "ann", command)
+  }) == "a tick ends only lapsed berths"
+}
+
+test "a name can't be given another key, or be freed for someone else" {
+  var before = State {}
+  before.join("ann", "first")
+  expect broken_rule(before, state => state.join("bo", "second")) is none
+  expect broken_rule(before, state => { _ = state.players.remove("ann") }) == "a name keeps its key"
+  expect broken_rule(before, state => state.players.put("ann", Player { key_hash: [0; 32] }))
+    == "a name keeps its key"
+}
+
 test "a tick can't leave a body in two pieces or in none, or two pieces with one number" {
   before = each(State {}, with_ann())
   expect broken_by_tick(before, _ => {}) is none
@@ -71,7 +110,7 @@ test "the rules allow every fair tick" (seed: u64) {
   sea = eventful_sea(edit rng)
   for body in sea.pieces.flat_map(piece => piece.bodies) {
     if rng.below(8) == 0 {
-      state.crew.inhabit("p{Int(body.id)}", body.id, body.kind, sea.tick)
+      state.crew.inhabit("p{Int(body.id)}", body.id, body.kind, sea.tick - 302_390 - rng.below(11))
     }
   }
 

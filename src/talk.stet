@@ -6,7 +6,6 @@ import rate_limit
 import tasks
 import server/listener
 import server/rate
-import server/rules
 import ./body { BodyId }
 import ./chart
 import ./commands
@@ -119,16 +118,20 @@ fn Session.run(edit self, request: Request) -> Text {
       if database.state().has_player(name) { fail Refusal.name_taken }  // This costs no join.
       if not rate.spend(@joins, @source, 1) { fail Refusal.too_many_joins }
       key = codec.hex(Random.bytes(key_bytes))
-      database.change(rules.no_caller(), (state, _) => state.join(name, key))
+      state.save_player(name, key)
       @name = name
       "ok: Welcome, {name}. Keep this line, to come back with: login {name} {key}"
     }
     :login(name, key) => {
       if @name is not none { fail Refusal.signed_in }
       if not database.state().is_key_of(name, key) { fail Refusal.wrong_key }
-      database.change(rules.no_caller(), (state, _) => state.crew.mark_seen(name, state.sea().tick))
+      reply = state.save_for(name, (crew, sea, player) => {
+        crew.mark_seen(player, sea.tick)
+        "ok: Welcome back, {name}."
+      })
+
       @name = name
-      "ok: Welcome back, {name}."
+      reply
     }
     :sea => chart.of_sea(database.state().sea())
     :chart(id) => {
@@ -153,11 +156,8 @@ fn Session.run(edit self, request: Request) -> Text {
     }
     :command(command) => {
       name = @name else fail Refusal.not_signed_in
-      reply = database.change(rules.no_caller(), (state, _) => {
-        sea = state.sea()
-        commands.run(edit state.crew, sea, name, command)
-      })
-
+      reply =
+        state.save_for(name, (crew, sea, player) => commands.run(edit crew, sea, player, command))
       "ok: {reply}"
     }
   }
