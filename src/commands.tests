@@ -1,5 +1,6 @@
+import random
 import ./body { BodyId }
-import ./fixtures { piece_of }
+import ./fixtures { eventful_sea, one_of, piece_of }
 
 fn two_pieces() -> Sea {
   var stray = Piece { ..piece_of("SD"), id: PieceId(2) }
@@ -113,4 +114,27 @@ test "nothing that one player does touches another's body" (steps: List<Command>
   }
 
   expect crew.player_in(BodyId(3)) == "ann"
+}
+
+type Member = ann | bo | cy | dee
+
+test "in any crew, a command changes only its own player's berth" (
+  seed: u64,
+  steps: List<(Member, Command)>,
+) {
+  var rng = random.new(seed), sea = eventful_sea(edit rng), crew = Crew.new()
+  for (member, command) in steps {
+    // A generated place is seldom on the stem, so these are what make players move and collide.
+    move = Command.inhabit(:place(1 + rng.below(4)), one_of(sea.pieces, edit rng).id)
+    for step in [move, command][rng.below(2)..] {
+      sea.tick += 1
+      before = copy crew
+      _ = run(edit crew, sea, member.name, step) catch _ { "" }
+      for other in Member.all {
+        if other != member {
+          expect crew.berth_of(other.name) == before.berth_of(other.name)
+        }
+      }
+    }
+  }
 }

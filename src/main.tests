@@ -136,6 +136,36 @@ test "when several players want one body at once, only one gets it" {
   })
 }
 
+test "players who give commands at once each get just their own" {
+  with_server(() => {
+    crew = [("ann", "rise"), ("bo", "sink"), ("cy", "grow")]
+    for i, (name, _) in crew {
+      _ = join(name)
+      _ = send(name, "news off\ninhabit {6 + i}")
+    }
+
+    _ = simulate(only: [], () => tasks.map(crew, ((name, signal)) => {
+      send(name, "forget all\ninhabit 6\nwhen tangled signal {signal}")
+    }))
+
+    for (name, signal) in crew {
+      expect send(name, "reflexes").lines()[1..] == ["  1. when tangled signal {signal}"]
+    }
+
+    expect send("reader", "chart").contains("Crew: ann at 6, bo at 7, cy at 8\n")
+  })
+}
+
+test "a player can't become another, even with their key" {
+  with_server(() => {
+    login = join("ann")
+    _ = send("ann", "inhabit 1")
+    _ = join("bo")
+    expect send("bo", login) == "no: You're signed in already."
+    expect send("bo", "leave").starts_with("no: You have no body.")
+  })
+}
+
 // This runs many times, with a crash, a power loss or a disk fault at each step in turn.
 test "whatever fails, a player who changes bodies has exactly one, and a confirmed move is kept" {
   with_server(() => {

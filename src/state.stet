@@ -121,12 +121,16 @@ fn State.advance(edit self, seed: u64) {
 pub fn State.has_player(self, name: Name) -> Bool { @players.has(name) }
 
 fn State.join(edit self, name: Name, key: Str) {
+  claim if succeeds { (old @players).row(name) is none and @is_key_of(name, key) }
+
   if @has_player(name) { fail Refusal.name_taken }
   if @players.size() >= max_players { fail Refusal.crew_full }
   @players.insert(name, Player { key_hash: sha256.sha256(key) })
 }
 
 pub fn State.is_key_of(self, name: Name, key: Str) -> Bool {
+  claim result == (@players.row(name) is some(player) and player.key_hash == sha256.sha256(key))
+
   player = @players.get(name) else return false
   sha256.constant_time_eq(player.key_hash, sha256.sha256(key))
 }

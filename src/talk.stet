@@ -105,6 +105,22 @@ fn Session.respond(edit self, line: [u8]) -> Text {
 }
 
 fn Session.run(edit self, request: Request) -> Text {
+  // A connection gets a name only once, by taking a new one or by giving its key.
+  claim @name == old @name
+    or (old @name is none and match request {
+      :join(name) => @name == name and state.save_player(name, _) returned _
+      :login(name, key) => @name == name and State.is_key_of(_, name, key) returned true
+      else => false
+    })
+
+  // It changes things only in that name.
+  claim before state.save_for(player, _) {
+    old @name == player
+      or (request is :login(name, key)
+        and player == name
+        and State.is_key_of(_, name, key) returned true)
+  }
+
   match request {
     :nothing => ""
     :help => help.commands
