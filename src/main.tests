@@ -1,4 +1,6 @@
 // These tests run the real main on a simulated network, disk and clock.
+import codec
+import sha256
 import tasks
 import server/scenarios {
   checkpoint, move_clock, power_loss, send_sigterm, set_disk_fault, start, wait, write_bytes,
@@ -45,6 +47,37 @@ test "a wrong key or a stranger's nonsense closes the connection" {
 
     expect send("ann", "swom") == "no: That isn't a command. Try: help"
     expect send("ann", "quit") == "ok: Goodbye."
+  })
+}
+
+test "a key that's nearly right is refused in the same words as any other, or an unknown name" {
+  with_server(() => {
+    key = join("ann").cut_last(' ').1 else ""
+    refusal = send("unknown", "login nobody {key}")
+    expect refusal.contains("no: That name and key don't match.")
+    hash = codec.hex(sha256.sha256(key))
+    for guess in ["x", key[..31], key[1..], "{key}0", "{key[..31]}x", "x{key[1..]}", hash] {
+      expect send(guess, "login ann {guess}") == refusal
+    }
+  })
+}
+
+test "no part of a key or of its hash is sent to anyone again" {
+  with_server(() => {
+    login = join("ann")
+    key = login.cut_last(' ').1 else ""
+    _ = join("bo")
+    var heard = send("again", login) + send("ann", "inhabit 5") + send("bo", "inhabit 6")
+    for line in ["join ann", "inhabit 5", "sea", "chart", "look", "reflexes", "login ann x"] {
+      for connection in ["ann", "bo", "stranger"] { heard.add(send(connection, line)) }
+
+      wait(2s)
+    }
+
+    expect heard.contains("(ann)") and key.size == 32
+    for secret in [copy key, codec.hex(sha256.sha256(key))] {
+      for at in 0..=secret.size - 6 { expect not heard.contains(secret[at..at + 6]) }
+    }
   })
 }
 

@@ -15,12 +15,11 @@ pub type Request =
   | quit
   | join(Name)
   | login(Name, key: Text)
-  | sea
-  | chart(PieceId?)
-  | look
   | news(is_wanted: Bool)
-  | reflexes
+  | view(View)
   | command(Command)
+
+pub type View = sea | chart(PieceId?) | look | reflexes
 
 pub type Command =
   | inhabit(Choice, PieceId?)
@@ -47,19 +46,19 @@ pub fn parse(line: [u8]) -> Request fails Refusal {
     ["join", ..] => fail Refusal.bad_name
     ["login", name, key] => :login(parse_name(name), key)
     ["login", ..] => fail Refusal.bad_login
-    ["look"] => :look
+    ["look"] => :view(:look)
     ["news", "on"] => :news(true)
     ["news", "off"] => :news(false)
     ["news", ..] => fail Refusal.bad_news
-    ["sea"] => :sea
-    ["chart"] => :chart(none)
-    ["chart", piece] => :chart(parse_piece(piece))
+    ["sea"] => :view(:sea)
+    ["chart"] => :view(:chart(none))
+    ["chart", piece] => :view(:chart(parse_piece(piece)))
     ["inhabit"] => fail Refusal.no_such_place
     ["inhabit", choice] => :command(:inhabit(parse_choice(choice), none))
     ["inhabit", choice, piece] => :command(:inhabit(parse_choice(choice), parse_piece(piece)))
     ["leave"] => :command(:leave)
     ["stop"] => :command(:stop)
-    ["reflexes"] => :reflexes
+    ["reflexes"] => :view(:reflexes)
     ["when" | "always", ..] => :command(:learn(phrases.parse_reflex(words)))
     ["forget", "all"] => :command(:forget_all)
     ["forget", number] => :command(:forget(number.to_int() else fail Refusal.no_such_reflex))

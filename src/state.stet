@@ -1,4 +1,6 @@
 // What's saved, and the rules that every change to it has to follow.
+part keys
+
 import random
 import sha256
 import server/rules

@@ -6,17 +6,13 @@ import rate_limit
 import tasks
 import server/listener
 import server/rate
-import ./body { BodyId }
-import ./chart
 import ./commands
-import ./crew { Berth }
 import ./help
-import ./look
 import ./news { Reporter }
-import ./phrases
 import ./protocol { Request }
 import ./refusal { Refusal }
 import ./state { database, Name, State }
+import ./view
 
 const max_line_size = 256
 const key_bytes = 16
@@ -83,8 +79,7 @@ fn Session.next_line(edit self, edit connection: listener.Connection) -> List<u8
 // Also returns the tick that the news is from. The State isn't held while a slow client reads.
 fn gather_news(edit reporter: Reporter, name: Str) -> (Int, List<Text>) {
   state = database.state()
-  sea = state.sea()
-  (sea.tick, reporter.catch_up(sea, state.crew, name))
+  (state.sea().tick, view.news(state, name, edit reporter))
 }
 
 fn Session.respond(edit self, line: [u8]) -> Text {
@@ -149,26 +144,10 @@ fn Session.run(edit self, request: Request) -> Text {
       @name = name
       reply
     }
-    :sea => chart.of_sea(database.state().sea())
-    :chart(id) => {
-      state = database.state()
-      sea = state.sea()
-      chart.of_piece(commands.choose_piece(state.crew, sea, @name, id), state.crew, @name)
-    }
-    :look => {
-      state = database.state()
-      sea = state.sea()
-      (id, berth) = @berth(state)
-      place = sea.find(id) else panic("a berth ends with its body")
-      look.around(place, berth.helm, state.crew, sea.tick)
-    }
+    :view(asked) => view.reply(database.state(), @name, asked)
     :news(is_wanted) => {
       @reporter = if is_wanted { Reporter.new() } else { none }
       "ok: News is {if is_wanted { "on" } else { "off" }}."
-    }
-    :reflexes => {
-      (_, berth) = @berth(database.state())
-      phrases.of_reflexes(berth.helm.reflexes)
     }
     :command(command) => {
       name = @name else fail Refusal.not_signed_in
@@ -177,10 +156,6 @@ fn Session.run(edit self, request: Request) -> Text {
       "ok: {reply}"
     }
   }
-}
-
-fn Session.berth(self, state: State) -> (BodyId, Berth) {
-  state.crew.berth_of(@name else fail Refusal.not_signed_in) else fail Refusal.no_body
 }
 
 // The listener calls this whenever a connection ends, unless handle_connection returned normally.

@@ -2,6 +2,7 @@
 # Plays the built server over real sockets: a crowd rushes for the same bodies, the server is
 # killed, and everyone comes back. The test runner sets PROGRAM and PORT.
 import os
+import pathlib
 import re
 import socket
 import subprocess
@@ -52,6 +53,13 @@ try:
 
     server.kill()
     server.wait()
+
+    # The names are saved, and the keys aren't.
+    saved = b"".join(path.read_bytes() for path in pathlib.Path("data").rglob("*") if path.is_file())
+    keys = {login.split()[2] for login in logins}
+    assert b"p299" in saved and len(keys) == CROWD
+    assert not any(key.encode() in saved or bytes.fromhex(key) in saved for key in keys)
+
     server = start("20ms")
 
     # The head's player stays away, and their reflex speaks for them.
