@@ -256,6 +256,21 @@ test "a signal reaches another player after a tick for each body between them" {
   })
 }
 
+test "a signal on its way is seen by the body that it's in, and by nobody else" {
+  with_server(() => {
+    for (name, place) in [("ann", 5), ("bo", 7), ("cy", 8)] {
+      _ = join(name)
+      _ = send(name, "news off\ninhabit {place}")
+    }
+
+    expect send("ann", "signal hello 1").starts_with("ok:") and current_tick("clock") == 0
+    while current_tick("clock") < 2 { wait(200ms) }
+
+    expect send("bo", "look").contains("You hear \"hello\" from the head side.")
+    expect not send("cy", "look\nchart\nsea").contains("hello") and current_tick("clock") == 2
+  })
+}
+
 test "a silent stranger is dropped, but a player may just listen" {
   with_server(() => {
     _ = join("ann")

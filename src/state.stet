@@ -1,5 +1,5 @@
 // What's saved, and the rules that every change to it has to follow.
-part keys
+part secrets
 
 import random
 import sha256

@@ -1,0 +1,96 @@
+import random
+import ./body { Signal }
+import ./piece { PieceId }
+import ./fixtures { eventful_sea, one_of, some_predator, some_signals }
+
+const views: List<View> = [
+  :sea,
+  :look,
+  :reflexes,
+  :chart(none),
+  :chart(some(PieceId(1))),
+  :chart(some(PieceId(2))),
+  :chart(some(PieceId(3))),
+]
+
+fn or_refusal(make: fn() -> Text fails Refusal) -> Text {
+  make() catch reason { copy reason.message }
+}
+
+// Ann and Bo each have a body, unless they both wanted the same one.
+fn some_crew(sea: Sea, edit rng: random.Rng) -> Crew {
+  var crew = Crew.new()
+  for name in ["ann", "bo"] {
+    body = one_of(sea.pieces.flat_map(piece => piece.bodies), edit rng)
+    if crew.player_in(body.id) is none { crew.inhabit(name, body.id, body.kind, sea.tick) }
+  }
+
+  crew
+}
+
+fn is_within_three(piece: Piece, own: BodyId?) -> Bool {
+  at = piece.bodies.find_where(body => own == body.id) else return false
+  target = piece.bodies.find_where(body => piece.predator?.target == body.id) else return false
+  (at - target).abs() <= 3
+}
+
+// Draws anew every signal that isn't in this body, and every predator that it can't sense.
+fn with_other_warnings(take sea: Sea, own: BodyId?, edit rng: random.Rng) -> Sea {
+  for edit piece in sea.pieces {
+    if not is_within_three(piece, own) {
+      piece.predator = some_predator(piece.bodies, piece.depth, edit rng)
+      if is_within_three(piece, own) { piece.predator = none }
+    }
+
+    for edit body in piece.bodies {
+      if own != body.id {
+        (body.headward, body.tailward) = (some_signals(edit rng), some_signals(edit rng))
+      }
+    }
+  }
+
+  sea
+}
+
+test "no news and no view gives away a signal or a predator that hasn't reached a player" (
+  seed: u64,
+) {
+  var rng = random.new(seed), sea = eventful_sea(edit rng)
+  var crew = some_crew(sea, edit rng), reporter = Reporter.new(), other_reporter = Reporter.new()
+  for _ in 0..6 {
+    own = crew.body_of("ann")
+    other = with_other_warnings(sea, own, edit rng)
+    expect reporter.catch_up(sea, crew, "ann") == other_reporter.catch_up(other, crew, "ann")
+
+    // The views keep these secrets even without `known_to`, which takes nothing away from them.
+    for view in views {
+      for viewer in [some("ann"), none] {
+        shown = or_refusal(() => show(sea, crew, viewer, view))
+        expect or_refusal(() => show(other, crew, viewer, view)) == shown
+        known = known_to(if viewer is none { none } else { own }, sea)
+        expect or_refusal(() => show(known, crew, viewer, view)) == shown
+      }
+    }
+
+    sea.advance(crew.helms(), edit rng)
+    crew.release_lapsed(sea)
+  }
+}
+
+test "a player is shown and told every signal and predator that has reached them" (seed: u64) {
+  var rng = random.new(seed), reporter = Reporter.new()
+  sea = eventful_sea(edit rng)
+  crew = some_crew(sea, edit rng)
+  own = crew.body_of("ann")
+  place = sea.find(own else panic("Ann chose first")) else panic("her body is in the sea")
+  for told in [
+    show(known_to(own, sea), crew, "ann", :look),
+    reporter.catch_up(sea, crew, "ann").join("\n"),
+  ] {
+    expect told.contains("PREDATOR") == is_within_three(place.piece, own)
+    for signal in Signal.all {
+      expect told.contains("\"{signal.name}\" from the head") == place.body().tailward.has(signal)
+      expect told.contains("\"{signal.name}\" from the tail") == place.body().headward.has(signal)
+    }
+  }
+}
