@@ -38,6 +38,9 @@ pub fn Crew.player_in(self, body: BodyId) -> Text? {
 }
 
 pub fn Crew.helms(self) -> Helms {
+  // A body is steered by the helm of its own berth, and by no other.
+  claim every id: Int { result.get(BodyId(id)) == @berths.row(id)?.helm }
+
   var helms: Helms = Map()
   for row in @berths.all() { helms[BodyId(row.key())] = row.value().helm }
 

@@ -76,6 +76,9 @@ pub fn Piece.advance(
 }
 
 pub fn Piece.senses(self, at: Size, tick: Int) -> Senses {
+  claim result.is_predator_near == (@predator_near(at) is not none)
+  claim @bodies[at].kind is :stinger or not (result.is_prey_above or result.is_prey_below)
+
   // Only a stinger can scent the swarm, so the swimmers have to be told where it is.
   can_scent = @bodies[at].kind is :stinger
   below = water.swarm_depth(tick) - @depth
