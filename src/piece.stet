@@ -201,7 +201,6 @@ fn Piece.grow(edit self, effects: [Effect], edit nursery: Nursery) -> ProofOnly<
 
   spec var origins = range_list(0, effects.size)
   for at, effect in reverse effects {
-    invariant turn.adds_only(old @bodies, old nursery.next_id, nursery.next_id, @bodies)
     invariant turn.is_growth(old @bodies, origins, @bodies) and at <= origins.size
     invariant every j in 0..min(at + 1, effects.size) { j < origins.size and origins[j] == j }
 

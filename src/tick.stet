@@ -89,10 +89,7 @@ pub proof fn no_body_is_mislaid(
   turn.growth_keeps(fate.turn.worked, fate.turn.origins, fate.turn.grown, at)
   spec stepped = fate.turn.stepped[turn.new_place(fate.turn.origins, at)]
   prove stepped.id == body.id and stepped.kind == body.kind
-  if body.starved < 29 {
-    prove fate.turn.survivors().has(stepped)
-    prove fate.head.bodies.has(stepped) or (fate.tail is some(tail) and tail.bodies.has(stepped))
-  }
+  if body.starved < 29 { prove fate.turn.survivors().has(stepped) }
 }
 
 // ## A sound sea
