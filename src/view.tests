@@ -1,6 +1,7 @@
 import random
 import ./body { Signal }
 import ./piece { PieceId }
+import ./protocol { Command }
 import ./fixtures { eventful_sea, one_of, some_predator, some_signals }
 
 const views: List<View> = [
@@ -92,5 +93,21 @@ test "a player is shown and told every signal and predator that has reached them
       expect told.contains("\"{signal.name}\" from the head") == place.body().tailward.has(signal)
       expect told.contains("\"{signal.name}\" from the tail") == place.body().headward.has(signal)
     }
+  }
+}
+
+test "no reply to a command gives away a warning that hasn't reached its player" (
+  seed: u64,
+  generated: Command,
+) {
+  var rng = random.new(seed)
+  sea = eventful_sea(edit rng)
+  crew = some_crew(sea, edit rng)
+  other = with_other_warnings(sea, crew.body_of("ann"), edit rng)
+  for command in [generated, :inhabit(:place(1 + rng.below(8)), none)] {
+    var one_crew = copy crew, other_crew = copy crew
+    expect or_refusal(() => commands.run(edit one_crew, sea, "ann", command))
+      == or_refusal(() => commands.run(edit other_crew, other, "ann", command))
+    expect one_crew.berth_of("ann") == other_crew.berth_of("ann")
   }
 }
