@@ -5,6 +5,9 @@
   a chart of the colony. Here anyone can chart any piece as it is now, but a chart shows neither
   signals nor predators, so a warning still has to travel along the stem. For the same reason there's
   no chat, only the eight signals.
+- **May a player scout by changing bodies?** Here anyone can `inhabit` any free body at once, in any
+  piece, and `look` from it. So a player can learn of a far predator or signal, and start a warning
+  somewhere else, faster than a nerve could carry it. A wait between moves would stop that.
 - **Is swimming a signal?** Here it isn't. A piece moves as one, and all of its bodies feel that at
   once.
 - **Can pieces join again?** Here a break is for good.
@@ -16,6 +19,9 @@
 4. If the stem breaks, every body belongs to exactly one piece, and nothing passes across the break.
 5. Nobody else can take or steer my body.
 6. While I'm away my reflexes act for me, and what the server confirmed survives a restart.
+7. Nothing that I'm shown or told gives away a signal that isn't in my body, or a predator that it
+   can't sense.
+8. Nobody else learns my key from the server.
 
 ## Other rules
 `help` and `help rules` in the game give the commands and the main numbers.
@@ -32,6 +38,7 @@
 - A withered body takes what it held with it, and the stem closes up without breaking.
 - A predator comes about every 120 ticks to a piece of 10 bodies or more. A tangled stinger can't
   sting it. After a bite, the head's end keeps the piece's number.
+- A bite comes after that tick's step, so what was crossing the bitten link has just got across.
 - The colony stays between 200 m and 1,200 m. The swarm goes from 500 m to 800 m and back in 2,400
   ticks.
 - The main stem is the longest piece that has all four kinds of body. If there's none, a larva of 13

@@ -41,26 +41,56 @@ begins with `no:` is a refusal, and `bye:` ends the connection. A chart looks li
     Growing: 3
 
 ## What's proved
-- **One step at a time.** After the stem's step, what a body holds depends only on what it and its
-  two neighbors held before. Each signal moves exactly one body, and none comes in at either end.
-  The step neither makes nor loses nourishment, and a piece's turn has at most one step. That a tick
-  gives each piece one turn, and moves nothing else between bodies, is only tested.
-- **Specialties.** Whatever action a body is given, only a swimmer makes a stroke, only a stinger
-  stings or works a tentacle, only a digester turns prey into nourishment, and only a bud grows a
-  body. No action makes nourishment except from prey. That each kind can do its own work, and that
-  strokes, stings, catches and births come about in no other way, is only tested.
-- **Breaks.** When a bite breaks the stem, it leaves two pieces, neither empty, that hold exactly
-  the bodies of the old one, in order and unchanged. When and where a bite breaks it, that the sea
-  then keeps both, and that nothing passes between them, is only tested.
+The first four are proved of the whole tick that the server saves, whatever is born, withers or
+breaks in it. No other change edits the sea.
+- **One step at a time.** In a tick, each body works alone, buds give birth, and each stem takes
+  exactly one step. So a body ends up with no signal, prey or nourishment but what it or its two
+  neighbors held, caught, digested or started. A body starts only the signal that its own orders and
+  reflexes pick, from what it holds and senses. That they pick the right one is only tested.
+- **Nothing is made or lost on the way.** What one body gives in the step, its neighbor gets, and
+  every signal moves exactly one body. Signals end at the ends of the stem. Prey is lost only at the
+  head or at a body that's full. A withered body takes what it holds with it.
+- **Specialties.** Whatever the bodies are told, a piece gains momentum only from its swimmers and
+  moves only by momentum. Only a stinger has a tentacle out, catches prey or stings, only a digester
+  turns prey into nourishment, and only a bud gives birth. Nourishment comes only from prey, or with
+  a larva. That each kind can do its own work, and what that costs, is only tested.
+- **Breaks.** A bite leaves two pieces, neither empty, that hold exactly the bodies of the old one,
+  in order and unchanged, and it falls only behind the body that a predator circled. What a piece's
+  bodies hold after a tick comes from one old piece alone, or is a new larva's, so nothing passes
+  across a break. Starting from a new sea, no body is ever in two places, and no two pieces have one
+  number. A body leaves the sea only by starving, or with no player in it, by drifting off. That a
+  predator comes, gives up and bites when it should is only tested.
+- **My body is mine.** A player's command changes nobody else's body, orders or reflexes. A
+  connection acts only in a name that it has just taken or has given the key to, and a name keeps
+  its key. That a tick turns nobody out without cause is checked as it runs.
+- **Keys are secret.** No view, news, reply to a command or refusal of one depends on anyone's key,
+  and `login` tells only whether a guess was right. That the connection's own code sends a key just
+  once, and that only its hash is saved, is only tested.
+- **Warnings travel by nerve.** `sea`, `chart`, `look` and `reflexes`, and their refusals, depend on
+  no signal outside the player's own body, and on no predator more than three bodies from it. For
+  the news and the replies to commands, that's only tested. What a warning makes bodies do, such as
+  furl or swim, is there for anyone to see.
+
+The proofs take the store's word for what it keeps. They say nothing of how long a reply takes, or
+of a call that panics, which saves nothing.
 
 ## What's checked as it runs
-A change isn't saved if it would put a body in two places, give a player two bodies, or put one
-player in another's place.
+A change isn't saved if it would:
+- put a body in two places, give two pieces one number, or leave a body in no piece when it could
+  neither wither nor drift off
+- change the sea without moving it on by exactly one tick
+- give a player two bodies, or put one player in another's place
+- let a player touch another's body, orders or reflexes
+- let a tick rewrite a player's orders or reflexes, or turn them out of a living body before their
+  week is up
+- replace or remove a name's key
 
 ## What's only tested
-Everything else. That includes orders and reflexes, that no command touches another player's body,
-signing in, the charts and the news, players who race for a name or a body, and that confirmed
-commands survive crashes and power failures. test/play.py runs the built server with 300 players,
+Everything else. That includes how orders and reflexes choose, what the charts and the news say,
+players who race for a name or a body, and that confirmed commands survive crashes and power
+failures. Generated seas, full of births, deaths and bites, test the one-step rule again without the
+proofs' definitions, and that the checks above allow a fair tick.
+test/play.py runs the built server with 300 players,
 and test/full_roster.py takes all of its 100,000 names.
 `slow/full_sea.py tmp/main 7001` has bots fill the sea, which takes about a minute. With its 1,000
 bodies and about as many players, a tick took 3 to 13 ms, and the server 25 MB.
@@ -71,5 +101,7 @@ bodies and about as many players, a tick took 3 to 13 ms, and the server 25 MB.
 - **state** and **crew** are what's saved. Only a tick changes the sea, and **commands** change only
   the crew.
 - **protocol** and **phrases** read a player's lines. **look**, **chart**, **news**, **help** and
-  **refusal** have what they're told.
+  **refusal** have what they're told, and **view** is how a connection gets at the first three.
 - **talk** handles a connection, and **main** starts the listener and the ticks.
+- **turn** and **tick** say what a piece's turn and the sea's tick may do, and **secrets** what a
+  player may not learn. They're only for proofs.
