@@ -59,7 +59,8 @@ breaks in it. No other change edits the sea.
   bodies hold after a tick comes from one old piece alone, or is a new larva's, so nothing passes
   across a break. Starting from a new sea, no body is ever in two places, and no two pieces have one
   number. A body leaves the sea only by starving, or with no player in it, by drifting off. That a
-  predator comes, gives up and bites when it should is only tested.
+  predator comes, gives up and bites when it should is only tested. Pieces do share the sea's room
+  for births.
 - **My body is mine.** A player's command changes nobody else's body, orders or reflexes. A
   connection acts only in a name that it has just taken or has given the key to, and a name keeps
   its key. That a tick turns nobody out without cause is checked as it runs.

@@ -90,6 +90,8 @@ type CrewChange = pure fn(edit Crew, Sea, Str) -> Text fails Refusal
 
 // `State.rules` isn't told who a change is for, so this rule is here.
 fn State.change_for(edit self, player: Name, edit tx: saved_state.Tx, change: CrewChange) -> Text {
+  claim identical(@seas, old @seas)
+
   before = copy @crew
   sea = @sea()
   reply = change(edit @crew, sea, player)
@@ -124,6 +126,7 @@ pub fn State.has_player(self, name: Name) -> Bool { @players.has(name) }
 
 fn State.join(edit self, name: Name, key: Str) {
   claim if succeeds { (old @players).row(name) is none and @is_key_of(name, key) }
+  claim identical(@seas, old @seas) and identical(@crew, old @crew)
 
   if @has_player(name) { fail Refusal.name_taken }
   if @players.size() >= max_players { fail Refusal.crew_full }
