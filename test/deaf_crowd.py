@@ -1,0 +1,74 @@
+#!/usr/bin/env python3
+# Strangers ask for more than the server has memory for, and never read it. The game has to go on
+# for a player who's already there. The test runner sets PROGRAM and PORT.
+import contextlib
+import os
+import pathlib
+import re
+import socket
+import subprocess
+import time
+
+PORT = int(os.environ["PORT"])
+STRANGERS = 400
+
+
+def start(memory, tick):
+    server = subprocess.Popen(
+        [os.environ["PROGRAM"], "--listen", f"127.0.0.1:{PORT}", "--data", "data", "--tick", tick],
+        env={**os.environ, "STET_MEMORY": memory},
+        stdout=subprocess.PIPE, stderr=open("log", "w"))
+    assert server.stdout.readline().startswith(b"listening on")
+    return server
+
+
+class Client:
+    def __init__(self):
+        self.socket = socket.create_connection(("127.0.0.1", PORT), timeout=30)
+        self.lines = self.socket.makefile()
+
+    # Returns the first line of the reply.
+    def ask(self, line):
+        self.socket.sendall(line.encode() + b"\n")
+        return next(heard for heard in self.lines if re.match("ok:|no:|error:|bye:|Tick", heard))
+
+    def tick(self):
+        return int(re.match(r"Tick (\d+)", self.ask("sea"))[1])
+
+
+def deaf_stranger(line):
+    stranger = socket.socket()
+    stranger.settimeout(30)
+    # These keep the kernel from taking the replies off the server's hands.
+    stranger.setsockopt(socket.SOL_SOCKET, socket.SO_RCVBUF, 1024)
+    stranger.setsockopt(socket.IPPROTO_TCP, socket.TCP_MAXSEG, 100)
+    with contextlib.suppress(ConnectionError):  # A full server may turn them away.
+        stranger.connect(("127.0.0.1", PORT))
+        stranger.send(f"{line}\n".encode() * 10_000)
+    return stranger
+
+
+def play_through_flood(line):
+    server = start("32M", "100ms")
+    try:
+        player = Client()
+        assert player.ask(f"join {line.replace(' ', '')}").startswith("ok:")
+        assert player.ask("inhabit stinger").startswith("ok:")
+        strangers = [deaf_stranger(line) for _ in range(STRANGERS)]
+        last, deadline = player.tick() + 40, time.monotonic() + 60
+        while player.tick() < last:
+            assert time.monotonic() < deadline, "time has stopped"
+            assert player.ask("signal hello").startswith("ok:")
+            time.sleep(0.2)
+
+        log = pathlib.Path("log").read_text()
+        trouble = re.findall("(?:a tick failed|listener: memory is short|task stopped).*", log)
+        assert not trouble, sorted(trouble)[0]
+        for stranger in strangers:
+            stranger.close()
+    finally:
+        server.kill()
+        server.wait()
+
+
+play_through_flood("help")
