@@ -10,6 +10,8 @@ the colony stays a few dozen bodies long. A crew that works together can grow it
 The game is saved in the `--data` folder, and goes on while the server runs, with or without
 players. `--tick` sets its speed (2s by default), and `--joins-per-hour` how many new players may
 come from one address (30). The connection is plain TCP, so whoever can read it can read a key.
+The server lets in four connections for each MB of its memory (`STET_MEMORY`, or else the machine's),
+so a player in each of 1,000 bodies takes 256 MB.
 
 ## Playing
 Connect with any line-by-line client, such as `nc 127.0.0.1 7000`, and try:

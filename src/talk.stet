@@ -15,6 +15,7 @@ import ./state { database, Name, State }
 import ./view
 
 const max_line_size = 256
+const max_send_size = 4096
 const key_bytes = 16
 const pace = rate_limit.BucketLimit { n: 10, per: 1s, burst: 50 }  // lines from one connection
 
@@ -23,6 +24,7 @@ pub const options: listener.Options = listener.Options {
   request_read_timeout: 5m,
   shutdown_timeout: 4s,
   files_per_connection: 0,
+  memory_per_connection: 128 << 10,  // It may hold the chart of a full sea.
   limits: tasks.Limits { cpu: :per_slice(10s), memory: 8 << 20 },
 }
 
@@ -43,7 +45,16 @@ pub fn handle_connection(edit connection: listener.Connection, joins: rate.Rate)
     line = session.next_line(edit connection) else continue
     keep_pace(edit connection, edit allowance)
     reply = session.respond(line)
-    if not reply.is_empty() { connection.send("{reply}\n") }
+    if not reply.is_empty() { send_line(edit connection, reply) }
+  }
+}
+
+// Left to itself, `send` copies replies into a buffer, where they pile up if nobody reads them.
+fn send_line(edit connection: listener.Connection, take text: Text) {
+  text.push('\n')
+  for part in text.bytes.chunks(max_send_size) {
+    connection.send(part)
+    connection.flush()
   }
 }
 

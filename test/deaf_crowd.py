@@ -5,17 +5,20 @@ import contextlib
 import os
 import pathlib
 import re
+import resource
 import socket
 import subprocess
 import time
 
 PORT = int(os.environ["PORT"])
 STRANGERS = 400
+FULL_CREW = 1000
 
 
-def start(memory, tick):
+def start(data, memory, tick):
     server = subprocess.Popen(
-        [os.environ["PROGRAM"], "--listen", f"127.0.0.1:{PORT}", "--data", "data", "--tick", tick],
+        [os.environ["PROGRAM"], "--listen", f"127.0.0.1:{PORT}", "--data", data,
+         "--tick", tick, "--joins-per-hour", str(FULL_CREW)],
         env={**os.environ, "STET_MEMORY": memory},
         stdout=subprocess.PIPE, stderr=open("log", "w"))
     assert server.stdout.readline().startswith(b"listening on")
@@ -49,10 +52,10 @@ def deaf_stranger(line):
 
 
 def play_through_flood(line):
-    server = start("32M", "100ms")
+    server = start(f"data-{line}", "32M", "100ms")
     try:
         player = Client()
-        assert player.ask(f"join {line.replace(' ', '')}").startswith("ok:")
+        assert player.ask("join ann").startswith("ok:")
         assert player.ask("inhabit stinger").startswith("ok:")
         strangers = [deaf_stranger(line) for _ in range(STRANGERS)]
         last, deadline = player.tick() + 40, time.monotonic() + 60
@@ -71,4 +74,20 @@ def play_through_flood(line):
         server.wait()
 
 
+# What keeps the strangers out mustn't keep out a player for every body.
+def admit_full_crew():
+    server = start("data", "256M", "1h")
+    try:
+        crew = []
+        for i in range(FULL_CREW):
+            crew.append(Client())
+            assert crew[i].ask(f"join p{i}").startswith("ok:")
+        assert all(player.ask("news off").startswith("ok:") for player in crew)
+    finally:
+        server.kill()
+
+
+resource.setrlimit(resource.RLIMIT_NOFILE, (4096, resource.getrlimit(resource.RLIMIT_NOFILE)[1]))
 play_through_flood("help")
+play_through_flood("chart")
+admit_full_crew()
