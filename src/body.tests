@@ -44,6 +44,12 @@ test "a tangled tentacle is useless until it has been furled for eight ticks" {
   expect body.tentacle == :furled
 }
 
+test "a tangled stinger doesn't pay for the sting that it can't give" {
+  var body = Body { ..fed(:stinger), tentacle: :tangled(3) }
+  expect body.perform(:sting) == :nothing
+  expect body.food == 800
+}
+
 test "a bud makes a body in ten ticks, of the kind that it was last told" {
   var body = fed(:bud)
   for _ in 0..9 { expect body.perform(:bud(none)) == :nothing }

@@ -101,6 +101,16 @@ test "a new body goes right behind its bud, if the sea has room" {
   }
 }
 
+test "when two buds are due and there's room for one, the other keeps its growth" {
+  var piece = piece_of("BBW")
+  var helms = all_resting(piece)
+  for at in 0..2 { helms[BodyId(at)] = always_doing(:bud(:digester)) }
+
+  run(edit piece, 10, helms, room: 1)
+  buds = piece.bodies.filter(body => body.kind is :bud)
+  expect buds.map(bud => (bud.births, bud.growth)).sorted() == [(0, 9), (1, 0)]
+}
+
 test "a new body is fed in the tick that it's born" {
   var piece = piece_of("BD")
   piece.bodies[0].growth = 9
