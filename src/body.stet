@@ -92,6 +92,9 @@ pub fn Body.perform(edit self, action: Action) -> Effect {
   // Nourishment only ever comes from prey.
   claim @food + @prey * food_per_prey <= old @food + old @prey * food_per_prey
 
+  // It pays only for work that gets done.
+  claim @food >= old @food or result is not :nothing or @growth > old @growth
+
   if not @kind.can(action) or @food < cost(action) { return :nothing }
   @food -= cost(action)
   match action {

@@ -108,6 +108,22 @@ pub spec fn is_newborn(origins: [Int], at: Int) -> Bool {
   0 < at < origins.size and origins[at] == origins[at - 1]
 }
 
+// A bud starts afresh and counts a birth just when there's a newborn behind it.
+pub spec fn loses_no_growth(was: [Body], turn: Turn) -> Bool {
+  every j, at in turn.origins {
+    is_newborn(turn.origins, j)
+      or keeps_growth(was[at], is_newborn(turn.origins, j + 1), turn.worked[at])
+  }
+}
+
+pub spec fn keeps_growth(was: Body, gave_birth: Bool, now: Body) -> Bool {
+  if gave_birth {
+    now.births == was.births + 1 and now.growth == 0
+  } else {
+    now.births == was.births and now.growth >= was.growth
+  }
+}
+
 // The harm that a turn must never do, told in the places that the bodies had before it, so that a
 // birth or a death can't hide a jump. A newborn is between its bud and the body that was behind it.
 pub proof fn nothing_skips_a_body(was: Piece, tick: Int, helms: Helms, turn: Turn, j: Size) {
