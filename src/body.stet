@@ -96,13 +96,14 @@ pub fn Body.perform(edit self, action: Action) -> Effect {
   claim @food >= old @food or result is not :nothing or @growth > old @growth
 
   if not @kind.can(action) or @food < cost(action) { return :nothing }
+  if action is :spread | :sting and @is_tangled() { return :nothing }
   @food -= cost(action)
   match action {
     :rest => {}
     :swim(heading) => return :stroke(heading)
-    :spread => if not @is_tangled() { @tentacle = :spread }
+    :spread => @tentacle = :spread
     :furl => @furl()
-    :sting => if not @is_tangled() { return :sting }
+    :sting => return :sting
     :digest => @digest()
     :bud(kind) => return @bud(kind)
   }

@@ -58,7 +58,7 @@ pub fn Piece.advance(
     and @predator?.bites_in == (old @predator)?.bites_in
   claim turn.adds_only(old @bodies, old nursery.next_id, nursery.next_id, @bodies)
 
-  effects = @work(tick, helms, nursery.room > 0)
+  effects = @work(tick, helms, nursery.room)
   proof turn.only_specialists_count(old @bodies, effects)
   @fish(tick, edit rng)
   @swim(effects)
@@ -91,16 +91,18 @@ pub fn Piece.senses(self, at: Size, tick: Int) -> Senses {
   }
 }
 
-// Each body acts on what it holds itself. Returns an effect for each.
-fn Piece.work(edit self, tick: Int, helms: Helms, can_grow: Bool) -> List<Effect> {
+// Each body acts on what it holds itself. Returns an effect for each. Once `room` births are due,
+// the other buds rest.
+fn Piece.work(edit self, tick: Int, helms: Helms, room: Int) -> List<Effect> {
   claim result.size == @bodies.size and @bodies.size == old @bodies.size
   claim every i in 0..@bodies.size {
     turn.is_own_work((old @bodies)[i], turn.started(old self, i, tick, helms), @bodies[i])
       and @bodies[i].catches == (old @bodies)[i].catches
       and turn.is_own_effect(@bodies[i].kind, result[i])
+      and turn.keeps_growth((old @bodies)[i], result[i] is :birth(_), @bodies[i])
   }
 
-  var effects = List<Effect>()
+  var effects = List<Effect>(), births = 0
   for at in 0..@bodies.size {
     invariant effects.size == at and @bodies.size == old @bodies.size
     invariant every i in at..@bodies.size { @bodies[i] == (old @bodies)[i] }
@@ -108,18 +110,30 @@ fn Piece.work(edit self, tick: Int, helms: Helms, can_grow: Bool) -> List<Effect
       turn.is_own_work((old @bodies)[i], turn.started(old self, i, tick, helms), @bodies[i])
         and @bodies[i].catches == (old @bodies)[i].catches
         and turn.is_own_effect(@bodies[i].kind, effects[i])
+        and turn.keeps_growth((old @bodies)[i], effects[i] is :birth(_), @bodies[i])
     }
 
     senses = @senses(at, tick)
     edit body = @bodies[at]
     decision = decide(body, senses, tick, helms)
-    is_futile = decision.action is :bud(_) and not can_grow
-    effects.push(body.perform(if is_futile { :rest } else { decision.action }))
-    if decision.signal is some(signal) { body.send(signal) }
-    body.live()
+    effect = carry_out(edit body, decision, births < room)
+    if effect is :birth(_) { births += 1 }
+    effects.push(effect)
   }
 
   effects
+}
+
+fn carry_out(edit body: Body, decision: Decision, has_room: Bool) -> Effect {
+  claim turn.is_own_work(old body, decision.signal, body) and body.catches == old body.catches
+  claim turn.is_own_effect(body.kind, result)
+  claim turn.keeps_growth(old body, result is :birth(_), body)
+
+  is_futile = decision.action is :bud(_) and not has_room
+  effect = body.perform(if is_futile { :rest } else { decision.action })
+  if decision.signal is some(signal) { body.send(signal) }
+  body.live()
+  effect
 }
 
 // A body is steered by its player's helm, or if it has no player, by instinct.
@@ -198,14 +212,22 @@ fn Piece.grow(edit self, effects: [Effect], edit nursery: Nursery) -> ProofOnly<
   proved require effects.size == @bodies.size
   proved require every i, effect in effects { turn.is_own_effect(@bodies[i].kind, effect) }
   claim turn.is_growth(old @bodies, result, @bodies)
+  claim every j, origin in result {
+    turn.is_newborn(result, j) or turn.is_newborn(result, j + 1) == (effects[origin] is :birth(_))
+  }
+
   claim turn.adds_only(old @bodies, old nursery.next_id, nursery.next_id, @bodies)
 
   spec var origins = range_list(0, effects.size)
   for at, effect in reverse effects {
     invariant turn.is_growth(old @bodies, origins, @bodies) and at <= origins.size
     invariant every j in 0..min(at + 1, effects.size) { j < origins.size and origins[j] == j }
+    invariant every j in at..origins.size {
+      turn.is_newborn(origins, j)
+        or turn.is_newborn(origins, j + 1) == (effects[origins[j]] is :birth(_))
+    }
 
-    if effect is :birth(kind) and nursery.room > 0 {
+    if effect is :birth(kind) {
       @bodies.insert(at + 1, nursery.hatch(kind))
       spec origins = origins[..at + 1] + [at] + origins[at + 1..]
     }

@@ -96,7 +96,7 @@ test "a new body goes right behind its bud, if the sea has room" {
   run(edit piece, 10, helms, room)
   expect piece.bodies.map(body => Int(body.id)) == match room {
     0 => [0, 1, 2]
-    1 => [0, 1, 1000, 2]
+    1 => [0, 1000, 1, 2]
     else => [0, 1001, 1, 1000, 2]
   }
 }
