@@ -62,6 +62,12 @@ test "a larva hatches when nothing can grow, and is the main stem even beside a 
   expect sea.main_stem()?.id == PieceId(10)
 }
 
+test "a piece that can't grow, and leaves no room for a larva, drifts off like any other" {
+  var sea = sea_of([Piece { ..piece_of("WDS".repeat(330)), abandoned_for: drift_ticks - 2 }])
+  sea.run(2)
+  expect sea.pieces.map(piece => piece.bodies.size) == [13]
+}
+
 test "the sea never holds more than its limit" {
   var sea = sea_of([piece_of("WDS" + "B".repeat(max_bodies - 8))])
   sea.run(10, Map.of(sea.pieces[0].bodies, body => (body.id, always_doing(:bud(none)))))
