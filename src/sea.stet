@@ -87,6 +87,13 @@ pub fn Sea.mislays_nobody(self, before: Sea, has_player: fn(BodyId) -> Bool) -> 
 
 // The main stem is the longest piece that can still grow, or the oldest if there's a tie.
 pub fn Sea.main_stem(self) -> read Piece? {
+  claim (result is not none) == @pieces.any(piece => tick.has_every_kind(piece))
+  claim if result is some(main) {
+    @pieces.has(main) and tick.has_every_kind(main) and every piece in @pieces {
+      if tick.has_every_kind(piece) { piece.bodies.size <= main.bodies.size }
+    }
+  }
+
   @pieces[try @pieces.find_max_by(piece => (can_grow(piece), piece.bodies.size, -Int(piece.id)))]
 }
 
@@ -175,6 +182,13 @@ fn Sea.lose_strays(edit self, helms: Helms) {
   }
 
   claim every was in old @pieces { tick.is_among(@pieces, was) or tick.may_go(was, helms) }
+
+  // A piece that can't grow and has no player drifts a tick further, and none drifts faster.
+  claim every piece in @pieces {
+    piece.abandoned_for < 150 and any was in old @pieces {
+      tick.is_same(piece, was) and tick.drifts_fairly(was, helms, piece.abandoned_for)
+    }
+  }
 
   main_id = @main_stem()?.id
   for at, edit piece in @pieces {

@@ -1,5 +1,5 @@
 // What a tick of the whole sea may do, for claims to use. None of this runs.
-import ./body { Body, BodyId }
+import ./body { Body, BodyId, Kind }
 import ./piece { Helms, Piece, PieceId }
 import ./sea { Sea }
 import ./turn { one_if, Turn }
@@ -57,6 +57,17 @@ pub spec fn is_same(one: Piece, other: Piece) -> Bool {
 pub spec fn may_go(piece: Piece, helms: Helms) -> Bool {
   piece.bodies.size == 0
     or (piece.abandoned_for >= 149 and every body in piece.bodies { not helms.has(body.id) })
+}
+
+pub spec fn drifts_fairly(was: Piece, helms: Helms, abandoned_for: Int) -> Bool {
+  if was.bodies.any(body => helms.has(body.id)) { return abandoned_for == 0 }
+  abandoned_for == was.abandoned_for + 1 or (abandoned_for == 0 and has_every_kind(was))
+}
+
+pub spec fn has_every_kind(piece: Piece) -> Bool {
+  every kind: Kind {
+    any body in piece.bodies { body.kind == kind }
+  }
 }
 
 // A larva's bodies are all new, and carry nothing from the old sea.
