@@ -68,7 +68,8 @@ fn choose_body(crew: Crew, sea: Sea, player: Str, choice: Choice, id: PieceId?) 
   }
 }
 
-// Returns the piece that was named, or else the player's own, or else the main stem.
+// Returns the piece that was named, or else the player's own, or else the main stem. A sea
+// that has no room for a larva may have no main stem, and then the longest piece stands in.
 pub fn choose_piece(crew: Crew, sea: Sea, player: Str?, id: PieceId?) -> read Piece {
   from sea
 
@@ -77,5 +78,5 @@ pub fn choose_piece(crew: Crew, sea: Sea, player: Str?, id: PieceId?) -> read Pi
     return place.piece
   }
 
-  sea.main_stem() else fail Refusal.no_such_piece
+  sea.main_stem() else sea.pieces.max_by(piece => piece.bodies.size) else fail Refusal.no_such_piece
 }

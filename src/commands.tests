@@ -29,6 +29,12 @@ test "a kind means the first free body of that kind on the main stem" {
   expect crew.say("cy", "inhabit digester") == "You are the digester at place 2 of piece 1."
 }
 
+test "with no main stem, a newcomer is given the longest piece" {
+  var sea = two_pieces()
+  sea.pieces[0].bodies.truncate(1)
+  expect choose_piece(Crew.new(), sea, none, none).id == PieceId(2)
+}
+
 test "a body is taken until its player leaves it or moves" {
   var crew = Crew.new()
   _ = crew.say("ann", "inhabit 1")

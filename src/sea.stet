@@ -94,11 +94,18 @@ pub fn Sea.main_stem(self) -> read Piece? {
     }
   }
 
-  @pieces[try @pieces.find_max_by(piece => (can_grow(piece), piece.bodies.size, -Int(piece.id)))]
+  @pieces[try @find_main_stem()]
+}
+
+fn Sea.find_main_stem(self) -> Size? {
+  at = try @pieces.find_max_by(piece => (can_grow(piece), piece.bodies.size, -Int(piece.id)))
+  if can_grow(@pieces[at]) { at } else { none }
 }
 
 // To go on growing takes a body of every kind.
 fn can_grow(piece: Piece) -> Bool {
+  claim result == tick.has_every_kind(piece)
+
   Kind.all.all(kind => piece.bodies.any(body => body.kind == kind))
 }
 
@@ -190,11 +197,12 @@ fn Sea.lose_strays(edit self, helms: Helms) {
     }
   }
 
-  main_id = @main_stem()?.id
+  main_at = @find_main_stem()
   for at, edit piece in @pieces {
     invariant every i in 0..at {
       tick.is_same(@pieces[i], (old @pieces)[i])
         and (@pieces[i].abandoned_for < drift_ticks or tick.may_go((old @pieces)[i], helms))
+        and tick.drifts_fairly((old @pieces)[i], helms, @pieces[i].abandoned_for)
     }
 
     invariant every id: BodyId {
@@ -205,7 +213,7 @@ fn Sea.lose_strays(edit self, helms: Helms) {
       tick.pieces_with(id, @pieces) == tick.pieces_with(id, old @pieces)
     }
 
-    is_wanted = piece.id == main_id or piece.bodies.any(body => helms.has(body.id))
+    is_wanted = at == main_at or piece.bodies.any(body => helms.has(body.id))
     piece.abandoned_for = if is_wanted { 0 } else { piece.abandoned_for + 1 }
   }
 
