@@ -2,7 +2,7 @@ import random
 import ./body { Signal }
 import ./piece { PieceId }
 import ./protocol { Command }
-import ./fixtures { eventful_sea, one_of, some_predator, some_signals }
+import ./fixtures { eventful_sea, one_of, piece_of, some_predator, some_signals }
 
 const views: List<View> = [
   :sea,
@@ -110,4 +110,13 @@ test "no reply to a command gives away a warning that hasn't reached its player"
       == or_refusal(() => commands.run(edit other_crew, other, "ann", command))
     expect one_crew.berth_of("ann") == other_crew.berth_of("ann")
   }
+}
+
+test "a swimmer that's too weak to swim isn't told that it will" {
+  var sea = Sea { pieces: [piece_of("WDBS")] }, crew = Crew.new()
+  sea.pieces[0].bodies[0].food = 7
+  crew.inhabit("ann", BodyId(0), :swimmer, 0)
+  _ = commands.run(edit crew, sea, "ann", :order(:perform(:swim(:up)), 1))
+  expect show(sea, crew, "ann", :look).lines().last()
+    == "You would swim up, but you are too weak. Next you will rest. Ordered: swim up for 1 tick."
 }
