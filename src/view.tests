@@ -1,5 +1,5 @@
 import random
-import ./body { Signal }
+import ./body { Action, Signal }
 import ./piece { PieceId }
 import ./protocol { Command }
 import ./fixtures { eventful_sea, one_of, piece_of, some_predator, some_signals }
@@ -119,4 +119,36 @@ test "a swimmer that's too weak to swim isn't told that it will" {
   _ = commands.run(edit crew, sea, "ann", :order(:perform(:swim(:up)), 1))
   expect show(sea, crew, "ann", :look).lines().last()
     == "You would swim up, but you are too weak. Next you will rest. Ordered: swim up for 1 tick."
+}
+
+// Returns what Ann sees once she has given an order, and the sea a tick later.
+fn follow_order(take sea: Sea, take crew: Crew, action: Action) -> (Text, Sea) {
+  _ = commands.run(edit crew, sea, "ann", :order(:perform(action), 1))
+  seen = show(sea, crew, "ann", :look)
+  var rng = random.new(1)
+  sea.advance(crew.helms(), edit rng)
+  (seen, sea)
+}
+
+const work: List<Action> = [:swim(:up), :spread, :furl, :sting, :digest, :bud(none)]
+
+test "look says that a body will work just when the next tick shows that it did" (seed: u64) {
+  var rng = random.new(seed), sea = eventful_sea(edit rng), crew = Crew.new()
+  if rng.below(8) == 0 {
+    var crowd = Piece { ..piece_of("W".repeat(1000 - sea.population())), id: PieceId(0) }
+    for at, edit body in crowd.bodies { body.id = BodyId(-at) }
+
+    sea.pieces.push(crowd)
+  }
+
+  sea.pieces[0].bodies[0].starved = 0  // Its work would wither with it.
+  own = sea.pieces[0].bodies[0]
+  crew.inhabit("ann", own.id, own.kind, sea.tick)
+  (_, rested) = follow_order(sea, copy crew, :rest)
+  for action in work.filter(each => own.kind.can(each)) {
+    (seen, worked) = follow_order(sea, copy crew, action)
+    is_so_already = (action, own.tentacle) is (:spread, :spread) | (:furl, :furled)
+    expect seen.contains("Next you will {phrases.of_response(:perform(action))}")
+      == (worked != rested or is_so_already)
+  }
 }
