@@ -32,6 +32,9 @@ pub type Action =
 // What an action does beyond the body that performs it.
 pub type Effect = nothing | stroke(Heading) | sting | birth(Kind)
 
+// What can keep a body from its own work.
+pub type Hindrance = too_weak | tangled | no_prey | too_full | no_room
+
 // Each new body goes right behind its bud, so from the head this reads in reverse: a digester, the
 // stingers that feed it, and a swimmer.
 const growth_pattern: [Kind; 5] = [:swimmer, :stinger, :stinger, :stinger, :digester]
@@ -78,8 +81,19 @@ pub fn Body.is_withered(self) -> Bool { @starved >= starvation_ticks }
 
 pub fn Body.hears(self, signal: Signal) -> Bool { @headward.has(signal) or @tailward.has(signal) }
 
-// Does nothing if this is the wrong kind of body, or it hasn't the strength.
-pub fn Body.perform(edit self, action: Action) -> Effect {
+// `has_room` is whether the sea has room for another body.
+pub fn Body.hindrance(self, action: Action, has_room: Bool) -> Hindrance? {
+  match action {
+    :spread | :sting if @is_tangled() => :tangled
+    :digest if @prey == 0 => :no_prey
+    :digest if @food + food_per_prey > max_food => :too_full
+    :bud(_) if not has_room => :no_room
+    else => if @food < cost(action) { :too_weak } else { none }
+  }
+}
+
+// Does nothing if this is the wrong kind of body, or something hinders it.
+pub fn Body.perform(edit self, action: Action, has_room: Bool = true) -> Effect {
   claim @id == old @id and @kind == old @kind
   claim @headward == old @headward and @tailward == old @tailward
 
@@ -95,8 +109,7 @@ pub fn Body.perform(edit self, action: Action) -> Effect {
   // It pays only for work that gets done.
   claim @food >= old @food or result is not :nothing or @growth > old @growth
 
-  if not @kind.can(action) or @food < cost(action) { return :nothing }
-  if action is :spread | :sting and @is_tangled() { return :nothing }
+  if not @kind.can(action) or @hindrance(action, has_room) is not none { return :nothing }
   @food -= cost(action)
   match action {
     :rest => {}
@@ -104,7 +117,10 @@ pub fn Body.perform(edit self, action: Action) -> Effect {
     :spread => @tentacle = :spread
     :furl => @furl()
     :sting => return :sting
-    :digest => @digest()
+    :digest => {
+      @prey -= 1
+      @food += food_per_prey
+    }
     :bud(kind) => return @bud(kind)
   }
 
@@ -115,13 +131,6 @@ fn Body.furl(edit self) {
   @tentacle = match @tentacle {
     :tangled(knots) if knots > 1 => :tangled(knots - 1)
     :tangled(_) | :spread | :furled => :furled
-  }
-}
-
-fn Body.digest(edit self) {
-  if @prey > 0 and @food + food_per_prey <= max_food {
-    @prey -= 1
-    @food += food_per_prey
   }
 }
 

@@ -1,5 +1,5 @@
 // What a player sees from inside their body.
-import ./body { Body, Signal }
+import ./body { Body, Hindrance, Signal }
 import ./chart
 import ./crew { Crew }
 import ./helm { Helm }
@@ -10,7 +10,7 @@ import ./water
 
 const sight = 3  // in bodies, to either side
 
-pub fn around(place: Place, helm: Helm, crew: Crew, tick: Int) -> Text {
+pub fn around(place: Place, helm: Helm, crew: Crew, tick: Int, has_room: Bool) -> Text {
   piece = place.piece
   own = place.body()
   var lines: List<Text> = [
@@ -37,7 +37,7 @@ pub fn around(place: Place, helm: Helm, crew: Crew, tick: Int) -> Text {
 
   for signal in own.headward { lines.push(hearing(signal, "tail")) }
 
-  lines.push(intent(place, helm, tick))
+  lines.push(intent(place, helm, tick, has_room))
   lines.join("\n")
 }
 
@@ -90,9 +90,14 @@ pub fn hearing(signal: Signal, side: Str) -> Text {
   "You hear \"{signal.name}\" from the {side} side."
 }
 
-fn intent(place: Place, helm: Helm, tick: Int) -> Text {
+fn intent(place: Place, helm: Helm, tick: Int, has_room: Bool) -> Text {
   decision = helm.decide(place.body(), place.piece.senses(place.at, tick), tick)
-  var text = "Next you will {phrases.of_response(:perform(decision.action))}"
+  action = phrases.of_response(:perform(decision.action))
+  var text = match place.body().hindrance(decision.action, has_room) {
+    some(hindrance) => "You would {action}, but {excuse(hindrance)}. Next you will rest"
+    none => "Next you will {action}"
+  }
+
   if decision.signal is some(signal) { text.add(" and signal {signal.name}") }
   for order in helm.orders {
     if order.until > tick {
@@ -103,4 +108,12 @@ fn intent(place: Place, helm: Helm, tick: Int) -> Text {
   }
 
   text + "."
+}
+
+table excuse(hindrance: Hindrance) -> Str {
+  :too_weak => "you are too weak"
+  :tangled  => "you are tangled"
+  :no_prey  => "you hold no prey"
+  :too_full => "you are too full"
+  :no_room  => "the sea is full"
 }

@@ -16,7 +16,7 @@ test "a player sees the bodies nearby, the water, the threat and what they'll do
   piece.bodies[6].tentacle = :tangled(1)
   crew.inhabit("bo", BodyId(3), :bud, 0)
   own.order(:stinger, :perform(:sting), 0, 9)
-  expect around(Place { piece, at: 5 }, own, crew, 2) == """
+  expect around(Place { piece, at: 5 }, own, crew, 2, has_room: true) == """
     You are the stinger at place 6 of 9, in piece 1.
         3  digester  food  40%, holding 2 prey
         4  bud       food  40%, growing (4 of 10)  (bo)
@@ -36,7 +36,7 @@ test "a player sees the bodies nearby, the water, the threat and what they'll do
 
 test "a swimmer far from the trouble learns nothing of the predator or the swarm's heart" {
   piece = hunted_piece()
-  seen = around(Place { piece, at: 0 }, helm.instincts(:swimmer), Crew.new(), 0)
+  seen = around(Place { piece, at: 0 }, helm.instincts(:swimmer), Crew.new(), 0, has_room: true)
   expect not seen.contains("PREDATOR") and not seen.contains("swarm")
   expect seen.ends_with("Next you will rest.")
 }

@@ -129,8 +129,7 @@ fn carry_out(edit body: Body, decision: Decision, has_room: Bool) -> Effect {
   claim turn.is_own_effect(body.kind, result)
   claim turn.keeps_growth(old body, result is :birth(_), body)
 
-  is_futile = decision.action is :bud(_) and not has_room
-  effect = body.perform(if is_futile { :rest } else { decision.action })
+  effect = body.perform(decision.action, has_room)
   if decision.signal is some(signal) { body.send(signal) }
   body.live()
   effect

@@ -61,6 +61,8 @@ pub fn Sea.piece(self, id: PieceId) -> read Piece? { @pieces.first_where(piece =
 
 pub fn Sea.population(self) -> Int { @pieces.sum(piece => piece.bodies.size) }
 
+pub fn Sea.has_room(self) -> Bool { @nursery().room > 0 }
+
 pub fn Sea.body_ids(self) -> List<BodyId> {
   @pieces.flat_map(piece => piece.bodies.map(body => body.id))
 }

@@ -49,7 +49,7 @@ fn show(sea: Sea, crew: Crew, viewer: Str?, view: View) -> Text {
     :look => {
       (id, berth) = own_berth(crew, viewer)
       place = sea.find(id) else panic("a berth ends with its body")
-      look.around(place, berth.helm, crew, sea.tick)
+      look.around(place, berth.helm, crew, sea.tick, sea.has_room())
     }
     :reflexes => phrases.of_reflexes(own_berth(crew, viewer).1.helm.reflexes)
   }
