@@ -19,9 +19,10 @@ fn send(connection: Str, line: Str) -> Text {
 }
 
 // Joins on a connection that has the player's name, and returns the line that signs them in again.
-fn join(name: Str) -> Text {
-  reply = send(name, "join {name}")
-  line = reply.cut_text("come back with: ").1 else panic("couldn't join: {reply}")
+fn join(name: Str) -> Text { login_line(send(name, "join {name}")) }
+
+fn login_line(reply: Str) -> Text {
+  line = reply.cut_text("come back with: ").1 else panic("no key in: {reply}")
   line.cut('\n').0
 }
 
@@ -32,6 +33,26 @@ test "a player comes back with their key, even after a power failure" {
     power_loss()
     start([])
     expect send("again", login).contains("ok: Welcome back, ann.")
+  })
+}
+
+// Returns all that Ann is told, as the server stops during her slow save.
+fn join_during_restart(sync_time: Duration) -> Text {
+  set_disk_fault(:slow(sync_time))
+  var reply = send("ann", "join ann")
+  send_sigterm()
+  reply.add("\n{receive("ann")}")
+  set_disk_fault(:ok)
+  start([])
+  reply
+}
+
+test "a player whose name was saved, but not confirmed, can come back" {
+  with_server(() => {
+    reply = join_during_restart(3700ms)
+    expect reply.contains("error: The server couldn't confirm that.")
+    expect send("other", "join ann").contains("no: That name is taken.")
+    expect send("again", login_line(reply)).contains("ok: Welcome back, ann.")
   })
 }
 
