@@ -56,6 +56,21 @@ test "a player whose name was saved, but not confirmed, can come back" {
   })
 }
 
+fn expect_key_or_free_name(reply: Str) {
+  is_answered = ["ok:", "no:", "error:"].any(mark => reply.contains("\n{mark}"))
+  if is_answered and not send("other", "join ann").contains("ok: Welcome, ann.") {
+    expect send("again", login_line(reply)).contains("ok: Welcome back, ann.")
+  }
+}
+
+test "however late it's saved, a join that's answered gives the key or leaves the name free" {
+  with_server(() => expect_key_or_free_name(join_during_restart(250ms * each(1..=24))))
+}
+
+test "whatever fails, a join that's answered gives the key or leaves the name free" {
+  with_server(() => expect_key_or_free_name(simulate(() => send("ann", "join ann"))))
+}
+
 test "a wrong key or a stranger's nonsense closes the connection" {
   with_server(() => {
     bo_key = join("bo").cut_last(' ').1 else ""
