@@ -102,12 +102,15 @@ fn Session.respond(edit self, line: [u8]) -> Text {
         "no: {reason.message}"
           + if @is_over { "\nbye: Connect again to have another try." } else { "" }
       }
-      error.Error(failure) => {
-        Log.line("can't save a change: {failure}")
-        "error: The server couldn't confirm that. It may or may not have been saved."
-      }
+      error.Error(failure) => report_unconfirmed(failure)
     }
   }
+}
+
+// Logs why, and returns what the player is told.
+fn report_unconfirmed(failure: error.Error) -> Text {
+  Log.line("can't save a change: {failure}")
+  "error: The server couldn't confirm that. It may or may not have been saved."
 }
 
 fn Session.run(edit self, request: Request) -> Text {
@@ -140,7 +143,10 @@ fn Session.run(edit self, request: Request) -> Text {
       if database.state().has_player(name) { fail Refusal.name_taken }  // This costs no join.
       if not rate.spend(@joins, @source, 1) { fail Refusal.too_many_joins }
       key = codec.hex(Random.bytes(key_bytes))
-      state.save_player(name, key)
+      state.save_player(name, key) catch error.Error(failure) {
+        return "{report_unconfirmed(failure)} If it was, come back with: login {name} {key}"
+      }
+
       @name = name
       "ok: Welcome, {name}. Keep this line, to come back with: login {name} {key}"
     }
