@@ -99,6 +99,7 @@ fn Piece.work(edit self, tick: Int, helms: Helms, room: Int) -> List<Effect> {
     turn.is_own_work((old @bodies)[i], turn.started(old self, i, tick, helms), @bodies[i])
       and @bodies[i].catches == (old @bodies)[i].catches
       and turn.is_own_effect(@bodies[i].kind, result[i])
+      and turn.is_effect_of(turn.chosen(old self, i, tick, helms).action, result[i])
       and turn.keeps_growth((old @bodies)[i], result[i] is :birth(_), @bodies[i])
   }
 
@@ -110,6 +111,7 @@ fn Piece.work(edit self, tick: Int, helms: Helms, room: Int) -> List<Effect> {
       turn.is_own_work((old @bodies)[i], turn.started(old self, i, tick, helms), @bodies[i])
         and @bodies[i].catches == (old @bodies)[i].catches
         and turn.is_own_effect(@bodies[i].kind, effects[i])
+        and turn.is_effect_of(turn.chosen(old self, i, tick, helms).action, effects[i])
         and turn.keeps_growth((old @bodies)[i], effects[i] is :birth(_), @bodies[i])
     }
 
@@ -126,7 +128,7 @@ fn Piece.work(edit self, tick: Int, helms: Helms, room: Int) -> List<Effect> {
 
 fn carry_out(edit body: Body, decision: Decision, has_room: Bool) -> Effect {
   claim turn.is_own_work(old body, decision.signal, body) and body.catches == old body.catches
-  claim turn.is_own_effect(body.kind, result)
+  claim turn.is_own_effect(body.kind, result) and turn.is_effect_of(decision.action, result)
   claim turn.keeps_growth(old body, result is :birth(_), body)
 
   effect = body.perform(decision.action, has_room)
@@ -136,7 +138,7 @@ fn carry_out(edit body: Body, decision: Decision, has_room: Bool) -> Effect {
 }
 
 // A body is steered by its player's helm, or if it has no player, by instinct.
-pub fn decide(body: Body, senses: Senses, tick: Int, helms: Helms) -> Decision {
+fn decide(body: Body, senses: Senses, tick: Int, helms: Helms) -> Decision {
   match helms.get(body.id) {
     some(crewed) => crewed.decide(body, senses, tick)
     none => helm.instincts(body.kind).decide(body, senses, tick)

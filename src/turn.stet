@@ -1,5 +1,6 @@
 // What a piece's turn may do, for claims to use. None of this runs.
-import ./body { Body, BodyId, Effect, Kind, Signal }
+import ./body { Action, Body, BodyId, Effect, Kind, Signal }
+import ./helm { Decision }
 import ./piece { Helms, Piece }
 import ./stem
 
@@ -35,9 +36,23 @@ spec fn count_of(piece: Piece, kind: Kind) -> Int { piece.bodies.count(body => b
 // The bodies that a turn ends with. Only those that have starved for thirty ticks are gone.
 pub spec fn Turn.survivors(self) -> [Body] { @stepped.filter(body => body.starved < 30) }
 
-// The signal that a body starts, going only by its own helm and what it held and sensed before.
+// What a body means to do, going only by its own helm and what it held and sensed before. This
+// finds the helm for itself, so that a slip in piece.decide can't change both.
+pub fn chosen(was: Piece, at: Size, tick: Int, helms: Helms) -> Decision {
+  body = was.bodies[at]
+  own = helms.get(body.id) else helm.instincts(body.kind)
+  own.decide(body, was.senses(at, tick), tick)
+}
+
 pub fn started(was: Piece, at: Size, tick: Int, helms: Helms) -> Signal? {
-  piece.decide(was.bodies[at], was.senses(at, tick), tick, helms).signal
+  chosen(was, at, tick, helms).signal
+}
+
+// The senses are no way around the stem: they tell a body nothing of what any other holds.
+pub proof fn senses_carry_nothing(piece: Piece, bodies: List<Body>, at: Size, tick: Int) {
+  require bodies.size == piece.bodies.size and at < bodies.size
+  require every i, body in piece.bodies { bodies[i].id == body.id and bodies[i].kind == body.kind }
+  claim piece.senses(at, tick) == Piece { ..piece, bodies }.senses(at, tick)
 }
 
 // As a body works, it gets nothing from any other body, and does only what its kind can.
@@ -63,6 +78,15 @@ pub spec fn is_own_effect(kind: Kind, effect: Effect) -> Bool {
     :stroke(_) => kind is :swimmer
     :sting => kind is :stinger
     :birth(_) => kind is :bud
+  }
+}
+
+pub spec fn is_effect_of(action: Action, effect: Effect) -> Bool {
+  match effect {
+    :nothing => true
+    :stroke(heading) => action == :swim(heading)
+    :sting => action is :sting
+    :birth(kind) => action is :bud(wanted) and (wanted is none or wanted == kind)
   }
 }
 
