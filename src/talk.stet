@@ -68,6 +68,9 @@ fn keep_pace(edit connection: listener.Connection, edit allowance: rate_limit.Bu
 
 // Sends any news, and waits for a line. Returns none if a tick comes first.
 fn Session.next_line(edit self, edit connection: listener.Connection) -> List<u8>? {
+  claim @name == old @name
+  claim before view.news(_, player, _) { old @name == player }
+
   if @name is some(name) {
     connection.idle_timeout = forever  // A player may only listen. TCP keepalive drops a dead one.
     if edit @reporter is some(reporter) {
@@ -129,6 +132,9 @@ fn Session.run(edit self, request: Request) -> Text {
         and player == name
         and State.is_key_of(_, name, key) returned true)
   }
+
+  // It's shown only what that name may see.
+  claim before view.reply(_, viewer, _) { viewer == old @name }
 
   match request {
     :nothing => ""
