@@ -108,6 +108,14 @@ test "reflexes can be learned, forgotten and put back" {
   expect crew.helm_of("ann") == helm.instincts(:digester)
 }
 
+test "any command that keeps a body starts its player's week afresh" {
+  var crew = Crew.new()
+  crew.inhabit("ann", BodyId(0), :swimmer, 0)
+  line = each("inhabit 2", "rest", "stop", "always rest", "forget 1", "forget all", "instincts")
+  _ = crew.say("ann", line)
+  expect crew.berth_of("ann")?.1.last_seen == 100
+}
+
 test "nothing that one player does touches another's body" (steps: List<Command>) {
   var crew = Crew.new()
   for line in ["inhabit stinger", "when predator sting", "furl 3"] { _ = crew.say("ann", line) }
