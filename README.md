@@ -47,25 +47,31 @@ The first four are proved of the whole tick that the server saves, whatever is b
 breaks in it. No other change edits the sea.
 - **One step at a time.** In a tick, each body works alone, buds give birth, and each stem takes
   exactly one step. So a body ends up with no signal, prey or nourishment but what it or its two
-  neighbors held, caught, digested or started. A body starts only the signal that its own orders and
-  reflexes pick, from what it holds and senses. That they pick the right one is only tested.
+  neighbors held, caught, digested or started. A body starts only the signal, and makes only the
+  stroke, sting or birth, that its own orders and reflexes pick, from what it holds and senses. Its
+  senses tell it nothing of what another body holds. That orders and reflexes pick rightly, and that
+  a piece is felt to move only when it has, is only tested.
 - **Nothing is made or lost on the way.** What one body gives in the step, its neighbor gets, and
   every signal moves exactly one body. Signals end at the ends of the stem. Prey is lost only at the
   head or at a body that's full. A withered body takes what it holds with it.
-- **Specialties.** Whatever the bodies are told, a piece gains momentum only from its swimmers and
-  moves only by momentum. Only a stinger has a tentacle out, catches prey or stings, only a digester
-  turns prey into nourishment, and only a bud gives birth. Nourishment comes only from prey, or with
-  a larva. That each kind can do its own work, and what that costs, is only tested.
+- **Specialties.** Whatever the bodies are told, a piece gains no more momentum than a stroke from
+  each of its swimmers, and stays put if it has neither swimmers nor momentum. Only a stinger has a
+  tentacle out, catches prey or stings, only a digester turns prey into nourishment, and only a bud
+  gives birth. A living bud keeps its growth until its newborn is on the stem. Nourishment comes only
+  from prey, or with a larva. That each kind can do its own work, what that costs, and which way and
+  how fast a piece moves, is only tested.
 - **Breaks.** A bite leaves two pieces, neither empty, that hold exactly the bodies of the old one,
   in order and unchanged, and it falls only behind the body that a predator circled. What a piece's
   bodies hold after a tick comes from one old piece alone, or is a new larva's, so nothing passes
   across a break. Starting from a new sea, no body is ever in two places, and no two pieces have one
   number. A body leaves the sea only by starving, or with no player in it, by drifting off. That a
-  predator comes, gives up and bites when it should is only tested. Pieces do share the sea's room
-  for births.
+  predator comes, gives up and bites when it should, that the main stem never drifts off, and when a
+  larva hatches, is only tested. Pieces do share the sea's room for births.
 - **My body is mine.** A player's command changes nobody else's body, orders or reflexes. A
-  connection acts only in a name that it has just taken or has given the key to, and a name keeps
-  its key. That a tick turns nobody out without cause is checked as it runs.
+  request gives a connection only a name that it has just taken or has given the key to. It acts,
+  looks and gets news in that name alone, and a name keeps its key. That a connection starts with no
+  name, and gets one only by a request, is only tested. That a tick turns nobody out without cause
+  is checked as it runs.
 - **Keys are secret.** No view, news, reply to a command or refusal of one depends on anyone's key,
   and `login` tells only whether a guess was right. That the connection's own code sends a key just
   once, and that only its hash is saved, is only tested.
@@ -93,8 +99,8 @@ Everything else. That includes how orders and reflexes choose, what the charts a
 players who race for a name or a body, and that confirmed commands survive crashes and power
 failures. Generated seas, full of births, deaths and bites, test the one-step rule again without the
 proofs' definitions, and that the checks above allow a fair tick.
-test/play.py runs the built server with 300 players,
-and test/full_roster.py takes all of its 100,000 names.
+test/play.py runs the built server with 300 players, test/full_roster.py takes all of its 100,000
+names, and test/deaf_crowd.py floods it with strangers who never read.
 `slow/full_sea.py tmp/main 7001` has bots fill the sea, which takes about a minute. With its 1,000
 bodies and about as many players, a tick took 3 to 13 ms, and the server 25 MB.
 
