@@ -55,6 +55,12 @@ test "a stray piece drifts off, unless somebody lives in it" {
   expect (sea.find(BodyId(7)) is not none) == is_crewed
 }
 
+test "the main stem doesn't drift off, even with nobody in it" {
+  var sea = sea_of([Piece { ..piece_of("WDBS"), abandoned_for: drift_ticks - 1 }])
+  sea.run(1)
+  expect sea.piece(PieceId(1))?.abandoned_for == 0
+}
+
 test "a larva hatches when nothing can grow, and is the main stem even beside a longer one" {
   var sea = sea_of([piece_of("WDS".repeat(10))])
   sea.run(2)
