@@ -47,19 +47,18 @@ The first four are proved of the whole tick that the server saves, whatever is b
 breaks in it. No other change edits the sea.
 - **One step at a time.** In a tick, each body works alone, buds give birth, and each stem takes
   exactly one step. So a body ends up with no signal, prey or nourishment but what it or its two
-  neighbors held, caught, digested or started. A body starts only the signal, and makes only the
-  stroke, sting or birth, that its own orders and reflexes pick, from what it holds and senses. Its
-  senses tell it nothing of what another body holds. That orders and reflexes pick rightly, and that
-  a piece is felt to move only when it has, is only tested.
+  neighbors held, caught, digested or started. A body starts only the signal that its own orders and
+  reflexes pick, from what it holds and senses, and its senses don't depend on what another body
+  holds. That they pick the right one, and that what a body holds doesn't stir the water, is only
+  tested.
 - **Nothing is made or lost on the way.** What one body gives in the step, its neighbor gets, and
   every signal moves exactly one body. Signals end at the ends of the stem. Prey is lost only at the
   head or at a body that's full. A withered body takes what it holds with it.
 - **Specialties.** Whatever the bodies are told, a piece gains no more momentum than a stroke from
   each of its swimmers, and stays put if it has neither swimmers nor momentum. Only a stinger has a
   tentacle out, catches prey or stings, only a digester turns prey into nourishment, and only a bud
-  gives birth. A living bud keeps its growth until its newborn is on the stem. Nourishment comes only
-  from prey, or with a larva. That each kind can do its own work, what that costs, and which way and
-  how fast a piece moves, is only tested.
+  gives birth. Nourishment comes only from prey, or with a larva. That each kind can do its own
+  work, what that costs, and which way and how fast a piece moves, is only tested.
 - **Breaks.** A bite leaves two pieces, neither empty, that hold exactly the bodies of the old one,
   in order and unchanged, and it falls only behind the body that a predator circled. What a piece's
   bodies hold after a tick comes from one old piece alone, or is a new larva's, so nothing passes
@@ -67,6 +66,10 @@ breaks in it. No other change edits the sea.
   number. A body leaves the sea only by starving, or with no player in it, by drifting off. That a
   predator comes, gives up and bites when it should, that the main stem never drifts off, and when a
   larva hatches, is only tested. Pieces do share the sea's room for births.
+- **Work.** As a body works, it makes only the stroke, sting or birth that its own orders and
+  reflexes pick, and an action costs nothing unless it's done. In a piece's turn, a living bud keeps
+  its growth unless its newborn goes on the stem. What the piece then makes of each stroke and sting,
+  and that a newborn is of the kind that was picked, is only tested.
 - **My body is mine.** A player's command changes nobody else's body, orders or reflexes. A
   request gives a connection only a name that it has just taken or has given the key to. It acts,
   looks and gets news in that name alone, and a name keeps its key. That a connection starts with no
