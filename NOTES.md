@@ -1,22 +1,7 @@
 # Notes
 
 ## Open questions
-- **May one player hold the colony back?** Here whoever takes the only bud and says `forget all` stops
-  all growth for as long as they keep it, and no larva hatches, since the stem has every kind. One
-  address also gets enough names to take a whole larva. A shorter absence, a limit on bodies for
-  each address, or a larva after a long time with no birth would each help.
-- **May the chart know more than a body could?** SPEC.md has signals travel slowly, and also asks for
-  a chart of the colony. Here anyone can chart any piece as it is now, but a chart shows neither
-  signals nor predators, so a warning still has to travel along the stem. For the same reason there's
-  no chat, only the eight signals.
-- **May a player scout by changing bodies?** Here anyone can `inhabit` any free body at once, in any
-  piece, and `look` from it. So a player can learn of a far predator or signal, and start a warning
-  somewhere else, faster than a nerve could carry it. A wait between moves would stop that.
-- **Is swimming a signal?** Here it isn't. A piece moves as one, and all of its bodies feel that at
-  once. So `when moving` can start a signal at the far end sooner than a nerve could bring it.
-- **Is a bud that has paused still growing?** Here `chart` and `look` say so of any bud with a
-  part-grown body, however long it has rested. They could show only those that worked last tick.
-- **Can pieces join again?** Here a break is for good.
+None.
 
 ## Rules that must always hold
 1. Food and signals move only between neighbors on the stem, at most one step per tick.
@@ -28,6 +13,9 @@
 7. Nothing that I'm shown or told gives away a signal that isn't in my body, or a predator that it
    can't sense.
 8. Nobody else learns my key from the server.
+9. I lose a living body only by leaving it, by a week's absence, or by holding a bud back. Keeping
+   to my instincts never costs me a bud.
+10. At least 20 ticks pass between my giving up or losing a body and my next one.
 
 ## Other rules
 `help` and `help rules` in the game give the commands and the main numbers.
@@ -35,7 +23,22 @@
 - Reflexes act whenever no order is in force, even if the player is connected. A body holds 20.
 - A player starts in a body with its instincts. Their reflexes are lost when they leave it.
 - A player loses their body after 302,400 ticks (a week at the usual speed) without signing in or
-  giving it a command, not counting commands that only look. The name stays theirs.
+  giving it a command, not counting commands that only look or are refused. The name stays theirs.
+- A bud is held back in a tick if its instincts would have budded and it had the food and the room,
+  but its player's orders or reflexes left it resting. It counts those ticks, in a row or not, up to
+  300. Only a birth clears the count. A tick that holds it back and leaves the count at 300 takes it
+  from its player, even one who has just come.
+- Only a bud's own player is shown its count. News warns them at 240, or as soon as they take the
+  bud, sign in or turn news on with the count that high. A player who lost a bud that way is told why
+  on each connection, until they take another body.
+- `inhabit` is refused to a player who has a body, and for 20 ticks from the tick that `sea` shows
+  when they first have none, however they lost it. A newcomer doesn't wait. Both refusals come before
+  any about the body that was asked for, even if the words name no body at all.
+- A bud is "growing" if it budded in the last tick, even if that ended in a birth. Any other with a
+  part-grown body is "paused".
+- Anyone can chart any piece as it is now, but a chart never shows a signal or a predator.
+- Swimming isn't a signal: all of a piece's bodies feel it at once.
+- Broken pieces don't rejoin.
 - A body is hungry below 20% food, and fed from 50%. Living costs 0.2% a tick, a stroke 0.8%, a sting
   2% and a tick of budding 3%. One prey gives 10%. A body that can't pay for an action, or can't
   do it, rests and isn't charged, and `look` says why.
@@ -51,7 +54,7 @@
   ticks.
 - The main stem is the longest piece that has all four kinds of body. If there's none, a larva of 13
   hatches. Any other piece drifts off after 150 ticks with no player in it.
-- `inhabit KIND` looks on the main stem. `inhabit PLACE` and `chart` mean the player's own piece, if
+- Unless they name a piece, `inhabit` means the main stem, and `chart` the player's own piece, if
   they have one. With no main stem, the longest piece stands in. Places shift as bodies are born.
 - The sea holds 1,000 bodies in all. When it's full, buds rest, and a larva waits for room for all
   13. The last places go to the oldest piece, and in it to the buds nearest the head.
