@@ -20,6 +20,9 @@ pub type Signal = alarm | rise | sink | spread | furl | hungry | grow | hello
 pub type Heading = up | down
 pub type Tentacle = furled | spread | tangled(knots: Size)
 
+// What a bud did in a tick. Any other kind of body is always idle.
+pub type Budding = idle | budded
+
 pub type Action =
   | rest
   | swim(Heading)
@@ -50,7 +53,8 @@ pub data Body {
   growth: Size = 0,              // how far along a bud's next body is
   births: Size = 0,
   catches: Size = 0,
-  starved: Size = 0,  // for how many ticks it has had no nourishment
+  starved: Size = 0,         // for how many ticks it has had no nourishment
+  budding: Budding = :idle,  // in the last tick
 }
 
 // Returns the only kind of body that can perform this action, or none if any can.
@@ -76,6 +80,8 @@ pub fn Body.is_hungry(self) -> Bool { @food < max_food / 5 }
 pub fn Body.is_fed(self) -> Bool { @food >= max_food / 2 }
 
 pub fn Body.is_tangled(self) -> Bool { @tentacle is :tangled(_) }
+
+pub fn Body.is_growing(self) -> Bool { @budding is :budded }
 
 pub fn Body.is_withered(self) -> Bool { @starved >= starvation_ticks }
 

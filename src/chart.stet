@@ -45,7 +45,7 @@ pub fn of_piece(piece: Piece, crew: Crew, viewer: Str?) -> Text {
   lines.push("Crew: {roster(piece, crew)}")
   lines.push("Hungry: {places(piece, body => body.is_hungry())}")
   lines.push("Tangled: {places(piece, body => body.is_tangled())}")
-  lines.push("Growing: {places(piece, body => body.growth > 0)}")
+  lines.push("Growing: {places(piece, body => body.is_growing())}")
   lines.join("\n")
 }
 
@@ -90,7 +90,7 @@ fn mark(body: Body) -> Str {
   match body.tentacle {
     :spread => "|"
     :tangled(_) => "&"
-    :furled => if body.growth > 0 { "+" } else { " " }
+    :furled => if body.is_growing() { "+" } else { " " }
   }
 }
 

@@ -4,7 +4,7 @@ import ./piece { PieceId }
 
 test "a chart shows where a piece is hungry, tangled and growing" {
   var piece = piece_of("WDBSSSWD")
-  piece.bodies[2].growth = 1
+  piece.bodies[2].budding = :budded
   piece.bodies[3].tentacle = :spread
   piece.bodies[4].tentacle = :tangled(2)
   for at, food in [199, 1000, 400, 200, 400, 100, 99, 0] { piece.bodies[at].food = food }

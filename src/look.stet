@@ -51,7 +51,12 @@ fn describe(shown: Body, crew: Crew) -> Text {
   }
 
   if shown.prey > 0 { text.add(", holding {shown.prey} prey") }
-  if shown.growth > 0 { text.add(", growing ({shown.growth} of {body.full_growth})") }
+  if shown.is_growing() {
+    text.add(", growing ({shown.growth} of {body.full_growth})")
+  } else if shown.growth > 0 {
+    text.add(", paused ({shown.growth} of {body.full_growth})")
+  }
+
   if shown.starved > 0 { text.add(", starving") }
   if crew.player_in(shown.id) is some(name) { text.add("  ({name})") }
   text

@@ -11,6 +11,7 @@ test "a player sees the bodies nearby, the water, the threat and what they'll do
   var piece = hunted_piece(), crew = Crew.new(), own = helm.instincts(:stinger)
   piece.bodies[2].prey = 2
   piece.bodies[3].growth = 4
+  piece.bodies[3].budding = :budded
   piece.bodies[5].tentacle = :spread
   piece.bodies[5].headward = [:alarm]
   piece.bodies[6].tentacle = :tangled(1)

@@ -1,7 +1,7 @@
 // One unbroken length of stem, and a tick of its life. A piece is given no other piece, so nothing
 // can pass between two of them.
 import random
-import ./body { Body, BodyId, Effect, Kind }
+import ./body { Action, Body, BodyId, Budding, Effect, Kind }
 import ./helm { Decision, Helm, Senses }
 import ./predator { Predator }
 import ./stem
@@ -118,7 +118,9 @@ fn Piece.work(edit self, tick: Int, helms: Helms, room: Int) -> List<Effect> {
     senses = @senses(at, tick)
     edit body = @bodies[at]
     decision = decide(body, senses, tick, helms)
-    effect = carry_out(edit body, decision, births < room)
+    has_room = births < room
+    body.budding = budding_of(body, decision.action, has_room)
+    effect = carry_out(edit body, decision, has_room)
     if effect is :birth(_) { births += 1 }
     effects.push(effect)
   }
@@ -207,6 +209,12 @@ fn Piece.swim(edit self, effects: [Effect]) {
 }
 
 // ## Growing
+
+// What a tick counts as, for a body that's about to perform this action.
+fn budding_of(body: Body, action: Action, has_room: Bool) -> Budding {
+  if body.kind is not :bud or body.hindrance(:bud(none), has_room) is not none { return :idle }
+  if action is :bud(_) { :budded } else { :idle }
+}
 
 // A new body starts empty, and is fed by its neighbors like any other.
 fn Piece.grow(edit self, effects: [Effect], edit nursery: Nursery) -> ProofOnly<List<Int>> {

@@ -1,4 +1,3 @@
-import ./body { Action }
 import ./fixtures { all_resting, always_doing, piece_of, run }
 import ./helm { Reflex }
 

@@ -8,7 +8,12 @@ import ./sea { max_bodies, Sea }
 fn longest_chart() -> Text {
   var piece = piece_of("SB".repeat(max_bodies / 2)), crew = Crew.new()
   for at, edit body in piece.bodies {
-    if body.kind is :bud { (body.growth, body.food) = (1, 0) } else { body.tentacle = :tangled(1) }
+    if body.kind is :bud {
+      (body.budding, body.food) = (:budded, 0)
+    } else {
+      body.tentacle = :tangled(1)
+    }
+
     crew.inhabit("p{at.zero_pad(15)}", body.id, body.kind, 0)
   }
 

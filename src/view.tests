@@ -152,3 +152,44 @@ test "look says that a body will work just when the next tick shows that it did"
       == (worked != rested or is_so_already)
   }
 }
+
+// Returns the chart's last line, whether it has a + under place 4, and what Ann's look says of her
+// body after its food.
+fn growth_shown(sea: Sea, crew: Crew) -> (Text, Bool, Text) {
+  charted = show(sea, crew, "ann", :chart(none))
+  seen = show(sea, crew, "ann", :look)
+  own = seen.lines().first_where(line => line.starts_with(">")) else panic("she sees herself")
+  (
+    charted.lines().last() else "",
+    charted.contains("\n               +"),
+    (own.cut('%').1 else "").trim_prefix(", ").trim_suffix("  (ann)"),
+  )
+}
+
+test "a bud is shown as growing just when it budded in the last tick" {
+  var sea = Sea.new(), crew = Crew.new(), rng = random.new(1)
+  for command in [Command.inhabit(:place(4), none), :forget_all] {
+    _ = commands.run(edit crew, sea, "ann", command)
+  }
+
+  for (ticks, at_once, later) in [
+    (4, "growing (4 of 10)", "paused (4 of 10)"),
+    (6, "growing (0 of 10)", ""),
+  ] {
+    _ = commands.run(edit crew, sea, "ann", :order(:perform(:bud(none)), ticks))
+    for _ in 0..ticks { sea.advance(crew.helms(), edit rng) }
+
+    expect growth_shown(sea, crew) == ("Growing: 4", true, at_once)
+    sea.advance(crew.helms(), edit rng)
+    expect growth_shown(sea, crew) == ("Growing: nowhere", false, later)
+  }
+}
+
+test "a bud that's told to bud, but lacks the food or the room, is paused" {
+  (food, size) = each((29, 4), (800, 1000))
+  var sea = Sea { pieces: [piece_of("WSDB" + "W".repeat(size - 4))] }, crew = Crew.new()
+  sea.pieces[0].bodies[3] = Body { ..sea.pieces[0].bodies[3], food, growth: 4, budding: :budded }
+  crew.inhabit("ann", BodyId(3), :bud, 0)
+  (_, later) = follow_order(sea, copy crew, :bud(none))
+  expect growth_shown(later, crew) == ("Growing: nowhere", false, "paused (4 of 10)")
+}
