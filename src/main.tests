@@ -3,7 +3,7 @@ import codec
 import sha256
 import tasks
 import server/scenarios {
-  checkpoint, move_clock, power_loss, send_sigterm, set_disk_fault, start, wait, write_bytes,
+  checkpoint, close, move_clock, power_loss, send_sigterm, set_disk_fault, start, wait, write_bytes,
   write_bytes_until,
 }
 
@@ -353,5 +353,51 @@ test "nobody loses their body because the server was down for a month" {
     start([])
     wait(5s)
     expect send("reader", "chart").contains("Crew: ann at 1\n")
+  })
+}
+
+// Returns just after `sea` first shows this tick.
+fn wait_for_tick(tick: Int) {
+  while current_tick("clock") < tick { wait(500ms) }
+
+  expect current_tick("clock") == tick
+  close("clock")
+}
+
+// A week has too many ticks to run, and the sea can't skip any. So this restarts the server with
+// Ann last seen that much earlier.
+fn lengthen_absence(ticks: Int) {
+  send_sigterm()
+  with saved_state.Store = database.open_in("data") {
+    _ = state.save_for("ann", (crew, _, player) => {
+      (_, berth) = crew.berth_of(player) else panic("Ann has lost her body")
+      crew.mark_seen(player, berth.last_seen - ticks)
+      ""
+    })
+
+    database.close()
+  }
+
+  start([])
+}
+
+test "signing in starts a player's week afresh" {
+  with_server(() => {
+    login = join("ann")
+    expect send("ann", "inhabit digester").starts_with("ok:")
+    wait_for_tick(0)
+
+    var elapsed = 0
+    for i, tick in [300_000, 302_401, 602_400, 602_401] {
+      lengthen_absence(tick - elapsed - 1)
+      wait_for_tick(i + 1)
+      elapsed = tick
+      if tick == 300_000 {
+        expect send("again", login).contains("ok: Welcome back, ann.")
+      }
+
+      roster = if tick <= 602_400 { "ann at 3" } else { "nobody" }
+      expect send("reader-{tick}", "chart").contains("Crew: {roster}\n")
+    }
   })
 }
