@@ -1,6 +1,6 @@
 // The commands that change something for a player who has signed in. Each edits a draft of the
 // State, which is discarded if the command is refused. None of them can edit the sea.
-import ./crew { Crew }
+import ./crew { Crew, wait_ticks }
 import ./helm
 import ./phrases
 import ./piece { Piece, PieceId }
@@ -15,13 +15,14 @@ pub fn run(edit crew: Crew, sea: Sea, player: Str, command: Command) -> Text {
   crew.mark_seen(player, sea.tick)
   match command {
     :inhabit(choice, piece) => {
-      place = choose_body(crew, sea, player, choice, piece)
+      crew.check_may_inhabit(player, sea.tick)  // This comes before any refusal of the choice.
+      place = choose_body(crew, sea, choice, piece)
       crew.inhabit(player, place.body().id, place.body().kind, sea.tick)
       "You are the {place.body().kind.name} at place {place.at + 1} of piece {Int(place.piece.id)}."
     }
     :leave => {
-      crew.leave(player)
-      "You leave your body to its instincts."
+      crew.leave(player, sea.tick)
+      "You leave your body to its instincts. You can inhabit one again in {wait_ticks} ticks."
     }
     :order(response, ticks) => {
       crew.steer(player, (own, kind) => own.order(kind, response, sea.tick, ticks))
@@ -50,18 +51,17 @@ pub fn run(edit crew: Crew, sea: Sea, player: Str, command: Command) -> Text {
   }
 }
 
-fn choose_body(crew: Crew, sea: Sea, player: Str, choice: Choice, id: PieceId?) -> Place {
+fn choose_body(crew: Crew, sea: Sea, choice: Choice, id: PieceId?) -> Place {
   from sea
 
+  piece = choose_piece(crew, sea, none, id)
   match choice {
     :kind(kind) => {
-      piece = choose_piece(crew, sea, none, id)
       at = piece.bodies.find_where(body => body.kind == kind and crew.player_in(body.id) is none)
         else fail Refusal.none_free
       Place { piece, at }
     }
     :place(number) => {
-      piece = choose_piece(crew, sea, player, id)
       if not 1 <= number <= piece.bodies.size { fail Refusal.no_such_place }
       Place { piece, at: number - 1 }
     }

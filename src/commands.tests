@@ -10,12 +10,12 @@ fn two_pieces() -> Sea {
 }
 
 // Returns the reply to a line, or the name of its refusal.
-fn Crew.say(edit self, player: Str, line: Str) -> Text {
+fn Crew.say(edit self, player: Str, line: Str, tick: Int = 100) -> Text {
   {
     :command(command) = protocol.parse(line) else panic("not a command: {line}")
-    run(edit self, two_pieces(), player, command)
+    run(edit self, Sea { ..two_pieces(), tick }, player, command)
   } catch reason {
-    copy reason.name
+    "{reason}".trim_prefix(":")
   }
 }
 
@@ -25,8 +25,9 @@ test "a kind means the first free body of that kind on the main stem" {
   expect crew.say("bo", "inhabit stinger") == "You are the stinger at place 5 of piece 1."
   expect crew.say("cy", "inhabit stinger") == "none_free"
   expect crew.say("cy", "inhabit stinger 2") == "You are the stinger at place 1 of piece 2."
-  expect crew.say("cy", "inhabit 2") == "You are the digester at place 2 of piece 2."
-  expect crew.say("cy", "inhabit digester") == "You are the digester at place 2 of piece 1."
+  expect crew.say("dee", "inhabit 2 2") == "You are the digester at place 2 of piece 2."
+  expect choose_piece(crew, two_pieces(), "dee", none).id == PieceId(2)
+  expect crew.say("eve", "inhabit digester") == "You are the digester at place 2 of piece 1."
 }
 
 test "with no main stem, a newcomer is given the longest piece" {
@@ -35,15 +36,44 @@ test "with no main stem, a newcomer is given the longest piece" {
   expect choose_piece(Crew.new(), sea, none, none).id == PieceId(2)
 }
 
-test "a body is taken until its player leaves it or moves" {
+test "a body is taken until its player leaves it" {
   var crew = Crew.new()
   _ = crew.say("ann", "inhabit 1")
-  _ = crew.say("bo", "inhabit 2")
   expect crew.say("bo", "inhabit 1") == "body_taken"
-  expect crew.body_of("bo") == BodyId(1)
-  _ = crew.say("ann", each("leave", "inhabit 3"))
+  expect crew.body_of("bo") is none
+  _ = crew.say("ann", "leave")
   expect crew.say("bo", "inhabit 1") == "You are the swimmer at place 1 of piece 1."
   expect crew.say("cy", "leave") == "no_body"
+}
+
+// A free body, Ann's, Bo's, and some that aren't there.
+const choices: List<Text> = ["2", "1", "3", "bud", "99", "1 3"]
+
+test "a player who has a body is told to leave it, whichever they ask for" {
+  var crew = Crew.new()
+  for line in ["inhabit 1", "always swim up", "rest 5"] { _ = crew.say("ann", line) }
+
+  _ = crew.say("bo", "inhabit 3")
+  before = crew.berth_of("ann")
+  expect crew.say("ann", "inhabit {each(choices)}") == "has_body"
+  expect crew.berth_of("ann") == before
+}
+
+test "a player who has left waits 20 ticks for any body, however often they ask" {
+  var crew = Crew.new()
+  _ = crew.say("ann", "inhabit 1")
+  _ = crew.say("bo", "inhabit 3")
+  expect crew.say("ann", "leave").ends_with("You can inhabit one again in 20 ticks.")
+  for tick in 100..120 {
+    expect crew.say("ann", "leave", tick) == "no_body"
+    for choice in choices {
+      expect crew.say("ann", "inhabit {choice}", tick) == "must_wait({120 - tick})"
+    }
+  }
+
+  expect crew.say("ann", "inhabit {each(1, 2)}", 120).starts_with("You are the")
+  _ = crew.say("ann", "leave", 125)
+  expect crew.say("ann", "inhabit 1", 126) == "must_wait(19)"
 }
 
 test "a place or a piece that isn't there is refused" {
@@ -111,7 +141,7 @@ test "reflexes can be learned, forgotten and put back" {
 test "any command that keeps a body starts its player's week afresh" {
   var crew = Crew.new()
   crew.inhabit("ann", BodyId(0), :swimmer, 0)
-  line = each("inhabit 2", "rest", "stop", "always rest", "forget 1", "forget all", "instincts")
+  line = each("rest", "stop", "always rest", "forget 1", "forget all", "instincts")
   _ = crew.say("ann", line)
   expect crew.berth_of("ann")?.1.last_seen == 100
 }
@@ -140,8 +170,8 @@ test "in any crew, a command changes only its own player's berth" (
   for (member, command) in steps {
     // A generated place is seldom on the stem, so these are what make players move and collide.
     move = Command.inhabit(:place(1 + rng.below(4)), one_of(sea.pieces, edit rng).id)
-    for step in [move, command][rng.below(2)..] {
-      sea.tick += 1
+    for step in [Command.leave, move, command][rng.below(3)..] {
+      sea.tick += one_of([1, 20], edit rng)
       before = copy crew
       _ = run(edit crew, sea, member.name, step) catch _ { "" }
       for other in Member.all {

@@ -10,7 +10,12 @@ import ./sea { Sea }
 // absence.
 const longest_absence = 302_400
 
+pub const wait_ticks = 20  // between one body and the next
+
 pub data Berth { player: Text, kind: Kind, helm: Helm, last_seen: Int }
+
+// How a player's last berth ended. `tick` is the first at which they had no body.
+pub data Departure { tick: Int }
 
 data BerthIndexes { player: store.Index<Text> }
 
@@ -20,7 +25,10 @@ BerthIndexes is store.Indexes<Int, Berth> {
 
 // A berth's key is its body's id. So a body has one player at most, and by the index, a player has
 // one body at most.
-pub type Crew { berths: store.Table<Int, Berth, store.InMemory, BerthIndexes> = store.Table() }
+pub type Crew {
+  berths: store.Table<Int, Berth, store.InMemory, BerthIndexes> = store.Table(),
+  departures: store.Table<Text, Departure> = store.Table(),
+}
 
 pub Crew is store.Tables
 
@@ -47,15 +55,28 @@ pub fn Crew.helms(self) -> Helms {
   helms
 }
 
-// The player leaves any body that they had, and starts with the new one's instincts.
+// How many more ticks this player must wait for a body.
+pub fn Crew.wait_left(self, player: Str, tick: Int) -> Int {
+  departure = @departures.get(player) else return 0
+  max(departure.tick + wait_ticks - tick, 0)
+}
+
+pub fn Crew.check_may_inhabit(self, player: Str, tick: Int) {
+  if @body_of(player) is not none { fail Refusal.has_body }
+  ticks = @wait_left(player, tick)
+  if ticks > 0 { fail Refusal.must_wait(ticks) }
+}
+
+// The player starts with the body's instincts.
 pub fn Crew.inhabit(edit self, player: Str, body: BodyId, kind: Kind, tick: Int) {
+  @check_may_inhabit(player, tick)
   if @berths.has(Int(body)) { fail Refusal.body_taken }
-  if @body_of(player) is some(former) { @berths.remove(Int(former)) }
   @berths.insert(Int(body), Berth { player, kind, helm: helm.instincts(kind), last_seen: tick })
 }
 
-pub fn Crew.leave(edit self, player: Str) {
+pub fn Crew.leave(edit self, player: Str, tick: Int) {
   @berths.remove(Int(@body_of(player) else fail Refusal.no_body))
+  @departures.put(player, Departure { tick })
 }
 
 // Edits the helm of this player's body, which is of the given kind.
@@ -75,6 +96,7 @@ pub fn Crew.release_lapsed(edit self, sea: Sea) {
   for (id, berth) in @berths.all().to_list() {
     if not living.has(BodyId(id)) or sea.tick - berth.last_seen > longest_absence {
       @berths.remove(id)
+      @departures.put(berth.player, Departure { tick: sea.tick })
     }
   }
 }

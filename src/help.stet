@@ -13,7 +13,7 @@ pub const commands = """
     chart [PIECE]           where it's hungry, tangled or growing, and who lives where
     inhabit KIND [PIECE]    become a free swimmer, stinger, digester or bud
     inhabit PLACE [PIECE]   become the body at that place on the chart
-    leave                   give your body up
+    leave                   give your body up, which you must do 20 ticks before your next
     look                    see your surroundings
     news on, news off       whether you're told of changes, in lines that begin with ~
   Orders last 10 ticks, or add a number up to 60. To end them: stop
@@ -40,6 +40,8 @@ pub const rules = """
            or sting it 24 times, which takes two. Otherwise it bites the stem in two.
   GROWING  A bud makes a body behind itself in 10 ticks, for 30% of its food. A body with no
            food withers in 30 ticks. A broken piece drifts off unless someone lives in it.
+  MOVING   To change bodies, leave yours first. After you leave or lose a body, you must wait
+           20 ticks to inhabit any, even the same one. Meanwhile you have sea and chart.
   Bodies with no player act on instinct. They all call at once, overshoot the swarm and
   never sting, so the colony stays short. A crew can do much better.
   """

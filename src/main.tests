@@ -236,15 +236,31 @@ test "a player can't become another, even with their key" {
 }
 
 // This runs many times, with a crash, a power loss or a disk fault at each step in turn.
-test "whatever fails, a player who changes bodies has exactly one, and a confirmed move is kept" {
+test "whatever fails, a player who leaves has their body or a wait, and a confirmed leave is kept" {
+  with_server(() => {
+    login = join("ann")
+    expect send("ann", "inhabit 1").starts_with("ok:")
+    reply = simulate(() => send("ann", "leave"))
+
+    shown = send("reader", "chart")
+    _ = send("again", "news off\n{login}")
+    if shown.contains("Crew: nobody\n") {
+      expect send("again", "inhabit 2").starts_with("no: You must wait")
+        or current_tick("clock") >= 20
+    } else {
+      expect shown.contains("Crew: ann at 1\n") and not reply.starts_with("ok:")
+    }
+  })
+}
+
+test "whatever fails, a confirmed inhabit is kept" {
   with_server(() => {
     _ = join("ann")
-    expect send("ann", "inhabit 1").starts_with("ok:")
     reply = simulate(() => send("ann", "inhabit 2"))
 
     shown = send("reader", "chart")
     expect shown.contains("Crew: ann at 2\n")
-      or (shown.contains("Crew: ann at 1\n") and not reply.starts_with("ok:"))
+      or (shown.contains("Crew: nobody\n") and not reply.starts_with("ok:"))
   })
 }
 
@@ -399,5 +415,32 @@ test "signing in starts a player's week afresh" {
       roster = if tick <= 602_400 { "ann at 3" } else { "nobody" }
       expect send("reader-{tick}", "chart").contains("Crew: {roster}\n")
     }
+  })
+}
+
+test "a player leaves and waits to change bodies, even through a power failure" {
+  with_server(() => {
+    login = join("ann")
+    _ = join("bo")
+    _ = send("ann", "news off\ninhabit 1")
+    for line in ["inhabit 13", "inhabit 99"] {
+      expect send("ann", line)
+        == "no: You have a body, so leave it first. A wait of 20 ticks follows."
+    }
+
+    wait_for_tick(100)
+    refusal = "no: You must wait before you inhabit a body."
+    expect send("ann", "leave").ends_with("in 20 ticks.")
+    expect send("ann", "inhabit 13") == "{refusal} 20 ticks left."
+    expect send("bo", "inhabit 1").starts_with("ok:")
+    expect send("ann", "chart").contains("Crew: bo at 1\n") and current_tick("ann") == 100
+
+    wait_for_tick(119)
+    power_loss()
+    start([])
+    _ = send("again", login)
+    expect send("again", "inhabit 13") == "{refusal} 1 tick left."
+    wait_for_tick(120)
+    expect send("again", "inhabit 13").starts_with("ok:")
   })
 }

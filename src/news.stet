@@ -4,6 +4,7 @@ import ./body { BodyId, Heading, Kind, Signal }
 import ./chart
 import ./crew { Crew }
 import ./look
+import ./phrases
 import ./piece { PieceId }
 import ./sea { Place, Sea }
 import ./water
@@ -39,7 +40,7 @@ pub fn Reporter.catch_up(edit self, sea: Sea, crew: Crew, player: Str) -> List<T
   is_new = replace(edit @is_new, false)
   (id, berth) = crew.berth_of(player) else {
     if last is some(was) and sea.find(was.body) is none {
-      return ["Your body has starved and withered away. You can inhabit another."]
+      return ["Your body has starved and withered away. {prospect(crew, player, sea.tick)}"]
     }
 
     if last is none and not is_new { return [] }
@@ -82,6 +83,12 @@ pub fn Reporter.catch_up(edit self, sea: Sea, crew: Crew, player: Str) -> List<T
 
   @last = now
   lines
+}
+
+fn prospect(crew: Crew, player: Str, tick: Int) -> Text {
+  ticks = crew.wait_left(player, tick)
+  if ticks == 0 { return "You can inhabit another." }
+  "You can inhabit another in {phrases.of_ticks(ticks)}."
 }
 
 fn impression(place: Place, has_orders: Bool, tick: Int) -> Impression {

@@ -56,7 +56,7 @@ test "a player on either side is told of a break" {
 
 test "a player who arrives with no body, or loses it, is told once how to get one" {
   var scene = Scene.new()
-  scene.crew.leave("ann")
+  scene.crew.leave("ann", 0)
   if each(false, true) { scene.reporter = Reporter.new() }
   expect scene.news() == ["You have no body. Try: chart, inhabit swimmer|stinger|digester|bud"]
   expect scene.tick() == []
@@ -65,8 +65,17 @@ test "a player who arrives with no body, or loses it, is told once how to get on
 test "a player is told that their body withered, but not if they only left it" {
   has_withered = each(false, true)
   var scene = Scene.new()
-  scene.crew.leave("ann")
+  scene.crew.leave("ann", 0)
   if has_withered { _ = scene.sea.pieces[0].bodies.remove(4) }
   expect scene.news().any(line => line.contains("withered")) == has_withered
   expect scene.news() == []
+}
+
+test "a player whose body withered is told what's left of their wait" {
+  (tick, wait) = each((0, " in 20 ticks"), (19, " in 1 tick"), (20, ""))
+  var scene = Scene.new()
+  _ = scene.sea.pieces[0].bodies.remove(4)
+  scene.crew.release_lapsed(scene.sea)
+  scene.sea.tick = tick
+  expect scene.news() == ["Your body has starved and withered away. You can inhabit another{wait}."]
 }

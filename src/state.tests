@@ -37,7 +37,7 @@ fn broken_by_tick(before: State, damage: fn(edit Sea)) -> Text? {
 
 test "a change can't put one player in another's place" {
   expect broken_rule(with_ann(), state => {
-    state.crew.leave("ann")
+    state.crew.leave("ann", 1)
     state.crew.inhabit("bo", BodyId(1), :swimmer, 0)
   }) == "nobody takes another's body"
 }
@@ -50,15 +50,21 @@ fn broken_by_bo(change: CrewChange) -> Text? {
   (try tx.broken_rule).text()
 }
 
-test "a player's change can't steer another, turn them out, move them or keep them alive" {
+test "a player's change can't steer another, turn them out or keep them alive" {
   (target, rule): (Str, Text?) =
     each(("bo", none), ("ann", some("a player changes only their own berth")))
-  command = each(Command.forget_all, :order(:perform(:rest), 5), :leave, :inhabit(:place(5), none))
+  command = each(Command.forget_all, :order(:perform(:rest), 5), :leave)
   expect broken_by_bo((crew, sea, _) => commands.run(edit crew, sea, target, command)) == rule
   expect broken_by_bo((crew, _, _) => {
     crew.mark_seen(target, 77)
     ""
   }) == rule
+}
+
+test "a player's change can't put another in a body" {
+  expect broken_by_bo(
+    (crew, sea, _) => commands.run(edit crew, sea, "cy", :inhabit(:place(5), none))
+  ) == "a player changes only their own berth"
 }
 
 test "a tick can't steer a player, or turn out one whose body lives" {
@@ -148,4 +154,35 @@ test "a player whose body withers has none" {
 
   state.advance(1)
   expect state.crew.body_of("ann") is none
+}
+
+// Returns the reply to a line. As in the server, a refusal discards the draft.
+fn State.say(edit self, player: Str, line: Str) -> Text {
+  :command(command) = protocol.parse(line) else panic("not a command: {line}")
+  var draft = copy @crew
+  reply = commands.run(edit draft, @sea(), player, command)
+  @crew = draft
+  reply
+}
+
+fn State.run(edit self, ticks: Int) {
+  for _ in 0..ticks { @advance(1) }
+}
+
+test "a player whose body withers, or whose week is up, waits from the first tick without it" {
+  var state = State {}
+  has_withered = each(true, false)
+  state.crew.inhabit("bo", BodyId(1), :swimmer, if has_withered { 0 } else { 49 - 302_400 })
+  state.edit_sea(sea => {
+    sea.tick = 49
+    edit own = sea.pieces[0].bodies[0]
+    if has_withered { (own.food, own.starved) = (0, 29) }
+  })
+
+  state.run(1)
+  expect state.sea().tick == 50 and state.crew.body_of("bo") is none
+  state.run(19)
+  expect state.say("bo", "inhabit bud") fails :must_wait(1)
+  state.run(1)
+  expect state.say("bo", "inhabit bud").starts_with("You are the bud")
 }

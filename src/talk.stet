@@ -102,7 +102,7 @@ fn Session.respond(edit self, line: [u8]) -> Text {
       Refusal(reason) => {
         // A stranger may be guessing keys or speaking another protocol. A player just mistyped.
         @is_over = @name is none and reason is :unknown_command | :wrong_key
-        "no: {reason.message}"
+        "no: {reason.words()}"
           + if @is_over { "\nbye: Connect again to have another try." } else { "" }
       }
       error.Error(failure) => report_unconfirmed(failure)

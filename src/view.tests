@@ -15,7 +15,7 @@ const views: List<View> = [
 ]
 
 fn or_refusal(make: fn() -> Text fails Refusal) -> Text {
-  make() catch reason { copy reason.message }
+  make() catch reason { reason.words() }
 }
 
 // Ann and Bo each have a body, unless they both wanted the same one.
@@ -102,7 +102,8 @@ test "no reply to a command gives away a warning that hasn't reached its player"
 ) {
   var rng = random.new(seed)
   sea = eventful_sea(edit rng)
-  crew = some_crew(sea, edit rng)
+  var crew = some_crew(sea, edit rng)
+  if each(false, true) { crew.leave("ann", sea.tick - rng.below(40)) }
   other = with_other_warnings(sea, crew.body_of("ann"), edit rng)
   for command in [generated, :inhabit(:place(1 + rng.below(8)), none)] {
     var one_crew = copy crew, other_crew = copy crew
