@@ -65,6 +65,7 @@ fn choose_body(crew: Crew, sea: Sea, choice: Choice, id: PieceId?) -> Place {
       if not 1 <= number <= piece.bodies.size { fail Refusal.no_such_place }
       Place { piece, at: number - 1 }
     }
+    :unclear(reason) => fail reason
   }
 }
 

@@ -46,8 +46,10 @@ test "a body is taken until its player leaves it" {
   expect crew.say("cy", "leave") == "no_body"
 }
 
-// A free body, Ann's, Bo's, and some that aren't there.
-const choices: List<Text> = ["2", "1", "3", "bud", "99", "1 3"]
+// A free body, Ann's, Bo's, some that aren't there, and words that name none.
+const choices: List<Text> = [
+  "2", "1", "3", "bud", "99", "1 3", "", "fin", "1 x", "99999999999999999999",
+]
 
 test "a player who has a body is told to leave it, whichever they ask for" {
   var crew = Crew.new()
@@ -82,7 +84,7 @@ test "a place or a piece that isn't there is refused" {
     expect crew.say("ann", "inhabit {place}") == "no_such_place"
   }
 
-  expect crew.say("ann", "inhabit 1 3") == "no_such_piece"
+  expect crew.say("ann", "inhabit 1 {each("3", "x")}") == "no_such_piece"
 }
 
 fn Crew.helm_of(self, player: Str) -> helm.Helm? { (try @berth_of(player)).1.helm }

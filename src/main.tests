@@ -202,6 +202,7 @@ test "when several players want one body at once, only one gets it" {
     expect replies.count(reply => reply.starts_with("ok: You are the bud at place 4")) == 1
     expect replies.count(reply => reply.starts_with("no: No body of that kind is free.")) == 2
     expect send("stranger", "leave").contains("no: Sign in first")
+    expect send("stranger", "inhabit fin").starts_with("no: Name a place")
   })
 }
 
@@ -423,7 +424,7 @@ test "a player leaves and waits to change bodies, even through a power failure" 
     login = join("ann")
     _ = join("bo")
     _ = send("ann", "news off\ninhabit 1")
-    for line in ["inhabit 13", "inhabit 99"] {
+    for line in ["inhabit 13", "inhabit 99", "inhabit fin"] {
       expect send("ann", line)
         == "no: You have a body, so leave it first. A wait of 20 ticks follows."
     }

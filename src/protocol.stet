@@ -31,7 +31,9 @@ pub type Command =
   | forget_all
   | reset
 
-pub type Choice = kind(Kind) | place(Int)
+// Words that name no body aren't refused yet, since a player who may not inhabit is told that
+// first.
+pub type Choice = kind(Kind) | place(Int) | unclear(Refusal)
 
 // Capital letters and extra spaces make no difference.
 pub fn parse(line: [u8]) -> Request fails Refusal {
@@ -53,9 +55,9 @@ pub fn parse(line: [u8]) -> Request fails Refusal {
     ["sea"] => :view(:sea)
     ["chart"] => :view(:chart(none))
     ["chart", piece] => :view(:chart(parse_piece(piece)))
-    ["inhabit"] => fail Refusal.no_such_place
-    ["inhabit", choice] => :command(:inhabit(parse_choice(choice), none))
-    ["inhabit", choice, piece] => :command(:inhabit(parse_choice(choice), parse_piece(piece)))
+    ["inhabit"] => :command(parse_inhabit("", none))
+    ["inhabit", choice] => :command(parse_inhabit(choice, none))
+    ["inhabit", choice, piece] => :command(parse_inhabit(choice, piece))
     ["leave"] => :command(:leave)
     ["stop"] => :command(:stop)
     ["reflexes"] => :view(:reflexes)
@@ -79,6 +81,12 @@ fn parse_order(words: [Str]) -> Command {
 fn parse_name(word: Str) -> Name { Name.of(word) else fail Refusal.bad_name }
 
 fn parse_piece(word: Str) -> PieceId { PieceId(word.to_int() else fail Refusal.no_such_piece) }
+
+fn parse_inhabit(choice: Str, piece: Str?) -> Command {
+  Command.inhabit(parse_choice(choice), piece.map(word => parse_piece(word))) catch reason {
+    Command.inhabit(:unclear(reason), none)
+  }
+}
 
 fn parse_choice(word: Str) -> Choice {
   if Kind.from_name(word) is some(kind) { return :kind(kind) }

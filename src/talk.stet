@@ -173,6 +173,7 @@ fn Session.run(edit self, request: Request) -> Text {
       "ok: News is {if is_wanted { "on" } else { "off" }}."
     }
     :command(command) => {
+      if @name is none and command is :inhabit(:unclear(reason), _) { fail reason }
       name = @name else fail Refusal.not_signed_in
       reply =
         state.save_for(name, (crew, sea, player) => commands.run(edit crew, sea, player, command))
