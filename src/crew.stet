@@ -108,11 +108,24 @@ pub fn Crew.displaces_nobody(self, before: Crew) -> Bool {
   })
 }
 
-// Returns false if a change has touched a berth that wasn't this player's, or made one for another.
+// Returns false if a change has ended a berth without starting its player's wait, has cut a wait
+// short, or has given a body to a player who is waiting. `tick` is the sea's, after the change.
+pub fn Crew.makes_movers_wait(self, before: Crew, tick: Int) -> Bool {
+  @departures.all_changes(before.departures, (_, _, now) => now?.tick == tick)
+    and @berths.all_changes(before.berths, (_, was, now) => match (was, now) {
+      (some(ended), none) => @departures.get(ended.player)?.tick == tick
+      (none, some(begun)) if @departures.get(begun.player) is some(last) => last.tick + 20 <= tick
+      else => true
+    })
+}
+
+// Returns false if a change has touched a berth or a wait that wasn't this player's, or made one
+// for another.
 pub fn Crew.changes_only_own(self, before: Crew, player: Str) -> Bool {
-  @berths.all_changes(before.berths, (_, was, now) => {
-    (was is none or was?.player == player) and (now is none or now?.player == player)
-  })
+  @departures.all_changes(before.departures, (name, _, _) => name == player)
+    and @berths.all_changes(before.berths, (_, was, now) => {
+      (was is none or was?.player == player) and (now is none or now?.player == player)
+    })
 }
 
 // Returns false if a tick has done anything to a berth but end it, or has ended one without cause.
@@ -124,9 +137,9 @@ pub fn Crew.ends_only_lapsed(self, before: Crew, sea: Sea) -> Bool {
   })
 }
 
-// Everyone but this player has the body, the orders and the reflexes that they had.
+// Everyone but this player has the body, the orders, the reflexes and the wait that they had.
 pub spec fn Crew.is_same_for_others(self, before: Crew, player: Str) -> Bool {
-  every id: Int {
+  @departures.differs_only_at(before.departures, player) and every id: Int {
     (was, now) = (before.berths.row(id), @berths.row(id))
     identical(was, now)
       or ((was is none or was?.player == player) and (now is none or now?.player == player))

@@ -54,6 +54,10 @@ pub State is saved_state.Stored {
 
     tx.guard_rule("nobody takes another's body", after.crew.displaces_nobody(before.crew))
 
+    movers_wait = after.crew.makes_movers_wait(before.crew, after.sea().tick)
+    kept_waits = tx.keeps_rule("20 ticks pass between a player's bodies", movers_wait)
+    proved require kept_waits
+
     keys_are_fixed = after.players.all_old_rows(before.players, _ => false)
     kept_keys = tx.keeps_rule("a name keeps its key", keys_are_fixed)
     proved require kept_keys

@@ -67,6 +67,25 @@ test "a player's change can't put another in a body" {
   ) == "a player changes only their own berth"
 }
 
+test "a player's change can't make another wait" {
+  expect broken_by_bo((crew, sea, _) => {
+    crew.inhabit("cy", BodyId(3), :digester, sea.tick)
+    commands.run(edit crew, sea, "cy", :leave)
+  }) == "a player changes only their own berth"
+}
+
+test "a change can't start a wait in the past, or end one early" {
+  rule = "20 ticks pass between a player's bodies"
+  var state = with_ann()
+  expect broken_rule(state, next => next.crew.leave("ann", 0)) == rule
+  expect broken_rule(state, next => next.crew.leave("ann", 1)) is none
+  state.crew.leave("ann", 1)
+  state.run(19)
+  expect broken_rule(state, next => next.crew.inhabit("ann", BodyId(2), :swimmer, 21)) == rule
+  state.run(1)
+  expect broken_rule(state, next => next.crew.inhabit("ann", BodyId(2), :swimmer, 21)) is none
+}
+
 test "a tick can't steer a player, or turn out one whose body lives" {
   command = each(Command.forget_all, :leave)
   expect broken_rule(with_ann(), state => {
