@@ -5,12 +5,14 @@ pub const max_prey = 9
 pub const food_per_prey = 100
 pub const full_growth = 10       // how many ticks of budding make a new body
 pub const starvation_ticks = 30  // how long a body lasts with no nourishment
+pub const max_held_ticks = 300   // how long a bud can be held back, between two births
 
 const upkeep = 2
 const knots_in_a_tangle = 8
 
 pub type Food = Int where 0 <= it <= max_food
 pub type Prey = Int where 0 <= it <= max_prey
+pub type HeldTicks = Int where 0 <= it <= max_held_ticks
 pub type BodyId = distinct Int
 pub type Kind = swimmer | stinger | digester | bud
 
@@ -20,8 +22,9 @@ pub type Signal = alarm | rise | sink | spread | furl | hungry | grow | hello
 pub type Heading = up | down
 pub type Tentacle = furled | spread | tangled(knots: Size)
 
-// What a bud did in a tick. Any other kind of body is always idle.
-pub type Budding = idle | budded
+// What a bud did in a tick. Any other kind of body is always idle. A bud is held back if it could
+// have budded, and would have by instinct, but its player had it rest.
+pub type Budding = idle | budded | held_back
 
 pub type Action =
   | rest
@@ -53,8 +56,9 @@ pub data Body {
   growth: Size = 0,              // how far along a bud's next body is
   births: Size = 0,
   catches: Size = 0,
-  starved: Size = 0,         // for how many ticks it has had no nourishment
-  budding: Budding = :idle,  // in the last tick
+  starved: Size = 0,          // for how many ticks it has had no nourishment
+  budding: Budding = :idle,   // in the last tick
+  held_ticks: HeldTicks = 0,  // for how many ticks it has been held back since its last birth
 }
 
 // Returns the only kind of body that can perform this action, or none if any can.
@@ -145,8 +149,14 @@ fn Body.bud(edit self, chosen: Kind?) -> Effect {
   if @growth < full_growth { return :nothing }
   kind = chosen else growth_pattern[@births % growth_pattern.size]
   @growth = 0
+  @held_ticks = 0
   @births += 1
   :birth(kind)
+}
+
+pub fn Body.count_tick(edit self, budding: Budding) {
+  @budding = budding
+  if budding is :held_back and @held_ticks < max_held_ticks { @held_ticks += 1 }
 }
 
 // Starts a signal in both directions. Any body can, as it works.

@@ -92,6 +92,7 @@ fn some_body(id: Int, edit rng: random.Rng) -> Body {
       :furled
     },
     growth: if kind is :bud { 7 + rng.below(3) } else { 0 },
+    held_ticks: if kind is :bud { one_of([0, 239, 298, 299, 300], edit rng) } else { 0 },
     starved: if food == 0 { 28 + rng.below(2) } else { 0 },
   }
 }

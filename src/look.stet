@@ -37,6 +37,7 @@ pub fn around(place: Place, helm: Helm, crew: Crew, tick: Int, has_room: Bool) -
 
   for signal in own.headward { lines.push(hearing(signal, "tail")) }
 
+  if own.held_ticks > 0 { lines.push(holding_back(own)) }
   lines.push(intent(place, helm, tick, has_room))
   lines.join("\n")
 }
@@ -93,6 +94,10 @@ pub fn threat(place: Place) -> Text? {
 
 pub fn hearing(signal: Signal, side: Str) -> Text {
   "You hear \"{signal.name}\" from the {side} side."
+}
+
+pub fn holding_back(bud: Body) -> Text {
+  "This bud has been held back for {bud.held_ticks} of {body.max_held_ticks} ticks."
 }
 
 fn intent(place: Place, helm: Helm, tick: Int, has_room: Bool) -> Text {

@@ -119,7 +119,7 @@ fn Piece.work(edit self, tick: Int, helms: Helms, room: Int) -> List<Effect> {
     edit body = @bodies[at]
     decision = decide(body, senses, tick, helms)
     has_room = births < room
-    body.budding = budding_of(body, decision.action, has_room)
+    body.count_tick(budding_of(body, senses, tick, decision.action, has_room))
     effect = carry_out(edit body, decision, has_room)
     if effect is :birth(_) { births += 1 }
     effects.push(effect)
@@ -211,9 +211,11 @@ fn Piece.swim(edit self, effects: [Effect]) {
 // ## Growing
 
 // What a tick counts as, for a body that's about to perform this action.
-fn budding_of(body: Body, action: Action, has_room: Bool) -> Budding {
+fn budding_of(body: Body, senses: Senses, tick: Int, action: Action, has_room: Bool) -> Budding {
   if body.kind is not :bud or body.hindrance(:bud(none), has_room) is not none { return :idle }
-  if action is :bud(_) { :budded } else { :idle }
+  if action is :bud(_) { return :budded }
+  by_instinct = helm.instincts(:bud).decide(body, senses, tick)
+  if by_instinct.action is :bud(_) { :held_back } else { :idle }
 }
 
 // A new body starts empty, and is fed by its neighbors like any other.

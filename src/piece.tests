@@ -1,3 +1,4 @@
+import ./body { Food, Signal }
 import ./fixtures { all_resting, always_doing, piece_of, run }
 import ./helm { Reflex }
 
@@ -108,6 +109,51 @@ test "when two buds are due and there's room for one, the other keeps its growth
   run(edit piece, 10, helms, room: 1)
   buds = piece.bodies.filter(body => body.kind is :bud)
   expect buds.map(bud => (bud.births, bud.growth)).sorted() == [(0, 9), (1, 0)]
+}
+
+// Returns a lone bud's count after one tick.
+fn held_after(own: Helm, food: Food, heard: List<Signal>, room: Int = 1) -> Int {
+  var piece = piece_of("B")
+  piece.bodies[0] = Body { ..piece.bodies[0], food, headward: heard }
+  run(edit piece, 1, Map.of_pairs([(BodyId(0), own)]), room)
+  piece.bodies[0].held_ticks
+}
+
+test "a resting bud is held back only if it could bud, and would by instinct" {
+  var ordered = helm.instincts(:bud)
+  ordered.order(:bud, :perform(:rest), 0, 1)
+  own = each(Helm { reflexes: [] }, always_doing(:rest), ordered)
+  expect held_after(own, 400, []) == 0
+  expect held_after(own, 800, [:hungry]) == 0
+  expect held_after(own, 800, [], room: 0) == 0
+  expect held_after(own, 400, [:grow]) == 1
+  expect held_after(own, 20, [:grow]) == 0
+  expect held_after(own, 800, [:hungry, :grow]) == 1
+  expect (held_after(own, 499, []), held_after(own, 500, [])) == (0, 1)
+  expect (held_after(own, 29, [:grow]), held_after(own, 30, [:grow])) == (0, 1)
+}
+
+test "a bud isn't held back by its instincts, or by budding another kind" (
+  food: Food,
+  heard: List<Signal>,
+) {
+  expect held_after(each(helm.instincts(:bud), always_doing(:bud(:bud))), food, heard) == 0
+}
+
+test "a bud counts up to 300, in a row or not, and only a birth clears the count" {
+  var piece = piece_of("B")
+  piece.bodies[0].held_ticks = 290
+  for (action, ticks, count) in [
+    (Action.rest, 4, 294),
+    (Action.bud(none), 8, 294),
+    (Action.rest, 9, 300),
+    (Action.bud(none), 1, 300),
+    (Action.bud(none), 1, 0),
+  ] {
+    piece.bodies[0].food = 1000
+    run(edit piece, ticks, Map.of_pairs([(BodyId(0), always_doing(action))]))
+    expect piece.bodies[0].held_ticks == count
+  }
 }
 
 test "a new body is fed in the tick that it's born" {

@@ -194,3 +194,16 @@ test "a bud that's told to bud, but lacks the food or the room, is paused" {
   (_, later) = follow_order(sea, copy crew, :bud(none))
   expect growth_shown(later, crew) == ("Growing: nowhere", false, "paused (4 of 10)")
 }
+
+test "a bud's count is shown to its own player alone, while it's above 0" {
+  var sea = Sea { pieces: [piece_of("WDBS")] }, crew = Crew.new()
+  crew.inhabit("ann", BodyId(2), :bud, 0)
+  crew.inhabit("bo", BodyId(1), :digester, 0)
+  expect not show(sea, crew, "ann", :look).contains("held back")
+  seen_by_bo = show(sea, crew, "bo", :look)
+  sea.pieces[0].bodies[2].held_ticks = 1
+  expect show(sea, crew, "ann", :look)
+    .lines()
+    .has("This bud has been held back for 1 of 300 ticks.")
+  expect show(sea, crew, "bo", :look) == seen_by_bo
+}
