@@ -87,6 +87,9 @@ pub fn Body.is_tangled(self) -> Bool { @tentacle is :tangled(_) }
 
 pub fn Body.is_growing(self) -> Bool { @budding is :budded }
 
+// Whether the last tick has cost this bud's player their place.
+pub fn Body.breaks_free(self) -> Bool { @budding is :held_back and @held_ticks == max_held_ticks }
+
 pub fn Body.is_withered(self) -> Bool { @starved >= starvation_ticks }
 
 pub fn Body.hears(self, signal: Signal) -> Bool { @headward.has(signal) or @tailward.has(signal) }

@@ -90,11 +90,14 @@ pub fn Crew.mark_seen(edit self, player: Str, tick: Int) {
   _ = @berths.update(Int(id), berth => { berth.last_seen = tick })
 }
 
-// Ends the berths whose bodies have withered, or whose players have stayed away too long.
+// Ends the berths whose bodies have withered or broken free, or whose players have stayed away too
+// long.
 pub fn Crew.release_lapsed(edit self, sea: Sea) {
   living = Set.of(sea.body_ids())
+  freed = Set.of(sea.freed_buds())
   for (id, berth) in @berths.all().to_list() {
-    if not living.has(BodyId(id)) or sea.tick - berth.last_seen > longest_absence {
+    held_bud_back = freed.has(BodyId(id))
+    if held_bud_back or not living.has(BodyId(id)) or sea.tick - berth.last_seen > longest_absence {
       @berths.remove(id)
       @departures.put(berth.player, Departure { tick: sea.tick })
     }
@@ -131,9 +134,10 @@ pub fn Crew.changes_only_own(self, before: Crew, player: Str) -> Bool {
 // Returns false if a tick has done anything to a berth but end it, or has ended one without cause.
 pub fn Crew.ends_only_lapsed(self, before: Crew, sea: Sea) -> Bool {
   @berths.all_changes(before.berths, (id, was, now) => {
-    now is none
-      and was is some(berth)
-      and (sea.find(BodyId(id)) is none or sea.tick - berth.last_seen > longest_absence)
+    now is none and was is some(berth) and match sea.find(BodyId(id)) {
+      some(place) => place.body().breaks_free() or sea.tick - berth.last_seen > longest_absence
+      none => true
+    }
   })
 }
 

@@ -1,6 +1,6 @@
 // Helpers for the tests of several modules.
 import random
-import ./body { Action, Body, BodyId, Kind, Signal }
+import ./body { Action, Body, BodyId, Budding, Kind, Signal }
 import ./helm { Helm, Reflex }
 import ./piece { Helms, Nursery, Piece, PieceId }
 import ./predator { Predator }
@@ -92,6 +92,7 @@ fn some_body(id: Int, edit rng: random.Rng) -> Body {
       :furled
     },
     growth: if kind is :bud { 7 + rng.below(3) } else { 0 },
+    budding: if kind is :bud { one_of(Budding.all, edit rng) } else { :idle },
     held_ticks: if kind is :bud { one_of([0, 239, 298, 299, 300], edit rng) } else { 0 },
     starved: if food == 0 { 28 + rng.below(2) } else { 0 },
   }

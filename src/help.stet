@@ -20,7 +20,7 @@ pub const commands = """
     swimmer    swim up, swim down
     stinger    spread, furl, sting
     digester   digest
-    bud        bud, bud KIND
+    bud        bud, bud KIND (if you hold it back for 300 ticks, you lose it)
     anyone     rest, signal alarm|rise|sink|spread|furl|hungry|grow|hello
   Reflexes act whenever you have no order, even while you're away. The newest wins.
     when CUE ORDER          as in: when heard alarm swim up
@@ -40,6 +40,10 @@ pub const rules = """
            or sting it 24 times, which takes two. Otherwise it bites the stem in two.
   GROWING  A bud makes a body behind itself in 10 ticks, for 30% of its food. A body with no
            food withers in 30 ticks. A broken piece drifts off unless someone lives in it.
+  BUDS     A bud is held back when it could bud, and would by instinct, but you have it rest.
+           It counts those ticks, in a row or not, whoever its player is, and only a birth clears
+           the count. Hold it back to 300, or once it's there, and you lose it. A bud that budded
+           in the last tick is growing, and any other with a part-grown body is paused.
   MOVING   To change bodies, leave yours first. After you leave or lose a body, you must wait
            20 ticks to inhabit any, even the same one. Meanwhile you have sea and chart.
   Bodies with no player act on instinct. They all call at once, overshoot the swarm and

@@ -445,3 +445,28 @@ test "a player leaves and waits to change bodies, even through a power failure" 
     expect send("again", "inhabit 13").starts_with("ok:")
   })
 }
+
+test "a bud's count outlasts its player and a power failure" {
+  with_server(() => {
+    // With this from beside it, the bud would bud by instinct in every tick.
+    _ = join("cy")
+    _ = send("cy", "news off\ninhabit 3\nalways signal grow")
+    _ = join("ann")
+    login = join("bo")
+    wait_for_tick(2)
+    _ = send("ann", "news off\ninhabit bud\nforget all")
+
+    wait_for_tick(202)
+    expect send("ann", "look").contains("held back for 200 of 300 ticks.")
+    expect send("ann", "leave").starts_with("ok:")
+    _ = send("bo", "inhabit bud\nforget all")
+    power_loss()
+    start([])
+    _ = send("again", "news off\n{login}")
+
+    wait_for_tick(301)
+    expect send("again", "look").contains("held back for 299 of 300 ticks.")
+    wait_for_tick(302)
+    expect send("again", "look").starts_with("no: You have no body.")
+  })
+}

@@ -67,6 +67,10 @@ pub fn Sea.body_ids(self) -> List<BodyId> {
   @pieces.flat_map(piece => piece.bodies.map(body => body.id))
 }
 
+pub fn Sea.freed_buds(self) -> List<BodyId> {
+  @pieces.flat_map(piece => piece.bodies.filter(body => body.breaks_free()).map(bud => bud.id))
+}
+
 pub fn Sea.has_each_body_once(self) -> Bool {
   ids = @body_ids()
   Set.of(ids).size == ids.size

@@ -1,6 +1,6 @@
 import ./body { BodyId }
 import ./commands
-import ./fixtures { eventful_sea }
+import ./fixtures { eventful_sea, piece_of }
 import ./piece { Piece }
 import ./protocol { Command }
 
@@ -204,4 +204,75 @@ test "a player whose body withers, or whose week is up, waits from the first tic
   expect state.say("bo", "inhabit bud") fails :must_wait(1)
   state.run(1)
   expect state.say("bo", "inhabit bud").starts_with("You are the bud")
+}
+
+// Ann's bud has no reflexes, stays fed and hears nothing. The stem is too short for a predator.
+fn with_idle_bud() -> State {
+  var state = State {}
+  state.edit_sea(sea => { sea.pieces = [piece_of("WDDBDS")] })
+  for line in ["inhabit bud", "forget all"] { _ = state.say("ann", line) }
+
+  state
+}
+
+fn State.run_fed(edit self, ticks: Int) {
+  for _ in 0..ticks {
+    @edit_sea(sea => for edit body in sea.pieces[0].bodies { body.food = 800 })
+    expect broken_rule(self, next => next.advance(1)) is none
+    @advance(1)
+  }
+}
+
+fn State.bud(self) -> Body { @sea().pieces[0].bodies[3] }
+
+test "a player loses a bud in the 300th tick of holding it back, and it buds in the next" {
+  var state = with_idle_bud()
+  state.run_fed(299)
+  expect view.reply(state, "ann", :look).contains("held back for 299 of 300 ticks.")
+  state.run_fed(1)
+  expect state.crew.body_of("ann") is none and not state.bud().is_growing()
+  expect state.say("ann", "inhabit bud") fails :must_wait(20)
+  state.run_fed(1)
+  expect state.bud().is_growing() and state.bud().growth == 1
+}
+
+test "a birth lets a player keep their bud, and nine ticks of budding don't" {
+  ticks = each(9, 10)
+  var state = with_idle_bud()
+  state.run_fed(299)
+  _ = state.say("ann", "bud {ticks}")
+  state.run_fed(ticks)
+  expect state.crew.body_of("ann") is not none
+  expect state.bud().held_ticks == if ticks == 10 { 0 } else { 299 }
+  state.run_fed(1)
+  expect (state.crew.body_of("ann") is not none) == (ticks == 10)
+}
+
+test "a player who takes a bud at 300 loses it only by holding it back again" {
+  (line, keeps_it) = each(("instincts", true), ("bud stinger", true), ("rest 1", false))
+  var state = with_idle_bud()
+  state.run_fed(300)
+  _ = state.say("bo", "inhabit bud")
+
+  // By instinct it rests while it isn't fed, so the count stays at 300.
+  state.edit_sea(sea => for edit body in sea.pieces[0].bodies { (body.food, body.prey) = (300, 0) })
+  state.run(1)
+  expect state.bud().held_ticks == 300 and not state.bud().is_growing()
+
+  _ = state.say("bo", line)
+  state.run_fed(1)
+  expect (state.crew.body_of("bo") is not none) == keeps_it
+}
+
+test "a player who keeps to their instincts has their body for as long as it lives" (seed: u64) {
+  var state = State {}, rng = random.new(seed)
+  sea = eventful_sea(edit rng)
+  buds = sea.pieces.flat_map(piece => piece.bodies.filter(body => body.kind is :bud))
+  for bud in buds { state.crew.inhabit("p{Int(bud.id)}", bud.id, :bud, sea.tick) }
+
+  state.seas.put(sea_key, Frozen.of(sea))
+  state.run(5)
+  for bud in buds {
+    expect (state.crew.player_in(bud.id) is none) == (state.sea().find(bud.id) is none)
+  }
 }
