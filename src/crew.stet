@@ -15,7 +15,7 @@ pub const wait_ticks = 20  // between one body and the next
 pub data Berth { player: Text, kind: Kind, helm: Helm, last_seen: Int }
 
 // How a player's last berth ended. `tick` is the first at which they had no body.
-pub data Departure { tick: Int }
+pub data Departure { tick: Int, held_bud_back: Bool = false }
 
 data BerthIndexes { player: store.Index<Text> }
 
@@ -55,9 +55,11 @@ pub fn Crew.helms(self) -> Helms {
   helms
 }
 
+pub fn Crew.departure_of(self, player: Str) -> Departure? { @departures.get(player) }
+
 // How many more ticks this player must wait for a body.
 pub fn Crew.wait_left(self, player: Str, tick: Int) -> Int {
-  departure = @departures.get(player) else return 0
+  departure = @departure_of(player) else return 0
   max(departure.tick + wait_ticks - tick, 0)
 }
 
@@ -99,7 +101,7 @@ pub fn Crew.release_lapsed(edit self, sea: Sea) {
     held_bud_back = freed.has(BodyId(id))
     if held_bud_back or not living.has(BodyId(id)) or sea.tick - berth.last_seen > longest_absence {
       @berths.remove(id)
-      @departures.put(berth.player, Departure { tick: sea.tick })
+      @departures.put(berth.player, Departure { tick: sea.tick, held_bud_back })
     }
   }
 }

@@ -2,12 +2,14 @@
 // room to type.
 import ./body { BodyId, Heading, Kind, Signal }
 import ./chart
-import ./crew { Crew }
+import ./crew { Crew, Departure }
 import ./look
 import ./phrases
 import ./piece { PieceId }
 import ./sea { Place, Sea }
 import ./water
+
+const warning_ticks = 240  // of holding a bud back
 
 type Condition =
   | hunted
@@ -19,6 +21,7 @@ type Condition =
   | moving
   | scents(Heading)
   | under_orders
+  | holding_back
 
 // What a player was last told about their body.
 data Impression {
@@ -30,7 +33,7 @@ data Impression {
 }
 
 // Each connection has one. If it falls behind, it skips to the present.
-pub type Reporter { last: Impression? = none, is_new: Bool = true }
+pub type Reporter { last: Impression? = none, is_new: Bool = true, told_of: Departure? = none }
 
 pub fn Reporter.new() -> Reporter { Reporter {} }
 
@@ -39,6 +42,14 @@ pub fn Reporter.catch_up(edit self, sea: Sea, crew: Crew, player: Str) -> List<T
   last = @last.take()
   is_new = replace(edit @is_new, false)
   (id, berth) = crew.berth_of(player) else {
+    if crew.departure_of(player) is some(departure) and departure.held_bud_back {
+      if @told_of == departure { return [] }
+      @told_of = departure
+      return [
+        "You have lost your bud, since it was held back for {body.max_held_ticks} ticks. {prospect(crew, player, sea.tick)}",
+      ]
+    }
+
     if last is some(was) and sea.find(was.body) is none {
       return ["Your body has starved and withered away. {prospect(crew, player, sea.tick)}"]
     }
@@ -104,6 +115,7 @@ fn impression(place: Place, has_orders: Bool, tick: Int) -> Impression {
   if senses.is_moving { conditions.push(:moving) }
   if senses.is_prey_above { conditions.push(:scents(:up)) }
   if senses.is_prey_below { conditions.push(:scents(:down)) }
+  if own.held_ticks >= warning_ticks { conditions.push(:holding_back) }
   if has_orders { conditions.push(:under_orders) }
   Impression {
     body: own.id,
@@ -124,6 +136,7 @@ fn onset(condition: Condition, place: Place, tick: Int) -> Text? {
     :tangled => "The water drags your tentacle into a tangle."
     :moving => "The colony starts to move."
     :scents(_) => look.scent(place, tick)
+    :holding_back => "{look.holding_back(place.body())} Let it give birth, or you may lose it."
     :under_orders => none
   }
 }
@@ -135,7 +148,7 @@ fn ending(condition: Condition, place: Place) -> Text? {
     :tangled => "Your tentacle comes free."
     :moving => "The colony comes to rest at {water.meters(place.piece.depth)}."
     :under_orders => "Your orders are over, and your reflexes are in charge."
-    :hears_from_head(_) | :hears_from_tail(_) | :starving | :scents(_) => none
+    :hears_from_head(_) | :hears_from_tail(_) | :starving | :scents(_) | :holding_back => none
   }
 }
 

@@ -276,3 +276,47 @@ test "a player who keeps to their instincts has their body for as long as it liv
     expect (state.crew.player_in(bud.id) is none) == (state.sea().find(bud.id) is none)
   }
 }
+
+// Runs some ticks, and returns what Ann hears of holding back, each with its tick.
+fn State.listen(edit self, edit reporter: Reporter, ticks: Int) -> List<Text> {
+  var heard = List<Text>()
+  for _ in 0..ticks {
+    @run_fed(1)
+    for line in view.news(self, "ann", edit reporter) {
+      if line.contains("held back") { heard.push("{@sea().tick}: {line}") }
+    }
+  }
+
+  heard
+}
+
+fn warning(count: Int) -> Text {
+  "This bud has been held back for {count} of 300 ticks. Let it give birth, or you may lose it."
+}
+
+const loss = "You have lost your bud, since it was held back for 300 ticks. You can inhabit another"
+
+test "a player is warned once at 240, and told once why they lost their bud" {
+  var state = with_idle_bud(), reporter = Reporter.new()
+  expect state.listen(edit reporter, 330) == ["240: {warning(240)}", "300: {loss} in 20 ticks."]
+}
+
+test "a player who was away is warned, or told why, when they come back" {
+  var state = with_idle_bud(), first = Reporter.new(), second = Reporter.new()
+  state.run_fed(270)
+  expect state.listen(edit first, 5) == ["271: {warning(271)}"]
+  state.run_fed(50)
+  expect state.listen(edit second, 5) == ["326: {loss}."]
+
+  // A connection that has missed all of her next body doesn't blame the bud for its end.
+  for line in ["inhabit 1", "leave"] { _ = state.say("ann", line) }
+
+  expect state.listen(edit first, 5) == []
+}
+
+test "after a birth, a player is warned afresh" {
+  var state = with_idle_bud(), reporter = Reporter.new()
+  expect state.listen(edit reporter, 240) == ["240: {warning(240)}"]
+  _ = state.say("ann", "bud 10")
+  expect state.listen(edit reporter, 260) == ["490: {warning(240)}"]
+}
