@@ -11,6 +11,7 @@ import ./sea { Place, Sea }
 // Returns the reply.
 pub fn run(edit crew: Crew, sea: Sea, player: Str, command: Command) -> Text {
   claim crew.is_same_for_others(old crew, player)
+  claim command is :leave or crew.keeps_everyone(old crew)
 
   crew.mark_seen(player, sea.tick)
   match command {

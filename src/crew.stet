@@ -95,9 +95,26 @@ pub fn Crew.mark_seen(edit self, player: Str, tick: Int) {
 // Ends the berths whose bodies have withered or broken free, or whose players have stayed away too
 // long.
 pub fn Crew.release_lapsed(edit self, sea: Sea) {
+  claim @makes_movers_wait(old self, sea.tick)
+  claim @spares_the_blameless(old self, sea)
+
   living = Set.of(sea.body_ids())
   freed = Set.of(sea.freed_buds())
   for (id, berth) in @berths.all().to_list() {
+    invariant every name: Text {
+      identical(@departures.row(name), (old @departures).row(name))
+        or @departures.row(name)?.tick == sea.tick
+    }
+
+    invariant every key: Int {
+      identical(@berths.row(key), (old @berths).row(key))
+        or (@berths.row(key) is none
+          and (old @berths).row(key) is some(ended)
+          and @departures.row(ended.player)?.tick == sea.tick)
+    }
+
+    invariant @spares_the_blameless(old self, sea)
+
     held_bud_back = freed.has(BodyId(id))
     if held_bud_back or not living.has(BodyId(id)) or sea.tick - berth.last_seen > longest_absence {
       @berths.remove(id)
@@ -149,5 +166,29 @@ pub spec fn Crew.is_same_for_others(self, before: Crew, player: Str) -> Bool {
     (was, now) = (before.berths.row(id), @berths.row(id))
     identical(was, now)
       or ((was is none or was?.player == player) and (now is none or now?.player == player))
+  }
+}
+
+// Everyone who had a body still has it.
+pub spec fn Crew.keeps_everyone(self, before: Crew) -> Bool {
+  every id: Int {
+    if before.berths.row(id) is some(was) { @berths.row(id)?.player == was.player }
+  }
+}
+
+// A player whose body lives still has it, as it was, unless they've been away for over a week, or
+// it's a bud that has just been held back to 300.
+pub spec fn Crew.spares_the_blameless(self, before: Crew, sea: Sea) -> Bool {
+  every id: Int {
+    identical(@berths.row(id), before.berths.row(id))
+      or (before.berths.row(id) is some(was) and sea.tick - was.last_seen > 302_400)
+      or (every piece in sea.pieces {
+        every body in piece.bodies { body.id != BodyId(id) }
+      })
+      or any piece in sea.pieces {
+        any body in piece.bodies {
+          body.id == BodyId(id) and body.budding is :held_back and body.held_ticks == 300
+        }
+      }
   }
 }

@@ -101,6 +101,11 @@ fn Piece.work(edit self, tick: Int, helms: Helms, room: Int) -> List<Effect> {
       and turn.is_own_effect(@bodies[i].kind, result[i])
       and turn.is_effect_of(turn.chosen(old self, i, tick, helms).action, result[i])
       and turn.keeps_growth((old @bodies)[i], result[i] is :birth(_), @bodies[i])
+      and turn.is_fair_count(
+        (old @bodies)[i],
+        turn.is_overruled(old self, i, tick, helms),
+        @bodies[i],
+      )
   }
 
   var effects = List<Effect>(), births = 0
@@ -113,6 +118,11 @@ fn Piece.work(edit self, tick: Int, helms: Helms, room: Int) -> List<Effect> {
         and turn.is_own_effect(@bodies[i].kind, effects[i])
         and turn.is_effect_of(turn.chosen(old self, i, tick, helms).action, effects[i])
         and turn.keeps_growth((old @bodies)[i], effects[i] is :birth(_), @bodies[i])
+        and turn.is_fair_count(
+          (old @bodies)[i],
+          turn.is_overruled(old self, i, tick, helms),
+          @bodies[i],
+        )
     }
 
     senses = @senses(at, tick)

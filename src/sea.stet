@@ -64,10 +64,20 @@ pub fn Sea.population(self) -> Int { @pieces.sum(piece => piece.bodies.size) }
 pub fn Sea.has_room(self) -> Bool { @nursery().room > 0 }
 
 pub fn Sea.body_ids(self) -> List<BodyId> {
+  claim every piece in @pieces {
+    every body in piece.bodies { result.has(body.id) }
+  }
+
   @pieces.flat_map(piece => piece.bodies.map(body => body.id))
 }
 
 pub fn Sea.freed_buds(self) -> List<BodyId> {
+  claim every id in result {
+    any piece in @pieces {
+      any body in piece.bodies { body.id == id and body.breaks_free() }
+    }
+  }
+
   @pieces.flat_map(piece => piece.bodies.filter(body => body.breaks_free()).map(bud => bud.id))
 }
 

@@ -1,5 +1,6 @@
 // What a tick of the whole sea may do, for claims to use. None of this runs.
 import ./body { Body, BodyId, Kind }
+import ./helm
 import ./piece { Helms, Piece, PieceId }
 import ./sea { Sea }
 import ./turn { one_if, Turn }
@@ -101,6 +102,27 @@ pub proof fn no_body_is_mislaid(
   spec stepped = fate.turn.stepped[turn.new_place(fate.turn.origins, at)]
   prove stepped.id == body.id and stepped.kind == body.kind
   if body.starved < 29 { prove fate.turn.survivors().has(stepped) }
+}
+
+// The harm: a bud never breaks free of a player who keeps to its instincts, whatever its count.
+pub proof fn instincts_cost_no_bud(
+  was: Sea,
+  helms: Helms,
+  fates: [Fate],
+  now: Sea,
+  i: Size,
+  at: Size,
+) {
+  require is_tick(was, helms, fates, now) and i < now.pieces.size and at < now.pieces[i].bodies.size
+
+  spec body = now.pieces[i].bodies[at]
+  claim if helms.get(body.id) == helm.instincts(body.kind) { not body.breaks_free() }
+
+  prove every k, fate in fates {
+    every each in fate.turn.survivors() { turn.is_unheld_by_instinct(each, helms) }
+  } by {
+    turn.instincts_hold_nothing_back(was.pieces[k], was.tick, helms, fate.turn)
+  }
 }
 
 // ## A sound sea

@@ -17,6 +17,7 @@ pub spec fn is_turn(was: Piece, tick: Int, helms: Helms, turn: Turn) -> Bool {
   turn.worked.size == was.bodies.size
     and (every i in 0..was.bodies.size {
       is_own_work(was.bodies[i], started(was, i, tick, helms), turn.worked[i])
+        and is_fair_count(was.bodies[i], is_overruled(was, i, tick, helms), turn.worked[i])
     })
     and is_growth(turn.worked, turn.origins, turn.grown)
     and stem.is_one_step(turn.grown, turn.stepped)
@@ -46,6 +47,35 @@ pub fn chosen(was: Piece, at: Size, tick: Int, helms: Helms) -> Decision {
 
 pub fn started(was: Piece, at: Size, tick: Int, helms: Helms) -> Signal? {
   chosen(was, at, tick, helms).signal
+}
+
+// Whether a body would bud by instinct, but its own helm has it do otherwise.
+pub spec fn is_overruled(was: Piece, at: Size, tick: Int, helms: Helms) -> Bool {
+  helm.instincts(:bud).decide(was.bodies[at], was.senses(at, tick), tick).action is :bud(_)
+    and chosen(was, at, tick, helms).action is not :bud(_)
+}
+
+// A bud has budded just if it has grown or given birth. It's held back only if it had the food and
+// was overruled. It counts just those ticks, up to 300, and only a birth clears the count.
+pub spec fn is_fair_count(was: Body, was_overruled: Bool, now: Body) -> Bool {
+  gave_birth = now.births > was.births
+  is_held = now.budding is :held_back
+  (now.budding is :budded) == (gave_birth or now.growth > was.growth)
+    and (if is_held { was.kind is :bud and was.food >= 30 and was_overruled })
+    and now.held_ticks == if gave_birth { 0 } else { min(was.held_ticks + one_if(is_held), 300) }
+}
+
+pub spec fn is_unheld_by_instinct(body: Body, helms: Helms) -> Bool {
+  if helms.get(body.id) == helm.instincts(body.kind) { body.budding is not :held_back }
+}
+
+pub proof fn instincts_hold_nothing_back(was: Piece, tick: Int, helms: Helms, turn: Turn) {
+  require is_turn(was, tick, helms, turn)
+  claim every body in turn.survivors() { is_unheld_by_instinct(body, helms) }
+
+  prove every body in turn.worked { is_unheld_by_instinct(body, helms) }
+  prove every body in turn.grown { is_unheld_by_instinct(body, helms) }
+  prove every body in turn.stepped { is_unheld_by_instinct(body, helms) }
 }
 
 // The senses are no way around the stem: they tell a body nothing of what any other holds.
