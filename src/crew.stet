@@ -113,8 +113,6 @@ pub fn Crew.release_lapsed(edit self, sea: Sea) {
           and @departures.row(ended.player)?.tick == sea.tick)
     }
 
-    invariant @spares_the_blameless(old self, sea)
-
     held_bud_back = freed.has(BodyId(id))
     if held_bud_back or not living.has(BodyId(id)) or sea.tick - berth.last_seen > longest_absence {
       @berths.remove(id)

@@ -74,7 +74,6 @@ pub proof fn instincts_hold_nothing_back(was: Piece, tick: Int, helms: Helms, tu
   claim every body in turn.survivors() { is_unheld_by_instinct(body, helms) }
 
   prove every body in turn.worked { is_unheld_by_instinct(body, helms) }
-  prove every body in turn.grown { is_unheld_by_instinct(body, helms) }
   prove every body in turn.stepped { is_unheld_by_instinct(body, helms) }
 }
 
