@@ -448,9 +448,12 @@ test "a player leaves and waits to change bodies, even through a power failure" 
 
 test "a bud's count outlasts its player and a power failure" {
   with_server(() => {
-    // With this from beside it, the bud would bud by instinct in every tick.
-    _ = join("cy")
-    _ = send("cy", "news off\ninhabit 3\nalways signal grow")
+    // With this from both sides, the bud would bud by instinct in every tick, even after a bite.
+    for (name, place) in [("cy", 3), ("dee", 5)] {
+      _ = join(name)
+      _ = send(name, "news off\ninhabit {place}\nalways signal grow")
+    }
+
     _ = join("ann")
     login = join("bo")
     wait_for_tick(2)
@@ -468,5 +471,23 @@ test "a bud's count outlasts its player and a power failure" {
     expect send("again", "look").contains("held back for 299 of 300 ticks.")
     wait_for_tick(302)
     expect send("again", "look").starts_with("no: You have no body.")
+  })
+}
+
+test "a player with several connections can't use them to skip the wait" {
+  with_server(() => {
+    login = join("ann")
+    _ = send("ann", "news off\ninhabit 1")
+    lines = [("ann", "leave"), ("second", "inhabit 7"), ("third", "inhabit 13")]
+    for (connection, _) in lines[1..] { _ = send(connection, "news off\n{login}") }
+
+    replies =
+      simulate(only: [], () => tasks.map(lines, ((connection, line)) => send(connection, line)))
+    expect replies[0].starts_with("ok: You leave")
+    for reply in replies[1..] {
+      expect reply.starts_with("no: You have a body") or reply.starts_with("no: You must wait")
+    }
+
+    expect send("reader", "chart").contains("Crew: nobody\n")
   })
 }
