@@ -1,7 +1,10 @@
 # Notes
 
 ## Open questions
-None.
+- Should a bud's neighbor be able to stop its growth? One player still can: on a new sea, say
+  `inhabit 3` and `always signal hungry`, and 2,800 ticks later the well-fed colony has 13 bodies. A
+  bud that hears "hungry" rests by instinct, so it isn't held back. For now that's allowed, since
+  anyone can take the bud and tell it to bud, or signal "grow".
 
 ## Rules that must always hold
 1. Food and signals move only between neighbors on the stem, at most one step per tick.

@@ -24,8 +24,9 @@ Connect with any line-by-line client, such as `nc 127.0.0.1 7000`, and try:
     chart
 
 `join` gives you a key to come back with. `help` lists the commands, and `help rules` explains
-fishing, swimming, predators and growth. A line that begins with `~` is news from your body, one that
-begins with `no:` is a refusal, and `bye:` ends the connection. A chart looks like this:
+fishing, swimming, predators, growth and changing bodies. A line that begins with `~` is news from
+your body, one that begins with `no:` is a refusal, and `bye:` ends the connection. A chart looks like
+this:
 
     Piece 1: 8 bodies at 500 m.
 
@@ -41,6 +42,10 @@ begins with `no:` is a refusal, and `bye:` ends the connection. A chart looks li
     Hungry: 1, 6-8
     Tangled: 5
     Growing: 3
+
+A player who holds a bud back from budding for 300 ticks loses it. To change bodies, you `leave` and
+then wait 20 ticks, as you do after losing one. These rules have limits: a move still outruns a nerve
+of more than 20 bodies, and one person can use several names.
 
 ## What's proved
 The first four are proved of the whole tick that the server saves, whatever is born, withers or
@@ -73,8 +78,17 @@ breaks in it. No other change edits the sea.
 - **My body is mine.** A player's command changes nobody else's body, orders or reflexes. A
   request gives a connection only a name that it has just taken or has given the key to. It acts,
   looks and gets news in that name alone, and a name keeps its key. That a connection starts with no
-  name, and gets one only by a request, is only tested. That a tick turns nobody out without cause
-  is checked as it runs.
+  name, and gets one only by a request, is only tested.
+- **I don't lose it without cause.** No command but `leave` gives a body up. A tick turns a player
+  out of a living body only after a week's absence, or if it has just held their bud back and the
+  count is 300. A bud is held back only if it had the food, its instincts would have budded, and its
+  player's orders and reflexes didn't, so keeping to the instincts never costs a bud. It counts just
+  those ticks, and only a birth clears the count. That every such tick is counted unless the sea is
+  full, that the player then does lose the bud, and that signing in or a command starts their week
+  afresh, is only tested.
+- **Changing bodies takes time.** Whatever ends a player's time in a body starts their wait, and they
+  get no body until 20 ticks later. Nobody else's command touches that wait. That they can then have
+  one, and what the refusals say, is only tested.
 - **Keys are secret.** No view, news, reply to a command or refusal of one depends on anyone's key,
   and `login` tells only whether a guess was right. That the connection's own code sends a key just
   once, and that only its hash is saved, is only tested.
@@ -92,9 +106,10 @@ A change isn't saved if it would:
   neither wither nor drift off
 - change the sea without moving it on by exactly one tick
 - give a player two bodies, or put one player in another's place
-- let a player touch another's body, orders or reflexes
+- let a player touch another's body, orders, reflexes or wait
+- end a player's time in a body without starting their wait, or give them a body during it
 - let a tick rewrite a player's orders or reflexes, or turn them out of a living body before their
-  week is up
+  week is up, unless it's a bud that they've just held back to 300
 - replace or remove a name's key
 
 ## What's only tested
