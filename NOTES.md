@@ -1,10 +1,7 @@
 # Notes
 
 ## Open questions
-- Should a bud's neighbor be able to stop its growth? One player still can: on a new sea, say
-  `inhabit 3` and `always signal hungry`, and 2,800 ticks later the well-fed colony has 13 bodies. A
-  bud that hears "hungry" rests by instinct, so it isn't held back. For now that's allowed, since
-  anyone can take the bud and tell it to bud, or signal "grow".
+None.
 
 ## Rules that must always hold
 1. Food and signals move only between neighbors on the stem, at most one step per tick.
@@ -16,17 +13,42 @@
 7. Nothing that I'm shown or told gives away a signal that isn't in my body, or a predator that it
    can't sense.
 8. Nobody else learns my key from the server.
-9. I lose a living body only by leaving it, by a week's absence, or by holding a bud back. Keeping
-   to my instincts never costs me a bud.
+9. I lose a living body only by leaving it, by a week's absence, by holding a bud back, or by being
+   stranded after I turned following on. Keeping to my instincts never holds a bud back.
 10. At least 20 ticks pass between my giving up or losing a body and my next one.
+11. Following never takes another's body, skips my wait or stretches my week.
+12. My reflexes change only by my own commands, and steer only my body.
+13. Only I can read my diary, and it gives away no signal or predator.
 
 ## Other rules
 `help` and `help rules` in the game give the commands and the main numbers.
 - In a tick, a body performs one action and may also send one signal, which goes both ways.
 - Reflexes act whenever no order is in force, even if the player is connected. A body holds 20.
-- A player starts in a body with its instincts. Their reflexes are lost when they leave it.
-- A player loses their body after 302,400 ticks (a week at the usual speed) without signing in or
-  giving it a command, not counting commands that only look or are refused. The name stays theirs.
+- A player has a list of reflexes for each kind, which begins as its instincts. Any body that they
+  get starts with that list and no orders. Reflex commands need a body, and change only its kind's
+  list. A body with no player acts on instinct.
+- A player loses their body, and stops following, after 302,400 ticks (a week at the usual speed)
+  without signing in or giving a command, not counting commands that only look or are refused.
+  `follow on` and `follow off` count, and being placed doesn't. The name and the reflexes stay theirs.
+- Following is off at first. `leave`, losing a held-back bud and a week's absence turn it off, and
+  `inhabit` leaves it as it is.
+- A body is open to a follower if it's free, on the main stem, and of the kind that they have or last
+  had, unless it's the main stem's only free body. Nothing is open with no main stem, or to someone
+  who never had a body. A body that's freed in a tick is free at the end of that tick.
+- A follower is stranded if, while they followed in this body, the last 100 ticks all ended with it
+  off the main stem, as every body is when there's none. `follow on` doesn't restart that count
+  unless following was off.
+- At the end of a tick, each stranded follower gives their body up if one is open to them, which
+  reserves nothing. Then followers whose wait is over are placed, each in the open body nearest the
+  head: longest without a body first, and then by name, in ASCII order. One with nothing open holds
+  nobody up.
+- News tells a follower that they gave a body up, and why, on each connection until they have another.
+  It tells them that they were placed on each connection while they have that body.
+- A diary keeps its last 20 entries: getting a body, giving one up or losing it, and a break of the
+  player's piece if they had their body both before and after that tick. A week that ends with no
+  body adds none. A body that withers just as the week ends is entered as withered.
+- In a game saved before there were diaries, a player with no body counts as never having had one.
+  They still finish their wait.
 - A bud is held back in a tick if its instincts would have budded and it had the food and the room,
   but its player's orders or reflexes left it resting. It counts those ticks, in a row or not, up to
   300. Only a birth clears the count. A tick that holds it back and leaves the count at 300 takes it
@@ -62,7 +84,7 @@
 - The sea holds 1,000 bodies in all. When it's full, buds rest, and a larva waits for room for all
   13. The last places go to the oldest piece, and in it to the buds nearest the head.
 - No time passes while the server is down, or can't save. While it can't save, a player who has a
-  body can't sign in.
+  body or follows can't sign in.
 - There's room for 100,000 names. A lost key can't be replaced, even if it was the reply to `join`
   that was lost. If the server can't confirm a join, it gives the key anyway.
 - Before signing in, a wrong key, a line that isn't a command or five silent minutes ends the

@@ -45,7 +45,9 @@ this:
 
 A player who holds a bud back from budding for 300 ticks loses it. To change bodies, you `leave` and
 then wait 20 ticks, as you do after losing one. These rules have limits: a move still outruns a nerve
-of more than 20 bodies, and one person can use several names.
+of more than 20 bodies, and one person can use several names. And a bud's neighbor may keep signaling
+"hungry". The bud then rests by instinct, so it isn't held back, and grows nothing until someone takes
+it and tells it to bud, or signals "grow".
 
 ## What's proved
 The first four are proved of the whole tick that the server saves, whatever is born, withers or
