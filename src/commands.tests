@@ -140,6 +140,28 @@ test "reflexes can be learned, forgotten and put back" {
   expect crew.helm_of("ann") == helm.instincts(:digester)
 }
 
+test "a player has a list of reflexes for each kind, and commands change only their present one" {
+  var crew = Crew.new()
+  for line in ["inhabit stinger", "forget all", "always sting", "leave"] {
+    _ = crew.say("ann", line)
+  }
+
+  _ = crew.say("ann", "inhabit swimmer", 120)
+  expect crew.helm_of("ann") == helm.instincts(:swimmer)
+  for line in [each("instincts", "always rest"), "forget all", "leave"] {
+    _ = crew.say("ann", line, 120)
+  }
+
+  _ = crew.say("ann", "inhabit stinger 2", 140)
+  expect crew.helm_of("ann")?.reflexes.map(phrases.of_reflex) == ["always sting"]
+  for line in ["instincts", "leave"] { _ = crew.say("ann", line, 140) }
+
+  // An empty list is a list too.
+  (kind, reflexes) = each(("swimmer", 0), ("stinger", 9))
+  _ = crew.say("ann", "inhabit {kind}", 160)
+  expect crew.helm_of("ann")?.reflexes.size == reflexes
+}
+
 test "any command that keeps a body starts its player's week afresh" {
   var crew = Crew.new()
   crew.inhabit("ann", BodyId(0), :swimmer, 0)

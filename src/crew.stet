@@ -1,7 +1,7 @@
 // Who lives in which body. Other modules can edit a helm only by its player's name.
 import server/store
 import ./body { BodyId, Kind }
-import ./helm { Helm }
+import ./helm { Helm, Reflex }
 import ./piece { Helms }
 import ./refusal { Refusal }
 import ./sea { Sea }
@@ -28,6 +28,10 @@ BerthIndexes is store.Indexes<Int, Berth> {
 pub type Crew {
   berths: store.Table<Int, Berth, store.InMemory, BerthIndexes> = store.Table(),
   departures: store.Table<Text, Departure> = store.Table(),
+
+  // By player and kind, the reflexes that their last such body had. While they have a body, the
+  // list for its kind is the one in their berth.
+  habits: store.Table<(Text, Text), List<Reflex>> = store.Table(),
 }
 
 pub Crew is store.Tables
@@ -69,16 +73,27 @@ pub fn Crew.check_may_inhabit(self, player: Str, tick: Int) {
   if ticks > 0 { fail Refusal.must_wait(ticks) }
 }
 
-// The player starts with the body's instincts.
+// The helm that this player's next body of this kind starts with.
+fn Crew.first_helm(self, player: Str, kind: Kind) -> Helm {
+  Helm { reflexes: @habits.get((player, kind.name)) else helm.instincts(kind).reflexes }
+}
+
 pub fn Crew.inhabit(edit self, player: Str, body: BodyId, kind: Kind, tick: Int) {
   @check_may_inhabit(player, tick)
   if @berths.has(Int(body)) { fail Refusal.body_taken }
-  @berths.insert(Int(body), Berth { player, kind, helm: helm.instincts(kind), last_seen: tick })
+  berth = Berth { player, kind, helm: @first_helm(player, kind), last_seen: tick }
+  @berths.insert(Int(body), berth)
 }
 
 pub fn Crew.leave(edit self, player: Str, tick: Int) {
-  @berths.remove(Int(@body_of(player) else fail Refusal.no_body))
-  @departures.put(player, Departure { tick })
+  (id, berth) = @berth_of(player) else fail Refusal.no_body
+  @end_berth(Int(id), berth, Departure { tick })
+}
+
+fn Crew.end_berth(edit self, id: Int, berth: Berth, departure: Departure) {
+  @berths.remove(id)
+  @departures.put(berth.player, departure)
+  @habits.put((berth.player, berth.kind.name), berth.helm.reflexes)
 }
 
 // Edits the helm of this player's body, which is of the given kind.
@@ -115,8 +130,7 @@ pub fn Crew.release_lapsed(edit self, sea: Sea) {
 
     held_bud_back = freed.has(BodyId(id))
     if held_bud_back or not living.has(BodyId(id)) or sea.tick - berth.last_seen > longest_absence {
-      @berths.remove(id)
-      @departures.put(berth.player, Departure { tick: sea.tick, held_bud_back })
+      @end_berth(id, berth, Departure { tick: sea.tick, held_bud_back })
     }
   }
 }
@@ -139,10 +153,11 @@ pub fn Crew.makes_movers_wait(self, before: Crew, tick: Int) -> Bool {
     })
 }
 
-// Returns false if a change has touched a berth or a wait that wasn't this player's, or made one
-// for another.
+// Returns false if a change has touched anything that wasn't this player's, or made a berth for
+// another.
 pub fn Crew.changes_only_own(self, before: Crew, player: Str) -> Bool {
   @departures.all_changes(before.departures, (name, _, _) => name == player)
+    and @habits.all_changes(before.habits, (key, _, _) => key.0 == player)
     and @berths.all_changes(before.berths, (_, was, now) => {
       (was is none or was?.player == player) and (now is none or now?.player == player)
     })

@@ -6,6 +6,9 @@ import server/scenarios {
   checkpoint, close, move_clock, power_loss, send_sigterm, set_disk_fault, start, wait, write_bytes,
   write_bytes_until,
 }
+import ./body
+import ./helm
+import ./phrases
 
 with scenarios
 
@@ -489,5 +492,36 @@ test "a player with several connections can't use them to skip the wait" {
     }
 
     expect send("reader", "chart").contains("Crew: nobody\n")
+  })
+}
+
+fn instincts_of(kind: body.Kind) -> List<Text> {
+  helm.instincts(kind).reflexes.map(phrases.of_reflex)
+}
+
+fn reflexes_on(connection: Str) -> List<Text> {
+  send(connection, "reflexes").lines()[1..].map(line => copy (line.cut_text(". ").1 else line))
+}
+
+test "a player's reflexes wait for their next body of that kind, even through a power failure" {
+  with_server(() => {
+    login = join("ann")
+    _ = join("bo")
+    _ = send("ann", "news off\ninhabit 6\nwhen predator sting\nfurl 60\nleave")
+    expect send("bo", "news off\ninhabit 6").contains("ok: You are the stinger")
+    expect reflexes_on("bo") == instincts_of(:stinger)
+      and not send("bo", "look").contains("Ordered")
+
+    wait_for_tick(22)
+    expect send("ann", "inhabit swimmer").starts_with("ok:")
+    expect reflexes_on("ann") == instincts_of(:swimmer)
+    expect send("ann", "leave").starts_with("ok:")
+    power_loss()
+    start([])
+
+    wait_for_tick(45)
+    expect send("again", "news off\n{login}\ninhabit stinger").contains("ok: You are the stinger")
+    expect reflexes_on("again") == ["when predator sting"] + instincts_of(:stinger)
+    expect not send("again", "look").contains("Ordered")
   })
 }

@@ -206,6 +206,21 @@ test "a player whose body withers, or whose week is up, waits from the first tic
   expect state.say("bo", "inhabit bud").starts_with("You are the bud")
 }
 
+test "a player's reflexes outlive a body that withers, and a week's absence" {
+  var state = State {}
+  for line in ["inhabit 1", "forget all", "always signal hello"] { _ = state.say("ann", line) }
+
+  has_withered = each(true, false)
+  state.edit_sea(sea => {
+    edit own = sea.pieces[0].bodies[0]
+    if has_withered { (own.food, own.starved) = (0, 29) } else { sea.tick = 302_400 }
+  })
+
+  state.run(21)
+  _ = state.say("ann", "inhabit swimmer")
+  expect view.reply(state, "ann", :reflexes).lines()[1..] == ["  1. always signal hello"]
+}
+
 // Ann's bud has no reflexes, stays fed and hears nothing. The stem is too short for a predator.
 fn with_idle_bud() -> State {
   var state = State {}
