@@ -1,6 +1,7 @@
 // The commands that change something for a player who has signed in. Each edits a draft of the
 // State, which is discarded if the command is refused. None of them can edit the sea.
 import ./crew { Crew, wait_ticks }
+import ./diary
 import ./helm
 import ./phrases
 import ./piece { Piece, PieceId }
@@ -19,6 +20,7 @@ pub fn run(edit crew: Crew, sea: Sea, player: Str, command: Command) -> Text {
       crew.check_may_inhabit(player, sea.tick)  // This comes before any refusal of the choice.
       place = choose_body(crew, sea, choice, piece)
       crew.inhabit(player, place.body().id, place.body().kind, sea.tick)
+      crew.diaries.add(player, sea.tick, diary.arrival(place))
       "You are the {place.body().kind.name} at place {place.at + 1} of piece {Int(place.piece.id)}."
     }
     :leave => {

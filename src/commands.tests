@@ -162,6 +162,18 @@ test "a player has a list of reflexes for each kind, and commands change only th
   expect crew.helm_of("ann")?.reflexes.size == reflexes
 }
 
+test "after eleven bodies, a diary begins with the second" {
+  var crew = Crew.new()
+  for turn in 0..11 {
+    for line in ["inhabit {1 + turn % 5}", "leave"] { _ = crew.say("ann", line, 20 * turn) }
+  }
+
+  shown = crew.diaries.show("ann")
+  expect shown.lines().size == 20
+  expect shown.starts_with("Tick 20: You took the digester at place 2 of piece 1.\n")
+  expect shown.ends_with("\nTick 200: You left your swimmer.")
+}
+
 test "any command that keeps a body starts its player's week afresh" {
   var crew = Crew.new()
   crew.inhabit("ann", BodyId(0), :swimmer, 0)

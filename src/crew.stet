@@ -1,6 +1,7 @@
 // Who lives in which body. Other modules can edit a helm only by its player's name.
 import server/store
 import ./body { BodyId, Kind }
+import ./diary { Cause, Diaries }
 import ./helm { Helm, Reflex }
 import ./piece { Helms }
 import ./refusal { Refusal }
@@ -15,7 +16,24 @@ pub const wait_ticks = 20  // between one body and the next
 pub data Berth { player: Text, kind: Kind, helm: Helm, last_seen: Int }
 
 // How a player's last berth ended. `tick` is the first at which they had no body.
-pub data Departure { tick: Int, held_bud_back: Bool = false }
+pub data Departure { tick: Int, kind: Kind?, cause: Cause? }
+
+// The first version kept no kind, and no cause but one.
+pub Departure is store.Row {
+  version = 2
+
+  fn upgrade(take old: DepartureV1) -> Departure {
+    Departure {
+      tick: old.tick,
+      kind: none,
+      cause: if old.held_bud_back { :held_back } else { none },
+    }
+  }
+}
+
+data DepartureV1 { tick: Int, held_bud_back: Bool = false }
+
+pub DepartureV1 is store.Row
 
 data BerthIndexes { player: store.Index<Text> }
 
@@ -32,6 +50,7 @@ pub type Crew {
   // By player and kind, the reflexes that their last such body had. While they have a body, the
   // list for its kind is the one in their berth.
   habits: store.Table<(Text, Text), List<Reflex>> = store.Table(),
+  pub diaries: Diaries = Diaries.new(),
 }
 
 pub Crew is store.Tables
@@ -87,13 +106,14 @@ pub fn Crew.inhabit(edit self, player: Str, body: BodyId, kind: Kind, tick: Int)
 
 pub fn Crew.leave(edit self, player: Str, tick: Int) {
   (id, berth) = @berth_of(player) else fail Refusal.no_body
-  @end_berth(Int(id), berth, Departure { tick })
+  @end_berth(Int(id), berth, :left, tick)
 }
 
-fn Crew.end_berth(edit self, id: Int, berth: Berth, departure: Departure) {
+fn Crew.end_berth(edit self, id: Int, berth: Berth, cause: Cause, tick: Int) {
   @berths.remove(id)
-  @departures.put(berth.player, departure)
+  @departures.put(berth.player, Departure { tick, kind: berth.kind, cause })
   @habits.put((berth.player, berth.kind.name), berth.helm.reflexes)
+  @diaries.add(berth.player, tick, :lost(berth.kind, cause))
 }
 
 // Edits the helm of this player's body, which is of the given kind.
@@ -107,9 +127,15 @@ pub fn Crew.mark_seen(edit self, player: Str, tick: Int) {
   _ = @berths.update(Int(id), berth => { berth.last_seen = tick })
 }
 
+// Does all that a tick does to the crew. `sea` is as that tick left it.
+pub fn Crew.end_tick(edit self, sea: Sea) {
+  @release_lapsed(sea)
+  @note_breaks(sea)
+}
+
 // Ends the berths whose bodies have withered or broken free, or whose players have stayed away too
 // long.
-pub fn Crew.release_lapsed(edit self, sea: Sea) {
+fn Crew.release_lapsed(edit self, sea: Sea) {
   claim @makes_movers_wait(old self, sea.tick)
   claim @spares_the_blameless(old self, sea)
 
@@ -128,9 +154,27 @@ pub fn Crew.release_lapsed(edit self, sea: Sea) {
           and @departures.row(ended.player)?.tick == sea.tick)
     }
 
-    held_bud_back = freed.has(BodyId(id))
-    if held_bud_back or not living.has(BodyId(id)) or sea.tick - berth.last_seen > longest_absence {
-      @end_berth(id, berth, Departure { tick: sea.tick, held_bud_back })
+    cause: Cause = if freed.has(BodyId(id)) {
+      :held_back
+    } else if not living.has(BodyId(id)) {
+      :withered
+    } else if sea.tick - berth.last_seen > longest_absence {
+      :away
+    } else {
+      continue
+    }
+
+    @end_berth(id, berth, cause, sea.tick)
+  }
+}
+
+fn Crew.note_breaks(edit self, sea: Sea) {
+  for piece in sea.pieces {
+    if piece.broke_at != sea.tick - 1 { continue }
+    for body in piece.bodies {
+      if @player_in(body.id) is some(player) {
+        @diaries.add(player, sea.tick, :broke(piece.id, piece.bodies.size))
+      }
     }
   }
 }
@@ -158,6 +202,7 @@ pub fn Crew.makes_movers_wait(self, before: Crew, tick: Int) -> Bool {
 pub fn Crew.changes_only_own(self, before: Crew, player: Str) -> Bool {
   @departures.all_changes(before.departures, (name, _, _) => name == player)
     and @habits.all_changes(before.habits, (key, _, _) => key.0 == player)
+    and @diaries.changes_only_own(before.diaries, player)
     and @berths.all_changes(before.berths, (_, was, now) => {
       (was is none or was?.player == player) and (now is none or now?.player == player)
     })

@@ -15,6 +15,7 @@ pub const commands = """
     inhabit PLACE [PIECE]   become the body at that place on the chart
     leave                   give your body up, which you must do 20 ticks before your next
     look                    see your surroundings
+    diary                   the last 20 things that happened to you, even while you were away
     news on, news off       whether you're told of changes, in lines that begin with ~
   Orders last 10 ticks, or add a number up to 60. To end them: stop
     swimmer    swim up, swim down
@@ -23,6 +24,7 @@ pub const commands = """
     bud        bud, bud KIND (if you hold it back for 300 ticks, you lose it)
     anyone     rest, signal alarm|rise|sink|spread|furl|hungry|grow|hello
   Reflexes act whenever you have no order, even while you're away. The newest wins.
+  You have a list of them for each kind, which comes with you to your next body of that kind.
     when CUE ORDER          as in: when heard alarm swim up
     always ORDER
     reflexes, forget NUMBER, forget all, instincts
@@ -46,6 +48,11 @@ pub const rules = """
            in the last tick is growing, and any other with a part-grown body is paused.
   MOVING   To change bodies, leave yours first. After you leave or lose a body, you must wait
            20 ticks to inhabit any, even the same one. Meanwhile you have sea and chart.
+  AWAY     Your reflexes outlive your body, but your orders don't. You have a list for each kind,
+           which begins as its instincts, and you can change only the one that you're using.
+           Your diary has each body that you got, gave up or lost, and why, and each break of
+           your piece. Only you can read it. After a week (302,400 ticks) without signing in or
+           giving a command, you lose your body. Commands that only look don't count.
   Bodies with no player act on instinct. They all call at once, overshoot the swarm and
   never sting, so the colony stays short. A crew can do much better.
   """

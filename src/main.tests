@@ -512,16 +512,36 @@ test "a player's reflexes wait for their next body of that kind, even through a 
     expect reflexes_on("bo") == instincts_of(:stinger)
       and not send("bo", "look").contains("Ordered")
 
-    wait_for_tick(22)
+    wait_for_tick(20)
     expect send("ann", "inhabit swimmer").starts_with("ok:")
     expect reflexes_on("ann") == instincts_of(:swimmer)
     expect send("ann", "leave").starts_with("ok:")
     power_loss()
     start([])
 
-    wait_for_tick(45)
+    wait_for_tick(40)
     expect send("again", "news off\n{login}\ninhabit stinger").contains("ok: You are the stinger")
     expect reflexes_on("again") == ["when predator sting"] + instincts_of(:stinger)
     expect not send("again", "look").contains("Ordered")
+  })
+}
+
+test "a diary takes a sign-in but no body, is its player's alone, and survives a power failure" {
+  with_server(() => {
+    expect send("ann", "diary").ends_with("no: Sign in first, with: join NAME, or login NAME KEY")
+    login = join("ann")
+    expect send("ann", "diary") == "Your diary is empty."
+    _ = send("ann", "inhabit 2\nleave")
+    _ = join("bo")
+    expect send("bo", "diary") == "Your diary is empty."
+    expect send("bo", "diary ann") == "no: That isn't a command. Try: help"
+
+    power_loss()
+    start([])
+    expect send("again", "news off\n{login}").ends_with("while you were away: diary")
+    expect send("again", "diary") == """
+      Tick 0: You took the swimmer at place 2 of piece 1.
+      Tick 0: You left your swimmer.
+      """
   })
 }

@@ -42,7 +42,7 @@ pub fn Reporter.catch_up(edit self, sea: Sea, crew: Crew, player: Str) -> List<T
   last = @last.take()
   is_new = replace(edit @is_new, false)
   (id, berth) = crew.berth_of(player) else {
-    if crew.departure_of(player) is some(departure) and departure.held_bud_back {
+    if crew.departure_of(player) is some(departure) and departure.cause is some(:held_back) {
       if @told_of == departure { return [] }
       @told_of = departure
       return [

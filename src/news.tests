@@ -75,7 +75,7 @@ test "a player whose body withered is told what's left of their wait" {
   (tick, wait) = each((0, " in 20 ticks"), (19, " in 1 tick"), (20, ""))
   var scene = Scene.new()
   _ = scene.sea.pieces[0].bodies.remove(4)
-  scene.crew.release_lapsed(scene.sea)
+  scene.crew.end_tick(scene.sea)
   scene.sea.tick = tick
   expect scene.news() == ["Your body has starved and withered away. You can inhabit another{wait}."]
 }

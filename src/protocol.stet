@@ -19,7 +19,7 @@ pub type Request =
   | view(View)
   | command(Command)
 
-pub type View = sea | chart(PieceId?) | look | reflexes
+pub type View = sea | chart(PieceId?) | look | reflexes | diary
 
 pub type Command =
   | inhabit(Choice, PieceId?)
@@ -49,6 +49,7 @@ pub fn parse(line: [u8]) -> Request fails Refusal {
     ["login", name, key] => :login(parse_name(name), key)
     ["login", ..] => fail Refusal.bad_login
     ["look"] => :view(:look)
+    ["diary"] => :view(:diary)
     ["news", "on"] => :news(true)
     ["news", "off"] => :news(false)
     ["news", ..] => fail Refusal.bad_news

@@ -122,7 +122,7 @@ fn State.advance(edit self, seed: u64) {
   var sea = @sea(), rng = random.new(seed)
   helms = @crew.helms()
   sea.edit_value(next => next.advance(helms, edit rng))
-  @crew.release_lapsed(sea)
+  @crew.end_tick(sea)
   @seas.put(sea_key, sea)
 }
 

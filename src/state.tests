@@ -1,7 +1,9 @@
 import ./body { BodyId }
 import ./commands
+import ./diary { Cause }
 import ./fixtures { eventful_sea, piece_of }
 import ./piece { Piece }
+import ./predator { Predator }
 import ./protocol { Command }
 
 // Ann lives in the larva's first body.
@@ -334,4 +336,78 @@ test "after a birth, a player is warned afresh" {
   expect state.listen(edit reporter, 240) == ["240: {warning(240)}"]
   _ = state.say("ann", "bud 10")
   expect state.listen(edit reporter, 260) == ["490: {warning(240)}"]
+}
+
+fn State.diary(self, player: Str) -> List<Text> {
+  view.reply(self, player, :diary).lines().map(line => copy line)
+}
+
+test "a diary says how its player got a body, and why they lost it" {
+  (cause, entry) = each(
+    (Cause.left, "Tick 299: You left your bud."),
+    (:withered, "Tick 300: You lost your bud, since it starved and withered away."),
+    (:held_back, "Tick 300: You lost your bud, since it was held back for 300 ticks."),
+    (:away, "Tick 300: You lost your bud, since you were away for a week."),
+  )
+  var state = with_idle_bud()
+  state.run_fed(299)
+  if cause is :left { _ = state.say("ann", "leave") }
+  if cause is :away {
+    _ = state.say("ann", "instincts")
+    state.crew.mark_seen("ann", 299 - 302_400)
+  }
+
+  if cause is :withered {
+    state.edit_sea(sea => {
+      sea.pieces[0].bodies[3] = Body { id: BodyId(3), kind: :bud, starved: 29 }
+    })
+  }
+
+  state.run(2)
+  expect state.diary("ann") == ["Tick 0: You took the bud at place 4 of piece 1.", entry]
+}
+
+test "a break is in the diary of each player who's still on either end, and no other" {
+  var state = State {}
+  for (name, place) in [("ann", 1), ("bo", 12), ("cy", 13), ("di", 2)] {
+    _ = state.say(name, "inhabit {place}")
+  }
+
+  _ = state.say("di", "leave")
+  state.edit_sea(sea => {
+    edit piece = sea.pieces[0]
+    piece.predator = Predator { target: BodyId(8), depth: piece.depth, bites_in: 1 }
+    (piece.bodies[12].food, piece.bodies[12].starved) = (0, 29)
+  })
+
+  state.run(3)
+  expect state.diary("ann")[1..]
+    == ["Tick 1: The stem broke, and you are in piece 1, with 8 bodies."]
+  expect state.diary("bo")[1..]
+    == ["Tick 1: The stem broke, and you are in piece 2, with 4 bodies."]
+  expect state.diary("cy")[1..]
+    == ["Tick 1: You lost your stinger, since it starved and withered away."]
+  expect state.diary("di")[1..] == ["Tick 0: You left your swimmer."]
+}
+
+test "a predator that gives up, and the alarm that it sets off, add nothing to a diary" {
+  var state = State {}
+  _ = state.say("ann", "inhabit 6")
+  before = state.diary("ann")
+  state.edit_sea(sea => {
+    sea.pieces[0].predator = Predator { target: BodyId(6), depth: 50 }
+  })
+
+  state.run(3)
+  expect view.reply(state, "ann", :look).contains("PREDATOR") and state.diary("ann") == before
+  state.run(20)
+  expect state.sea().pieces.size == 1 and state.sea().pieces[0].predator is none
+  expect state.diary("ann") == before
+}
+
+test "a player's change can't write in another's diary" {
+  expect broken_by_bo((crew, _, _) => {
+    crew.diaries.add("ann", 1, :lost(:swimmer, :left))
+    ""
+  }) == "a player changes only their own berth"
 }

@@ -161,7 +161,7 @@ fn Session.run(edit self, request: Request) -> Text {
       if not database.state().is_key_of(name, key) { fail Refusal.wrong_key }
       reply = state.save_for(name, (crew, sea, player) => {
         crew.mark_seen(player, sea.tick)
-        "ok: Welcome back, {name}."
+        "ok: Welcome back, {name}. To see what happened while you were away: diary"
       })
 
       @name = name

@@ -52,6 +52,7 @@ fn show(sea: Sea, crew: Crew, viewer: Str?, view: View) -> Text {
       look.around(place, berth.helm, crew, sea.tick, sea.has_room())
     }
     :reflexes => phrases.of_reflexes(own_berth(crew, viewer).1.helm.reflexes)
+    :diary => crew.diaries.show(viewer else fail Refusal.not_signed_in)
   }
 }
 

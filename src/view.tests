@@ -8,6 +8,7 @@ const views: List<View> = [
   :sea,
   :look,
   :reflexes,
+  :diary,
   :chart(none),
   :chart(some(PieceId(1))),
   :chart(some(PieceId(2))),
@@ -74,7 +75,7 @@ test "no news and no view gives away a signal or a predator that hasn't reached 
     }
 
     sea.advance(crew.helms(), edit rng)
-    crew.release_lapsed(sea)
+    crew.end_tick(sea)
   }
 }
 

@@ -47,8 +47,8 @@ try:
     server = start()
     assert ask(["join late", logins[0], logins[-1]]) == [
         "no: There's no room for more players.\n",
-        "ok: Welcome back, p000000000000000.\n",
-        "ok: Welcome back, p000000000099999.\n",
+        "ok: Welcome back, p000000000000000. To see what happened while you were away: diary\n",
+        "ok: Welcome back, p000000000099999. To see what happened while you were away: diary\n",
     ]
 finally:
     server.kill()

@@ -1,0 +1,53 @@
+// What has happened to each player. An entry has no room for a signal or a predator.
+import server/store
+import ./body { Kind }
+import ./chart
+import ./piece { PieceId }
+import ./sea { Place }
+
+const max_entries = 20
+
+// Why a player's time in a body ended.
+pub type Cause = left | withered | held_back | away
+
+pub type Event = got(Kind, place: Int, PieceId) | lost(Kind, Cause) | broke(PieceId, size: Size)
+
+// `tick` is the first at which `sea` showed it.
+data Entry { tick: Int, event: Event }
+
+pub type Diaries { entries: store.Table<Text, List<Entry>> = store.Table() }
+
+pub Diaries is store.Tables
+
+pub fn Diaries.new() -> Diaries { Diaries {} }
+
+pub fn arrival(place: Place) -> Event { :got(place.body().kind, place.at + 1, place.piece.id) }
+
+pub fn Diaries.add(edit self, player: Str, tick: Int, event: Event) {
+  var entries = @entries.get(player) else []
+  entries.push(Entry { tick, event })
+  @entries.put(player, entries.last_items(max_entries))
+}
+
+pub fn Diaries.show(self, player: Str) -> Text {
+  entries = @entries.get(player) else return "Your diary is empty."
+  entries.map(entry => "Tick {entry.tick}: {describe(entry.event)}").join("\n")
+}
+
+// Returns false if a change has written in another's diary.
+pub fn Diaries.changes_only_own(self, before: Diaries, player: Str) -> Bool {
+  @entries.all_changes(before.entries, (name, _, _) => name == player)
+}
+
+fn describe(event: Event) -> Text {
+  match event {
+    :got(kind, place, piece) => "You took the {kind.name} at place {place} of piece {Int(piece)}."
+    :lost(kind, :left) => "You left your {kind.name}."
+    :lost(kind, :withered) => "You lost your {kind.name}, since it starved and withered away."
+    :lost(kind, :held_back) =>
+      "You lost your {kind.name}, since it was held back for {body.max_held_ticks} ticks."
+    :lost(kind, :away) => "You lost your {kind.name}, since you were away for a week."
+    :broke(piece, size) =>
+      "The stem broke, and you are in piece {Int(piece)}, with {chart.count(size)}."
+  }
+}
