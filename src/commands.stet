@@ -24,8 +24,9 @@ pub fn run(edit crew: Crew, sea: Sea, player: Str, command: Command) -> Text {
       "You are the {place.body().kind.name} at place {place.at + 1} of piece {Int(place.piece.id)}."
     }
     :leave => {
+      aside = if crew.is_following(player) { ", and stop following" } else { "" }
       crew.leave(player, sea.tick)
-      "You leave your body to its instincts. You can inhabit one again in {wait_ticks} ticks."
+      "You leave your body to its instincts{aside}. You can inhabit one again in {wait_ticks} ticks."
     }
     :order(response, ticks) => {
       crew.steer(player, (own, kind) => own.order(kind, response, sea.tick, ticks))
@@ -50,6 +51,10 @@ pub fn run(edit crew: Crew, sea: Sea, player: Str, command: Command) -> Text {
     :reset => {
       crew.steer(player, (own, kind) => { own.reflexes = helm.instincts(kind).reflexes })
       "Your reflexes are your instincts again."
+    }
+    :follow(is_wanted) => {
+      if is_wanted { crew.follow(player, sea.tick) } else { crew.stop_following(player) }
+      phrases.of_following(is_wanted)
     }
   }
 }

@@ -116,6 +116,8 @@ test "a bad order or reflex is refused for the right reason" {
     ("forget 5", "no_such_reflex"),
     ("forget", "no_such_reflex"),
     ("news", "bad_news"),
+    ("follow maybe", "bad_follow"),
+    ("follow on now", "bad_follow"),
     ("7", "unknown_command"),
   )
   var crew = Crew.new()
@@ -162,6 +164,27 @@ test "a player has a list of reflexes for each kind, and commands change only th
   expect crew.helm_of("ann")?.reflexes.size == reflexes
 }
 
+test "following is off at first, needs no body, lasts through inhabit, and ends with leave" {
+  var crew = Crew.new()
+  expect not crew.is_following("ann")
+  for line in ["follow on", "inhabit 1"] {
+    expect crew.say("ann", "follow off") == "Following is off." and not crew.is_following("ann")
+    expect crew.say("ann", "follow on") == "Following is on." and crew.is_following("ann")
+    _ = crew.say("ann", line)
+    expect crew.is_following("ann") and not crew.is_following("bo")
+  }
+
+  if each(false, true) {
+    _ = crew.say("ann", "follow off")
+    expect not crew.is_following("ann")
+    _ = crew.say("ann", "follow on")
+  }
+
+  expect crew.say("ann", "leave")
+    .starts_with("You leave your body to its instincts, and stop following.")
+  expect not crew.is_following("ann")
+}
+
 test "after eleven bodies, a diary begins with the second" {
   var crew = Crew.new()
   for turn in 0..11 {
@@ -177,7 +200,16 @@ test "after eleven bodies, a diary begins with the second" {
 test "any command that keeps a body starts its player's week afresh" {
   var crew = Crew.new()
   crew.inhabit("ann", BodyId(0), :swimmer, 0)
-  line = each("rest", "stop", "always rest", "forget 1", "forget all", "instincts")
+  line = each(
+    "rest",
+    "stop",
+    "always rest",
+    "forget 1",
+    "forget all",
+    "instincts",
+    "follow on",
+    "follow off",
+  )
   _ = crew.say("ann", line)
   expect crew.berth_of("ann")?.1.last_seen == 100
 }

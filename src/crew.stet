@@ -1,4 +1,6 @@
 // Who lives in which body. Other modules can edit a helm only by its player's name.
+part following
+
 import server/store
 import ./body { BodyId, Kind }
 import ./diary { Cause, Diaries }
@@ -13,7 +15,7 @@ const longest_absence = 302_400
 
 pub const wait_ticks = 20  // between one body and the next
 
-pub data Berth { player: Text, kind: Kind, helm: Helm, last_seen: Int }
+pub data Berth { player: Text, kind: Kind, helm: Helm, last_seen: Int, following: Following = :off }
 
 // How a player's last berth ended. `tick` is the first at which they had no body.
 pub data Departure { tick: Int, kind: Kind?, cause: Cause? }
@@ -46,6 +48,7 @@ BerthIndexes is store.Indexes<Int, Berth> {
 pub type Crew {
   berths: store.Table<Int, Berth, store.InMemory, BerthIndexes> = store.Table(),
   departures: store.Table<Text, Departure> = store.Table(),
+  seekers: store.Table<Text, Seeker, store.InMemory, SeekerIndexes> = store.Table(),
 
   // By player and kind, the reflexes that their last such body had. While they have a body, the
   // list for its kind is the one in their berth.
@@ -100,8 +103,10 @@ fn Crew.first_helm(self, player: Str, kind: Kind) -> Helm {
 pub fn Crew.inhabit(edit self, player: Str, body: BodyId, kind: Kind, tick: Int) {
   @check_may_inhabit(player, tick)
   if @berths.has(Int(body)) { fail Refusal.body_taken }
-  berth = Berth { player, kind, helm: @first_helm(player, kind), last_seen: tick }
+  following: Following = if @seekers.has(player) { :on } else { :off }
+  berth = Berth { player, kind, helm: @first_helm(player, kind), last_seen: tick, following }
   @berths.insert(Int(body), berth)
+  @seekers.remove(player)
 }
 
 pub fn Crew.leave(edit self, player: Str, tick: Int) {
@@ -114,6 +119,9 @@ fn Crew.end_berth(edit self, id: Int, berth: Berth, cause: Cause, tick: Int) {
   @departures.put(berth.player, Departure { tick, kind: berth.kind, cause })
   @habits.put((berth.player, berth.kind.name), berth.helm.reflexes)
   @diaries.add(berth.player, tick, :lost(berth.kind, cause))
+  if berth.following is not :off and cause is :withered {
+    @seekers.put(berth.player, Seeker { last_seen: berth.last_seen })
+  }
 }
 
 // Edits the helm of this player's body, which is of the given kind.
@@ -123,6 +131,7 @@ pub fn Crew.steer(edit self, player: Str, make_edit: fn(edit Helm, Kind) fails R
 }
 
 pub fn Crew.mark_seen(edit self, player: Str, tick: Int) {
+  _ = @seekers.update(player, seeker => { seeker.last_seen = tick })
   id = @body_of(player) else return
   _ = @berths.update(Int(id), berth => { berth.last_seen = tick })
 }
@@ -130,6 +139,7 @@ pub fn Crew.mark_seen(edit self, player: Str, tick: Int) {
 // Does all that a tick does to the crew. `sea` is as that tick left it.
 pub fn Crew.end_tick(edit self, sea: Sea) {
   @release_lapsed(sea)
+  @drop_absent_seekers(sea.tick)
   @note_breaks(sea)
 }
 
@@ -201,6 +211,7 @@ pub fn Crew.makes_movers_wait(self, before: Crew, tick: Int) -> Bool {
 // another.
 pub fn Crew.changes_only_own(self, before: Crew, player: Str) -> Bool {
   @departures.all_changes(before.departures, (name, _, _) => name == player)
+    and @seekers.all_changes(before.seekers, (name, _, _) => name == player)
     and @habits.all_changes(before.habits, (key, _, _) => key.0 == player)
     and @diaries.changes_only_own(before.diaries, player)
     and @berths.all_changes(before.berths, (_, was, now) => {

@@ -545,3 +545,33 @@ test "a diary takes a sign-in but no body, is its player's alone, and survives a
       """
   })
 }
+
+test "following takes a sign-in but no body, and survives a power failure" {
+  with_server(() => {
+    for line in ["follow", "follow on", "follow off"] {
+      expect send("ann", line).ends_with("no: Sign in first, with: join NAME, or login NAME KEY")
+    }
+
+    login = join("ann")
+    expect send("ann", "follow maybe")
+      == "no: Say which: follow on, or follow off. To see which it is: follow"
+    expect send("ann", "follow") == "Following is off."
+    expect send("ann", "follow on") == "ok: Following is on."
+    power_loss()
+    start([])
+    _ = send("again", login)
+    expect send("again", "follow") == "Following is on."
+  })
+}
+
+test "diary and a bare follow save nothing, so they work while the disk is full" {
+  with_server(() => {
+    _ = join("ann")
+    _ = send("ann", "news off\nfollow on\ninhabit 1")
+    wait_for_tick(1)
+    set_disk_fault(:full)
+    expect send("ann", "follow") == "Following is on."
+    expect send("ann", "diary").starts_with("Tick 0: You took")
+    expect send("ann", "follow on").starts_with("error:")
+  })
+}

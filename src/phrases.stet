@@ -80,6 +80,8 @@ pub fn of_reflexes(reflexes: [Reflex]) -> Text {
   text
 }
 
+pub fn of_following(is_on: Bool) -> Text { "Following is {if is_on { "on" } else { "off" }}." }
+
 pub fn of_ticks(ticks: Int) -> Text { ticks.with_noun("tick", "ticks") }
 
 test "a reflex reads back as it was shown" (reflex: Reflex) {

@@ -19,7 +19,7 @@ pub type Request =
   | view(View)
   | command(Command)
 
-pub type View = sea | chart(PieceId?) | look | reflexes | diary
+pub type View = sea | chart(PieceId?) | look | reflexes | diary | following
 
 pub type Command =
   | inhabit(Choice, PieceId?)
@@ -30,6 +30,7 @@ pub type Command =
   | forget(Int)
   | forget_all
   | reset
+  | follow(is_wanted: Bool)
 
 // Words that name no body aren't refused yet, since a player who may not inhabit is told that
 // first.
@@ -60,6 +61,10 @@ pub fn parse(line: [u8]) -> Request fails Refusal {
     ["inhabit", choice] => :command(parse_inhabit(choice, none))
     ["inhabit", choice, piece] => :command(parse_inhabit(choice, piece))
     ["leave"] => :command(:leave)
+    ["follow"] => :view(:following)
+    ["follow", "on"] => :command(:follow(true))
+    ["follow", "off"] => :command(:follow(false))
+    ["follow", ..] => fail Refusal.bad_follow
     ["stop"] => :command(:stop)
     ["reflexes"] => :view(:reflexes)
     ["when" | "always", ..] => :command(:learn(phrases.parse_reflex(words)))

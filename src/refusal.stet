@@ -26,6 +26,7 @@ pub table Refusal       | message: Str {
   bad_ticks             | "An order lasts from 1 to 60 ticks."
   timed_reflex          | "A reflex lasts as long as its cue, so it takes no number of ticks."
   bad_news              | "Say which: news on, or news off"
+  bad_follow            | "Say which: follow on, or follow off. To see which it is: follow"
   too_many_joins        | "Too many players have joined from your address. Try again later."
 }
 

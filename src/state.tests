@@ -55,7 +55,7 @@ fn broken_by_bo(change: CrewChange) -> Text? {
 test "a player's change can't steer another, turn them out or keep them alive" {
   (target, rule): (Str, Text?) =
     each(("bo", none), ("ann", some("a player changes only their own berth")))
-  command = each(Command.forget_all, :order(:perform(:rest), 5), :leave)
+  command = each(Command.forget_all, :order(:perform(:rest), 5), :leave, :follow(true))
   expect broken_by_bo((crew, sea, _) => commands.run(edit crew, sea, target, command)) == rule
   expect broken_by_bo((crew, _, _) => {
     crew.mark_seen(target, 77)
@@ -342,7 +342,7 @@ fn State.diary(self, player: Str) -> List<Text> {
   view.reply(self, player, :diary).lines().map(line => copy line)
 }
 
-test "a diary says how its player got a body, and why they lost it" {
+test "a diary says why a body was lost, and of those causes only withering leaves following on" {
   (cause, entry) = each(
     (Cause.left, "Tick 299: You left your bud."),
     (:withered, "Tick 300: You lost your bud, since it starved and withered away."),
@@ -350,6 +350,7 @@ test "a diary says how its player got a body, and why they lost it" {
     (:away, "Tick 300: You lost your bud, since you were away for a week."),
   )
   var state = with_idle_bud()
+  _ = state.say("ann", "follow on")
   state.run_fed(299)
   if cause is :left { _ = state.say("ann", "leave") }
   if cause is :away {
@@ -365,6 +366,7 @@ test "a diary says how its player got a body, and why they lost it" {
 
   state.run(2)
   expect state.diary("ann") == ["Tick 0: You took the bud at place 4 of piece 1.", entry]
+  expect state.crew.is_following("ann") == (cause is :withered)
 }
 
 test "a break is in the diary of each player who's still on either end, and no other" {
@@ -410,4 +412,41 @@ test "a player's change can't write in another's diary" {
     crew.diaries.add("ann", 1, :lost(:swimmer, :left))
     ""
   }) == "a player changes only their own berth"
+}
+
+test "a follower with no body follows for a week after they were last seen" {
+  var state = State {}
+  _ = state.say("ann", "follow on")
+  state.edit_sea(sea => { sea.tick = 500 })
+  if each(true, false) {
+    _ = state.say("ann", "follow on")
+  } else {
+    state.crew.mark_seen("ann", 500)
+  }
+
+  // A command that's refused doesn't count.
+  state.edit_sea(sea => { sea.tick = 500 + 302_400 - 1 })
+  expect state.say("ann", "leave") fails :no_body
+  state.run(1)
+  expect view.reply(state, "ann", :following) == "Following is on."
+  state.run(1)
+  expect view.reply(state, "ann", :following) == "Following is off."
+  expect state.diary("ann") == ["Your diary is empty."]
+}
+
+test "a follower whose body withers just as their week ends stops following" {
+  var state = with_ann()
+  _ = state.say("ann", "follow on")
+  state.edit_sea(sea => {
+    sea.tick = 302_401
+    (sea.pieces[0].bodies[0].food, sea.pieces[0].bodies[0].starved) = (0, 29)
+  })
+
+  state.run(1)
+  expect state.crew.body_of("ann") is none and not state.crew.is_following("ann")
+}
+
+test "a player's change can't have another follow" {
+  expect broken_by_bo((crew, sea, _) => commands.run(edit crew, sea, "cy", :follow(true)))
+    == "a player changes only their own berth"
 }

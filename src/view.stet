@@ -53,6 +53,7 @@ fn show(sea: Sea, crew: Crew, viewer: Str?, view: View) -> Text {
     }
     :reflexes => phrases.of_reflexes(own_berth(crew, viewer).1.helm.reflexes)
     :diary => crew.diaries.show(viewer else fail Refusal.not_signed_in)
+    :following => phrases.of_following(crew.is_following(viewer else fail Refusal.not_signed_in))
   }
 }
 

@@ -9,6 +9,7 @@ const views: List<View> = [
   :look,
   :reflexes,
   :diary,
+  :following,
   :chart(none),
   :chart(some(PieceId(1))),
   :chart(some(PieceId(2))),
