@@ -20,7 +20,7 @@ pub fn run(edit crew: Crew, sea: Sea, player: Str, command: Command) -> Text {
       crew.check_may_inhabit(player, sea.tick)  // This comes before any refusal of the choice.
       place = choose_body(crew, sea, choice, piece)
       crew.inhabit(player, place.body().id, place.body().kind, sea.tick)
-      crew.diaries.add(player, sea.tick, diary.arrival(place))
+      crew.diaries.add(player, sea.tick, diary.arrival(place, was_placed: false))
       "You are the {place.body().kind.name} at place {place.at + 1} of piece {Int(place.piece.id)}."
     }
     :leave => {

@@ -7,7 +7,7 @@ import ./diary { Cause, Diaries }
 import ./helm { Helm, Reflex }
 import ./piece { Helms }
 import ./refusal { Refusal }
-import ./sea { Sea }
+import ./sea { Place, Sea }
 
 // This is a week at the usual speed. It's in ticks so that nobody loses a body to the server's own
 // absence.
@@ -103,8 +103,12 @@ fn Crew.first_helm(self, player: Str, kind: Kind) -> Helm {
 pub fn Crew.inhabit(edit self, player: Str, body: BodyId, kind: Kind, tick: Int) {
   @check_may_inhabit(player, tick)
   if @berths.has(Int(body)) { fail Refusal.body_taken }
+  @begin_berth(player, body, kind, last_seen: tick)
+}
+
+fn Crew.begin_berth(edit self, player: Str, body: BodyId, kind: Kind, last_seen: Int) {
   following: Following = if @seekers.has(player) { :on } else { :off }
-  berth = Berth { player, kind, helm: @first_helm(player, kind), last_seen: tick, following }
+  berth = Berth { player, kind, helm: @first_helm(player, kind), last_seen, following }
   @berths.insert(Int(body), berth)
   @seekers.remove(player)
 }
@@ -116,11 +120,12 @@ pub fn Crew.leave(edit self, player: Str, tick: Int) {
 
 fn Crew.end_berth(edit self, id: Int, berth: Berth, cause: Cause, tick: Int) {
   @berths.remove(id)
-  @departures.put(berth.player, Departure { tick, kind: berth.kind, cause })
+  departure = Departure { tick, kind: berth.kind, cause }
+  @departures.put(berth.player, departure)
   @habits.put((berth.player, berth.kind.name), berth.helm.reflexes)
   @diaries.add(berth.player, tick, :lost(berth.kind, cause))
   if berth.following is not :off and cause is :withered {
-    @seekers.put(berth.player, Seeker { last_seen: berth.last_seen })
+    @seekers.put(berth.player, Seeker { last_seen: berth.last_seen, departure })
   }
 }
 
@@ -141,6 +146,7 @@ pub fn Crew.end_tick(edit self, sea: Sea) {
   @release_lapsed(sea)
   @drop_absent_seekers(sea.tick)
   @note_breaks(sea)
+  @place_followers(sea)
 }
 
 // Ends the berths whose bodies have withered or broken free, or whose players have stayed away too
@@ -189,7 +195,8 @@ fn Crew.note_breaks(edit self, sea: Sea) {
   }
 }
 
-// Returns false if a change has put one player in another's place.
+// Returns false if a change has put one player in another's place. A tick may, since it can free a
+// body and then place a follower in it, so it has `ends_only_lapsed` instead.
 pub fn Crew.displaces_nobody(self, before: Crew) -> Bool {
   @berths.all_changes(before.berths, (_, was, now) => {
     was is none or now is none or was?.player == now?.player
@@ -200,10 +207,11 @@ pub fn Crew.displaces_nobody(self, before: Crew) -> Bool {
 // short, or has given a body to a player who is waiting. `tick` is the sea's, after the change.
 pub fn Crew.makes_movers_wait(self, before: Crew, tick: Int) -> Bool {
   @departures.all_changes(before.departures, (_, _, now) => now?.tick == tick)
-    and @berths.all_changes(before.berths, (_, was, now) => match (was, now) {
-      (some(ended), none) => @departures.get(ended.player)?.tick == tick
-      (none, some(begun)) if @departures.get(begun.player) is some(last) => last.tick + 20 <= tick
-      else => true
+    and @berths.all_changes(before.berths, (_, was, now) => {
+      if was?.player == now?.player { return true }
+      if was is some(ended) and @departures.get(ended.player)?.tick != tick { return false }
+      last = @departures.get((now else return true).player) else return true
+      last.tick + 20 <= tick
     })
 }
 
@@ -219,10 +227,12 @@ pub fn Crew.changes_only_own(self, before: Crew, player: Str) -> Bool {
     })
 }
 
-// Returns false if a tick has done anything to a berth but end it, or has ended one without cause.
+// Returns false if a tick has done anything to an old berth but end it, or has ended one without
+// cause.
 pub fn Crew.ends_only_lapsed(self, before: Crew, sea: Sea) -> Bool {
   @berths.all_changes(before.berths, (id, was, now) => {
-    now is none and was is some(berth) and match sea.find(BodyId(id)) {
+    berth = was else return true
+    now?.player != berth.player and match sea.find(BodyId(id)) {
       some(place) => place.body().breaks_free() or sea.tick - berth.last_seen > longest_absence
       none => true
     }

@@ -10,7 +10,10 @@ const max_entries = 20
 // Why a player's time in a body ended.
 pub type Cause = left | withered | held_back | away
 
-pub type Event = got(Kind, place: Int, PieceId) | lost(Kind, Cause) | broke(PieceId, size: Size)
+pub type Event =
+  | got(Kind, place: Int, PieceId, was_placed: Bool)
+  | lost(Kind, Cause)
+  | broke(PieceId, size: Size)
 
 // `tick` is the first at which `sea` showed it.
 data Entry { tick: Int, event: Event }
@@ -21,7 +24,9 @@ pub Diaries is store.Tables
 
 pub fn Diaries.new() -> Diaries { Diaries {} }
 
-pub fn arrival(place: Place) -> Event { :got(place.body().kind, place.at + 1, place.piece.id) }
+pub fn arrival(place: Place, was_placed: Bool) -> Event {
+  :got(place.body().kind, place.at + 1, place.piece.id, was_placed)
+}
 
 pub fn Diaries.add(edit self, player: Str, tick: Int, event: Event) {
   var entries = @entries.get(player) else []
@@ -41,7 +46,7 @@ pub fn Diaries.changes_only_own(self, before: Diaries, player: Str) -> Bool {
 
 fn describe(event: Event) -> Text {
   match event {
-    :got(kind, place, piece) => "You took the {kind.name} at place {place} of piece {Int(piece)}."
+    :got(kind, place, piece, was_placed) => "You {if was_placed { "were placed in" } else { "took" }} the {kind.name} at place {place} of piece {Int(piece)}."
     :lost(kind, :left) => "You left your {kind.name}."
     :lost(kind, :withered) => "You lost your {kind.name}, since it starved and withered away."
     :lost(kind, :held_back) =>

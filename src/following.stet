@@ -4,13 +4,19 @@ part of crew
 pub type Following = off | on
 
 // A follower who has no body. One who has a body has that in their berth.
-data Seeker { last_seen: Int }
+data Seeker { last_seen: Int, departure: Departure? }
 
-// There may be 100,000 seekers, so a tick finds the few that it needs by these.
-data SeekerIndexes { last_seen: store.Index<Int> }
+// There may be 100,000 seekers, so a tick finds the few that it needs by these. `line` goes by the
+// kind that they last had, and then by when they lost it.
+data SeekerIndexes { last_seen: store.Index<Int>, line: store.Index<(Text, Int)> }
 
 SeekerIndexes is store.Indexes<Text, Seeker> {
-  fn add_keys(edit self, _player: Text, seeker: Seeker) { @last_seen.add(seeker.last_seen) }
+  fn add_keys(edit self, _player: Text, seeker: Seeker) {
+    @last_seen.add(seeker.last_seen)
+    if seeker.departure is some(last) and last.kind is some(kind) {
+      @line.add((kind.name, last.tick))
+    }
+  }
 }
 
 pub fn Crew.is_following(self, player: Str) -> Bool {
@@ -21,7 +27,7 @@ pub fn Crew.is_following(self, player: Str) -> Bool {
 pub fn Crew.follow(edit self, player: Str, tick: Int) {
   match @body_of(player) {
     some(id) => _ = @berths.update(Int(id), berth => { berth.following = :on })
-    none => @seekers.put(player, Seeker { last_seen: tick })
+    none => @seekers.put(player, Seeker { last_seen: tick, departure: @departure_of(player) })
   }
 }
 
@@ -36,4 +42,65 @@ fn Crew.drop_absent_seekers(edit self, tick: Int) {
   for player in @seekers.all_by(it => it.last_seen).before(tick - longest_absence).keys() {
     @seekers.remove(player)
   }
+}
+
+// The main stem's free bodies, from the head.
+fn Crew.vacancies(self, sea: Sea) -> List<Place> {
+  from sea
+
+  var free = List<Place>()
+  piece = sea.main_stem() else return free
+  for at, body in piece.bodies {
+    if not @berths.has(Int(body.id)) { free.push(Place { piece, at }) }
+  }
+
+  free
+}
+
+// Returns which of them is open to a follower of this kind. The last is left for `inhabit`.
+fn find_open(vacancies: [Place], kind: Kind) -> Size? {
+  if vacancies.size > 1 { vacancies.find_where(place => place.body().kind == kind) } else { none }
+}
+
+// Returns when the next follower of this kind lost their body, and who they are, unless they must
+// still wait.
+fn Crew.first_in_line(self, kind: Kind, tick: Int) -> (Int, Text)? {
+  line = @seekers.all_by(it => it.line).under(kind.name).through((kind.name, tick - wait_ticks))
+  [(player, seeker)] = line.limit(1).to_list() else return none
+  ((try seeker.departure).tick, player)
+}
+
+fn Crew.place_followers(edit self, sea: Sea) {
+  var vacancies = @vacancies(sea)
+  loop {
+    next = Kind.all.filter_map(kind => {
+      open = try find_open(vacancies, kind)
+      (try @first_in_line(kind, sea.tick), open)
+    })
+
+    ((_, player), open) = next.min() else return
+    @place(player, vacancies.remove(open), sea.tick)
+  }
+}
+
+// Being placed doesn't count as being seen.
+fn Crew.place(edit self, player: Str, place: Place, tick: Int) {
+  @check_may_inhabit(player, tick) catch _ { panic("only those who may have a body are in line") }
+  seeker = @seekers.get(player) else panic("only seekers are in line")
+  @begin_berth(player, place.body().id, place.body().kind, seeker.last_seen)
+  @diaries.add(player, tick, diary.arrival(place, was_placed: true))
+}
+
+// Returns false if a tick has given a body to someone who wasn't following, has made a player
+// follow, or has changed when a follower was last seen.
+pub fn Crew.places_only_followers(self, before: Crew) -> Bool {
+  @berths.all_changes(before.berths, (_, was, now) => {
+    begun = now else return true
+    was?.player == begun.player or before.seekers.get(begun.player)?.last_seen == begun.last_seen
+  })
+    and @seekers.all_changes(before.seekers, (player, _, now) => {
+      seeker = now else return true
+      (_, ended) = before.berth_of(player) else return false
+      ended.following is not :off and ended.last_seen == seeker.last_seen
+    })
 }

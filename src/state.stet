@@ -50,9 +50,10 @@ pub State is saved_state.Stored {
       )
 
       tx.guard_rule("a tick ends only lapsed berths", after.crew.ends_only_lapsed(before.crew, now))
+      tx.guard_rule("a tick places only followers", after.crew.places_only_followers(before.crew))
+    } else {
+      tx.guard_rule("nobody takes another's body", after.crew.displaces_nobody(before.crew))
     }
-
-    tx.guard_rule("nobody takes another's body", after.crew.displaces_nobody(before.crew))
 
     movers_wait = after.crew.makes_movers_wait(before.crew, after.sea().tick)
     kept_waits = tx.keeps_rule("20 ticks pass between a player's bodies", movers_wait)

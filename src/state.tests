@@ -37,6 +37,27 @@ fn broken_by_tick(before: State, damage: fn(edit Sea)) -> Text? {
   })
 }
 
+test "a tick can't give a follower a body that another still has a right to" {
+  var state = with_ann()
+  _ = state.say("bo", "follow on")
+  expect broken_rule(state, next => {
+    next.advance(1)
+    next.crew.leave("ann", 2)
+    next.crew.inhabit("bo", BodyId(1), :swimmer, 2)
+  }) == "a tick ends only lapsed berths"
+}
+
+test "a tick can't place a player who doesn't follow, make one follow, or stretch a week" {
+  var state = with_ann()
+  _ = state.say("bo", "follow on")
+  (player, line) =
+    each(("cy", "inhabit 2"), ("cy", "follow on"), ("bo", "inhabit 2"), ("bo", "follow on"))
+  expect broken_rule(state, next => {
+    next.advance(1)
+    _ = next.say(player, line)
+  }) == "a tick places only followers"
+}
+
 test "a change can't put one player in another's place" {
   expect broken_rule(with_ann(), state => {
     state.crew.leave("ann", 1)
@@ -138,6 +159,11 @@ test "the rules allow every fair tick" (seed: u64) {
   for body in sea.pieces.flat_map(piece => piece.bodies) {
     if rng.below(8) == 0 {
       state.crew.inhabit("p{Int(body.id)}", body.id, body.kind, sea.tick - 302_390 - rng.below(11))
+      if rng.below(2) == 0 { state.crew.follow("p{Int(body.id)}", sea.tick) }
+    } else if rng.below(4) == 0 {
+      state.crew.inhabit("p{Int(body.id)}", body.id, body.kind, 0)
+      state.crew.leave("p{Int(body.id)}", sea.tick - 15 - rng.below(10))
+      state.crew.follow("p{Int(body.id)}", sea.tick - 302_390 - rng.below(11))
     }
   }
 

@@ -1,0 +1,192 @@
+// These run the crew's part of each tick on a sea that changes only as a test says.
+import ./body { Body }
+import ./commands
+import ./fixtures { piece_of }
+import ./protocol
+
+type Game { sea: Sea, crew: Crew = Crew.new() }
+
+// Piece 1 is the main stem, and a player who doesn't follow has each body that isn't in `free`.
+fn Game.new(letters: Str, free: [Int]) -> Game {
+  var game = Game { sea: Sea { pieces: [piece_of(letters)], next_body_id: letters.size } }
+  for place in 1..=letters.size {
+    if not free.has(place) { game.say("p{place}", ["inhabit {place}"]) }
+  }
+
+  game
+}
+
+fn Game.say(edit self, player: Str, lines: [Str]) {
+  for line in lines {
+    :command(command) = protocol.parse(line) else panic("not a command: {line}")
+    _ = commands.run(edit @crew, @sea, player, command)
+  }
+}
+
+fn Game.run_to(edit self, tick: Int) {
+  while @sea.tick < tick {
+    @sea.tick += 1
+    before = copy @crew
+    @crew.end_tick(@sea)
+    expect @crew.ends_only_lapsed(before, @sea) and @crew.places_only_followers(before)
+    expect @crew.makes_movers_wait(before, @sea.tick)
+  }
+}
+
+// A body that's born or withers by these is first shown so at the next tick.
+fn Game.bear(edit self, kind: Kind, place: Size) {
+  @sea.pieces[0].bodies.insert(place - 1, Body { id: BodyId(@sea.next_body_id), kind })
+  @sea.next_body_id += 1
+}
+
+fn Game.wither(edit self, player: Str) {
+  id = @crew.body_of(player)
+  for edit piece in @sea.pieces { piece.bodies.retain(body => body.id != id) }
+}
+
+// Returns the piece and the place of this player's body.
+fn Game.spot(self, player: Str) -> (Int, Int)? {
+  place = try @sea.find(try @crew.body_of(player))
+  (Int(place.piece.id), place.at + 1)
+}
+
+fn Game.diary(self, player: Str) -> List<Text> {
+  @crew.diaries.show(player).lines().map(line => copy line)
+}
+
+test "those who have been longest without a body go first, and the last free one is left" {
+  has_free_swimmer = each(true, false)
+  var game = Game.new("WDBSSSSSSSSSBDDD", [1, 13, 14, 15, 16])
+  for (name, place) in [("di", 13), ("cy", 14), ("bo", 15), ("ann", 16)] {
+    game.say(name, ["inhabit {place}", "follow on"])
+  }
+
+  if not has_free_swimmer { game.say("p1", ["inhabit 1"]) }
+  for (name, tick) in [("di", 40), ("cy", 50), ("bo", 55), ("ann", 55)] {
+    game.run_to(tick - 1)
+    game.wither(name)
+  }
+
+  game.run_to(99)
+  for place in [5, 12] { game.bear(:digester, place) }
+
+  game.run_to(100)
+  expect game.spot("cy") == (1, 5) and game.spot("bo") is none and game.spot("di") is none
+  expect game.diary("cy").last()
+    == "Tick 100: You were placed in the digester at place 5 of piece 1."
+  if not has_free_swimmer {
+    expect game.spot("ann") is none
+    game.say("eve", ["inhabit 12"])
+  }
+
+  expect game.spot(if has_free_swimmer { "ann" } else { "eve" }) == (1, 12)
+}
+
+test "followers of different kinds stand in one line for the last body but one" {
+  (first, second) = each(("ann", "bo"), ("bo", "ann"))
+  gap = each(0, 1)
+  var game = Game.new("WDBS", [1, 4])
+  game.say("ann", ["inhabit stinger"])
+  game.say("bo", ["inhabit swimmer"])
+  game.say(first, ["leave"])
+  game.run_to(gap)
+  game.say(second, ["leave"])
+  game.run_to(30)
+  for name in [second, first] { game.say(name, ["follow on"]) }
+
+  game.run_to(31)
+  expect ["ann", "bo"].filter(name => game.spot(name) is not none)
+    == [if gap == 0 { "ann" } else { first }]
+}
+
+test "a player is placed only while they follow, in the kind that they last had" {
+  var game = Game.new("WDBSWDBS", [1, 2, 3, 4, 5, 6, 7, 8])
+  game.say("ann", ["inhabit 8", "follow on"])
+  game.say("bo", ["inhabit bud", "follow on"])
+  game.say("cy", ["follow on"])
+  game.run_to(50)
+  game.say("ann", ["leave"])
+  game.sea.pieces[0].bodies[2] = Body {
+    id: BodyId(2),
+    kind: :bud,
+    budding: :held_back,
+    held_ticks: 300,
+  }
+
+  game.run_to(80)
+  expect not game.crew.is_following("ann") and game.spot("ann") is none
+  game.say("ann", ["follow on"])
+  game.run_to(81)
+  expect game.spot("ann") == (1, 4)
+
+  game.run_to(400)
+  expect not game.crew.is_following("bo") and game.spot("bo") is none
+  expect game.crew.is_following("cy") and game.spot("cy") is none
+}
+
+test "turning following on doesn't cut a wait short" {
+  var game = Game.new("WDBS", [1, 4])
+  game.say("ann", ["inhabit 4", "leave", "follow on"])
+  game.run_to(19)
+  expect game.spot("ann") is none
+  game.run_to(20)
+  expect game.spot("ann") == (1, 4)
+}
+
+test "being placed doesn't stretch a week" {
+  has_open_body = each(true, false)
+  var game = Game.new("WDBSSS", if has_open_body { [1, 5, 6] } else { [1, 6] })
+  game.say("ann", ["inhabit 6", "when predator sting", "follow on"])
+  game.sea.tick = 299_999
+  game.wither("ann")
+  game.run_to(300_019)
+  expect game.spot("ann") is none
+  game.run_to(300_020)
+  expect (game.spot("ann") == (1, 5)) == has_open_body
+  game.run_to(302_400)
+  expect (game.spot("ann") == (1, 5)) == has_open_body and game.crew.is_following("ann")
+
+  // Everyone else's week ends in this tick too, so every body is free.
+  game.run_to(302_401)
+  expect game.spot("ann") is none and not game.crew.is_following("ann")
+  expect (game.diary("ann").last()
+      == "Tick 302401: You lost your stinger, since you were away for a week.")
+    == has_open_body
+  game.run_to(302_500)
+  expect game.spot("ann") is none
+  game.say("ann", ["inhabit stinger"])
+  expect game.crew.berth_of("ann")?.1.helm.reflexes[0]
+    == Reflex { cue: :predator, response: :perform(:sting) }
+}
+
+test "a body that a tick frees can be given to a follower in that tick" {
+  var game = Game.new("WDBSB", [1, 3, 5])
+  game.say("ann", ["inhabit 5", "follow on"])
+  game.say("bo", ["inhabit 3", "forget all"])
+  game.wither("ann")
+  game.run_to(30)
+  if each(true, false) {
+    game.crew.mark_seen("bo", 30 - 302_400)
+  } else {
+    game.sea.pieces[0].bodies[2] = Body {
+      id: BodyId(2),
+      kind: :bud,
+      budding: :held_back,
+      held_ticks: 300,
+    }
+  }
+
+  game.run_to(31)
+  expect game.spot("ann") == (1, 3) and game.crew.wait_left("bo", 31) == 20
+  expect game.crew.berth_of("ann")?.1.helm == helm.instincts(:bud)
+}
+
+test "nobody is placed while there's no main stem" {
+  var game = Game.new("WDSS", [1, 2, 3, 4])
+  game.say("ann", ["inhabit 4", "leave", "follow on"])
+  game.run_to(50)
+  expect game.spot("ann") is none
+  game.bear(:bud, 1)
+  game.run_to(51)
+  expect game.spot("ann") == (1, 4)
+}
