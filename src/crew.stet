@@ -124,7 +124,7 @@ fn Crew.end_berth(edit self, id: Int, berth: Berth, cause: Cause, tick: Int) {
   @departures.put(berth.player, departure)
   @habits.put((berth.player, berth.kind.name), berth.helm.reflexes)
   @diaries.add(berth.player, tick, :lost(berth.kind, cause))
-  if berth.following is not :off and cause is :withered {
+  if berth.following is not :off and cause is :withered | :stranded {
     @seekers.put(berth.player, Seeker { last_seen: berth.last_seen, departure })
   }
 }
@@ -145,6 +145,7 @@ pub fn Crew.mark_seen(edit self, player: Str, tick: Int) {
 pub fn Crew.end_tick(edit self, sea: Sea) {
   @release_lapsed(sea)
   @drop_absent_seekers(sea.tick)
+  @release_stranded(sea)
   @note_breaks(sea)
   @place_followers(sea)
 }
@@ -227,15 +228,21 @@ pub fn Crew.changes_only_own(self, before: Crew, player: Str) -> Bool {
     })
 }
 
-// Returns false if a tick has done anything to an old berth but end it, or has ended one without
-// cause.
+// Returns false if a tick has done anything to an old berth but end it or note where a follower
+// is, or has ended one without cause.
 pub fn Crew.ends_only_lapsed(self, before: Crew, sea: Sea) -> Bool {
+  main_id = sea.main_stem()?.id
   @berths.all_changes(before.berths, (id, was, now) => {
     berth = was else return true
-    now?.player != berth.player and match sea.find(BodyId(id)) {
-      some(place) => place.body().breaks_free() or sea.tick - berth.last_seen > longest_absence
-      none => true
+    if now is some(kept) and kept.player == berth.player {
+      return kept == Berth { ..berth, following: kept.following }
+        and (berth.following, kept.following) is (:on, :astray(_)) | (:astray(_), :on)
     }
+
+    place = sea.find(BodyId(id)) else return true
+    place.body().breaks_free()
+      or sea.tick - berth.last_seen > longest_absence
+      or (berth.is_stranded(sea.tick) and place.piece.id != main_id)
   })
 }
 

@@ -8,7 +8,7 @@ import ./sea { Place }
 const max_entries = 20
 
 // Why a player's time in a body ended.
-pub type Cause = left | withered | held_back | away
+pub type Cause = left | withered | stranded | held_back | away
 
 pub type Event =
   | got(Kind, place: Int, PieceId, was_placed: Bool)
@@ -49,6 +49,8 @@ fn describe(event: Event) -> Text {
     :got(kind, place, piece, was_placed) => "You {if was_placed { "were placed in" } else { "took" }} the {kind.name} at place {place} of piece {Int(piece)}."
     :lost(kind, :left) => "You left your {kind.name}."
     :lost(kind, :withered) => "You lost your {kind.name}, since it starved and withered away."
+    :lost(kind, :stranded) =>
+      "You gave up your {kind.name}, since it was stranded off the main stem."
     :lost(kind, :held_back) =>
       "You lost your {kind.name}, since it was held back for {body.max_held_ticks} ticks."
     :lost(kind, :away) => "You lost your {kind.name}, since you were away for a week."

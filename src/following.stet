@@ -1,7 +1,10 @@
 // Keeps the players who ask for it on the main stem.
 part of crew
 
-pub type Following = off | on
+pub const stranded_ticks = 100
+
+// A follower is astray if every tick from `since` on has ended with their body off the main stem.
+pub type Following = off | on | astray(since: Int)
 
 // A follower who has no body. One who has a body has that in their berth.
 data Seeker { last_seen: Int, departure: Departure? }
@@ -26,7 +29,8 @@ pub fn Crew.is_following(self, player: Str) -> Bool {
 
 pub fn Crew.follow(edit self, player: Str, tick: Int) {
   match @body_of(player) {
-    some(id) => _ = @berths.update(Int(id), berth => { berth.following = :on })
+    some(id) =>
+      _ = @berths.update(Int(id), berth => if berth.following is :off { berth.following = :on })
     none => @seekers.put(player, Seeker { last_seen: tick, departure: @departure_of(player) })
   }
 }
@@ -41,6 +45,28 @@ pub fn Crew.stop_following(edit self, player: Str) {
 fn Crew.drop_absent_seekers(edit self, tick: Int) {
   for player in @seekers.all_by(it => it.last_seen).before(tick - longest_absence).keys() {
     @seekers.remove(player)
+  }
+}
+
+fn Berth.is_stranded(self, tick: Int) -> Bool {
+  @following is :astray(since) and tick - since + 1 >= stranded_ticks
+}
+
+// Notes which followers are off the main stem, and has the stranded give up their bodies if they
+// could have another.
+fn Crew.release_stranded(edit self, sea: Sea) {
+  on_main_stem = Set.of((sea.main_stem()?.bodies else []).map(body => body.id))
+  vacancies = @vacancies(sea)
+  for (id, berth) in @berths.all().to_list() {
+    match (berth.following, on_main_stem.has(BodyId(id))) {
+      (:off, _) | (:on, true) => {}
+      (:on, false) => @berths.put(id, Berth { ..berth, following: :astray(sea.tick) })
+      (:astray(_), true) => @berths.put(id, Berth { ..berth, following: :on })
+      (:astray(_), false) => if berth.is_stranded(sea.tick)
+          and find_open(vacancies, berth.kind) is not none {
+        @end_berth(id, berth, :stranded, sea.tick)
+      }
+    }
   }
 }
 

@@ -2,6 +2,7 @@
 import ./body { Body }
 import ./commands
 import ./fixtures { piece_of }
+import ./piece { Piece, PieceId }
 import ./protocol
 
 type Game { sea: Sea, crew: Crew = Crew.new() }
@@ -189,4 +190,118 @@ test "nobody is placed while there's no main stem" {
   game.bear(:bud, 1)
   game.run_to(51)
   expect game.spot("ann") == (1, 4)
+}
+
+// The last five bodies become piece 2.
+fn Game.bite(edit self) {
+  edit main = @sea.pieces[0]
+  main.broke_at = @sea.tick
+  bodies = main.bodies.split_off(main.bodies.size - 5)
+  @sea.pieces.push(Piece { id: PieceId(2), bodies, depth: 50, broke_at: @sea.tick })
+}
+
+// Ann follows and Bo doesn't. A break that's first shown at tick 200 leaves them both on piece 2.
+fn broken_off(free: [Int]) -> Game {
+  var game = Game.new("WWDBDSSSWDSSS", free + [11, 12])
+  game.say("ann", ["inhabit 11", "when predator sting", "follow on"])
+  game.say("bo", ["inhabit 12"])
+  game.run_to(199)
+  game.bite()
+  game.run_to(200)
+  game
+}
+
+// Runs up to the tick at which Ann should first have no body.
+fn Game.expect_release(edit self, tick: Int) {
+  @run_to(tick - 1)
+  expect @spot("ann") == (2, 3)
+  @run_to(tick)
+  expect @spot("ann") is none and @crew.is_following("ann")
+}
+
+const the_break = "Tick 200: The stem broke, and you are in piece 2, with 5 bodies."
+
+test "a follower gives up their body after 100 ticks off the main stem, and is placed 20 later" {
+  var game = broken_off([6, 7])
+  reflexes = game.crew.berth_of("ann")?.1.helm
+  game.run_to(250)
+  if each(false, true) { game.say("ann", ["follow on"]) }
+  game.expect_release(299)
+  game.run_to(318)
+  expect game.say("ann", ["inhabit 6"]) fails :must_wait(1)
+  game.run_to(319)
+  expect game.spot("ann") == (1, 6) and game.crew.is_following("ann")
+  expect game.crew.berth_of("ann")?.1.helm == reflexes
+  expect game.diary("ann")[1..] == [
+    the_break,
+    "Tick 299: You gave up your stinger, since it was stranded off the main stem.",
+    "Tick 319: You were placed in the stinger at place 6 of piece 1.",
+  ]
+  expect game.spot("bo") == (2, 4) and game.diary("bo")[1..] == [the_break]
+}
+
+test "turning following off and on starts the 100 ticks again" {
+  var game = broken_off([6, 7])
+  game.run_to(250)
+  game.say("ann", ["follow off", "follow on"])
+  game.expect_release(350)
+}
+
+test "so does a tick that ends with the body on the main stem" {
+  var game = broken_off([6, 7])
+  game.run_to(249)
+  game.sea.pieces[0].bodies[3].kind = :swimmer
+  game.sea.pieces[1].bodies[4].kind = :bud
+  game.run_to(250)
+  game.sea.pieces[0].bodies[3].kind = :bud
+  game.expect_release(350)
+}
+
+test "ticks with no main stem count, but nothing is open in them" {
+  (back_at, released_at) = each((280, 299), (330, 330))
+  var game = broken_off([6, 7])
+  game.sea.pieces[0].bodies[3].kind = :swimmer
+  game.run_to(back_at - 1)
+  game.sea.pieces[0].bodies[3].kind = :bud
+  game.expect_release(released_at)
+}
+
+test "a stranded follower waits for an open body, and giving theirs up doesn't reserve it" {
+  var game = broken_off([1, 2])
+  game.run_to(399)
+  game.bear(:stinger, 5)
+  game.expect_release(400)
+  game.run_to(410)
+  is_taken = each(false, true)
+  if is_taken { game.say("eve", ["inhabit stinger"]) }
+  game.run_to(420)
+  expect game.spot("ann") == if is_taken { none } else { (1, 5) }
+  expect game.crew.is_following("ann")
+}
+
+test "a stranded follower keeps their body rather than go for the main stem's only free one" {
+  var game = broken_off([6])
+  game.run_to(400)
+  game.say("p1", ["leave"])
+  game.expect_release(401)
+}
+
+test "one open body has every follower who's stranded give theirs up" {
+  var game = broken_off([1, 6])
+  game.say("bo", ["follow on"])
+  game.say("ann", ["follow off", "follow on"])
+  game.expect_release(300)
+  game.run_to(320)
+  expect game.spot("ann") == (1, 6) and game.spot("bo") is none
+}
+
+test "a break is in the diary of neither a follower who gives up in its tick, nor one who's placed" {
+  var game = broken_off([6, 7])
+  for (tick, at) in [(299, 1), (319, 0)] {
+    game.run_to(tick - 1)
+    game.sea.pieces[at].broke_at = tick - 1
+  }
+
+  game.run_to(320)
+  expect game.diary("ann").filter(line => line.contains("broke")) == [the_break]
 }

@@ -2,7 +2,7 @@ import ./body { BodyId }
 import ./commands
 import ./diary { Cause }
 import ./fixtures { eventful_sea, piece_of }
-import ./piece { Piece }
+import ./piece { Piece, PieceId }
 import ./predator { Predator }
 import ./protocol { Command }
 
@@ -44,6 +44,25 @@ test "a tick can't give a follower a body that another still has a right to" {
     next.advance(1)
     next.crew.leave("ann", 2)
     next.crew.inhabit("bo", BodyId(1), :swimmer, 2)
+  }) == "a tick ends only lapsed berths"
+}
+
+test "a tick can't turn following on or off, or take a follower's body before they're stranded" {
+  var state = with_ann()
+  state.edit_sea(sea => {
+    bodies = sea.pieces[0].bodies.split_off(1)
+    sea.pieces.push(Piece { ..sea.pieces[0], id: PieceId(2), bodies })
+  })
+
+  command = each(Command.follow(true), :follow(false), :leave)
+  if command != :follow(true) { _ = state.say("ann", "follow on") }
+  state.run(98)
+  last_seen = state.crew.berth_of("ann")?.1.last_seen else panic("Ann's body lives")
+  expect broken_rule(state, next => {
+    next.advance(1)
+    sea = next.sea()
+    _ = commands.run(edit next.crew, sea, "ann", command)
+    next.crew.mark_seen("ann", last_seen)
   }) == "a tick ends only lapsed berths"
 }
 
