@@ -15,7 +15,14 @@ const longest_absence = 302_400
 
 pub const wait_ticks = 20  // between one body and the next
 
-pub data Berth { player: Text, kind: Kind, helm: Helm, last_seen: Int, following: Following = :off }
+pub data Berth {
+  player: Text,
+  kind: Kind,
+  helm: Helm,
+  last_seen: Int,
+  following: Following = :off,
+  was_placed: Bool = false,
+}
 
 // How a player's last berth ended. `tick` is the first at which they had no body.
 pub data Departure { tick: Int, kind: Kind?, cause: Cause? }
@@ -103,12 +110,19 @@ fn Crew.first_helm(self, player: Str, kind: Kind) -> Helm {
 pub fn Crew.inhabit(edit self, player: Str, body: BodyId, kind: Kind, tick: Int) {
   @check_may_inhabit(player, tick)
   if @berths.has(Int(body)) { fail Refusal.body_taken }
-  @begin_berth(player, body, kind, last_seen: tick)
+  @begin_berth(player, body, kind, last_seen: tick, was_placed: false)
 }
 
-fn Crew.begin_berth(edit self, player: Str, body: BodyId, kind: Kind, last_seen: Int) {
+fn Crew.begin_berth(
+  edit self,
+  player: Str,
+  body: BodyId,
+  kind: Kind,
+  last_seen: Int,
+  was_placed: Bool,
+) {
   following: Following = if @seekers.has(player) { :on } else { :off }
-  berth = Berth { player, kind, helm: @first_helm(player, kind), last_seen, following }
+  berth = Berth { player, kind, helm: @first_helm(player, kind), last_seen, following, was_placed }
   @berths.insert(Int(body), berth)
   @seekers.remove(player)
 }

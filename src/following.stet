@@ -1,7 +1,7 @@
 // Keeps the players who ask for it on the main stem.
 part of crew
 
-pub const stranded_ticks = 100
+const stranded_ticks = 100
 
 // A follower is astray if every tick from `since` on has ended with their body off the main stem.
 pub type Following = off | on | astray(since: Int)
@@ -113,7 +113,7 @@ fn Crew.place_followers(edit self, sea: Sea) {
 fn Crew.place(edit self, player: Str, place: Place, tick: Int) {
   @check_may_inhabit(player, tick) catch _ { panic("only those who may have a body are in line") }
   seeker = @seekers.get(player) else panic("only seekers are in line")
-  @begin_berth(player, place.body().id, place.body().kind, seeker.last_seen)
+  @begin_berth(player, place.body().id, place.body().kind, seeker.last_seen, was_placed: true)
   @diaries.add(player, tick, diary.arrival(place, was_placed: true))
 }
 

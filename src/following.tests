@@ -2,6 +2,7 @@
 import ./body { Body }
 import ./commands
 import ./fixtures { piece_of }
+import ./news { Reporter }
 import ./piece { Piece, PieceId }
 import ./protocol
 
@@ -304,4 +305,34 @@ test "a break is in the diary of neither a follower who gives up in its tick, no
 
   game.run_to(320)
   expect game.diary("ann").filter(line => line.contains("broke")) == [the_break]
+}
+
+const gave_up =
+  "You gave up your body, since you were following and it was stranded off the main stem."
+
+const placed = "You were placed in this body, since you were following the main stem. "
+  + "You are the stinger at place 6 of piece 1."
+
+// Returns what Ann hears of following, if she listens at just these ticks.
+fn heard_at(ticks: [Int]) -> List<Text> {
+  var game = broken_off([6, 7]), reporter = Reporter.new(), heard = List<Text>()
+  for tick in ticks {
+    game.run_to(tick)
+    for line in reporter.catch_up(game.sea, game.crew, "ann") {
+      if line.contains("follow") { heard.push("{tick}: {line}") }
+    }
+  }
+
+  heard
+}
+
+test "a follower is told once that they gave a body up or were placed, and why" {
+  expect heard_at(List.filled_by(130, i => 200 + i))
+    == ["299: {gave_up} You can inhabit another in 20 ticks.", "319: {placed}"]
+}
+
+test "a follower who connects later, or falls behind, is told too" {
+  expect heard_at([310, 311]) == ["310: {gave_up} You can inhabit another in 9 ticks."]
+  expect heard_at([330, 331]) == ["330: {placed}"]
+  expect heard_at([298, 330, 331]) == ["330: {gave_up}", "330: {placed}"]
 }

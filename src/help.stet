@@ -14,6 +14,7 @@ pub const commands = """
     inhabit KIND [PIECE]    become a free swimmer, stinger, digester or bud
     inhabit PLACE [PIECE]   become the body at that place on the chart
     leave                   give your body up, which you must do 20 ticks before your next
+    follow on, follow off   whether you're kept on the main stem; follow alone shows which
     look                    see your surroundings
     diary                   the last 20 things that happened to you, even while you were away
     news on, news off       whether you're told of changes, in lines that begin with ~
@@ -53,6 +54,16 @@ pub const rules = """
            Your diary has each body that you got, gave up or lost, and why, and each break of
            your piece. Only you can read it. After a week (302,400 ticks) without signing in or
            giving a command, you lose your body. Commands that only look don't count.
+  FOLLOW   Say follow on to be kept on the main stem. A body is open to you if it's free, on the
+           main stem and of the kind that you have or last had, unless it's the only free body
+           there, which is left for inhabit. Nothing is open if there's no main stem, or you've
+           never had a body. Once 100 ticks in a row have ended with you following off the main
+           stem, you're stranded, and give your body up as soon as one is open. That reserves
+           nothing, and the usual wait begins. With no body and your wait over, you're placed in
+           the open body nearest the head. Whoever has been longest without one goes first, and
+           ties go by name. You can still inhabit. Following is off at first, and is turned off by
+           leave, by losing a held-back bud, and by a week's absence, with a body or without.
+           Signing in, follow on and follow off start your week afresh, but being placed doesn't.
   Bodies with no player act on instinct. They all call at once, overshoot the swarm and
   never sting, so the colony stays short. A crew can do much better.
   """

@@ -341,6 +341,9 @@ test "a newcomer can read the help before joining" {
   with_server(() => {
     expect send("a", "help").contains("inhabit KIND")
     expect send("a", "help rules").starts_with("Everything on the stem")
+    for asked in ["help", "help rules"] {
+      expect ["follow on", "diary", "for each kind"].all(words => send("a", asked).contains(words))
+    }
   })
 }
 
@@ -573,5 +576,60 @@ test "diary and a bare follow save nothing, so they work while the disk is full"
     expect send("ann", "follow") == "Following is on."
     expect send("ann", "diary").starts_with("Tick 0: You took")
     expect send("ann", "follow on").starts_with("error:")
+  })
+}
+
+test "a follower who's connected is placed when their wait ends, and is told" {
+  with_server(() => {
+    _ = join("ann")
+    _ = send("ann", "inhabit 2\nleave\nfollow on")
+    wait_for_tick(19)
+    expect not receive("ann").contains("placed")
+    wait_for_tick(20)
+    expect receive("ann").contains("~ You were placed in this body, since you were following")
+    expect send("reader", "chart").contains("Crew: ann at 1\n")
+  })
+}
+
+test "when a tick, a follower and newcomers all go for the only bud, one player gets it" {
+  with_server(() => {
+    names = ["ann", "bo", "cy"]
+    for name in names { _ = send(name, "news off\njoin {name}") }
+
+    _ = send("ann", "inhabit bud\nleave\nfollow on")
+    wait_for_tick(19)
+    set_disk_fault(:slow(300ms))
+    delays = [each(1500ms, 2500ms), each(1500ms, 2500ms), 2s]
+    replies = simulate(only: [], () => tasks.map_index(3, i => {
+      _ = tasks.sleep(delays[i])
+      write_bytes(names[i], "inhabit bud\n", 5s).bytes().utf8_lossy()
+    }))
+
+    set_disk_fault(:ok)
+    wait_for_tick(23)
+    owners = names.filter(name => send(name, "look").starts_with("You are the bud"))
+    expect owners.size == 1
+    for i, name in names {
+      if name != "ann" or owners != ["ann"] {
+        expect replies[i].starts_with("ok:") == (owners == [name])
+      }
+    }
+
+    expect send("ann", "follow") == "Following is on."
+  })
+}
+
+test "whatever fails as a follower's wait ends, they're placed once, with their reflexes" {
+  with_server(() => {
+    login = join("ann")
+    _ = send("ann", "news off\ninhabit 2\nwhen fed signal hello\nleave\nfollow on")
+    wait_for_tick(19)
+    simulate(() => wait(3s))
+
+    wait(5s)
+    _ = send("again", "news off\n{login}")
+    expect send("again", "diary").lines()[2..]
+      == ["Tick 20: You were placed in the swimmer at place 1 of piece 1."]
+    expect reflexes_on("again") == ["when fed signal hello"] + instincts_of(:swimmer)
   })
 }

@@ -42,12 +42,10 @@ pub fn Reporter.catch_up(edit self, sea: Sea, crew: Crew, player: Str) -> List<T
   last = @last.take()
   is_new = replace(edit @is_new, false)
   (id, berth) = crew.berth_of(player) else {
-    if crew.departure_of(player) is some(departure) and departure.cause is some(:held_back) {
+    if crew.departure_of(player) is some(departure) and explanation(departure) is some(why) {
       if @told_of == departure { return [] }
       @told_of = departure
-      return [
-        "You have lost your bud, since it was held back for {body.max_held_ticks} ticks. {prospect(crew, player, sea.tick)}",
-      ]
+      return ["{why} {prospect(crew, player, sea.tick)}"]
     }
 
     if last is some(was) and sea.find(was.body) is none {
@@ -64,6 +62,19 @@ pub fn Reporter.catch_up(edit self, sea: Sea, crew: Crew, player: Str) -> List<T
   before = if last is some(was) and was.body == id {
     was
   } else {
+    if berth.was_placed {
+      // A connection that fell behind may have missed the whole wait.
+      if last is not none
+          and crew.departure_of(player) is some(departure)
+          and explanation(departure) is some(why) {
+        lines.push(why)
+      }
+
+      lines.push(
+        "You were placed in this body, since you were following the main stem. You are the {berth.kind.name} at place {place.at + 1} of piece {Int(place.piece.id)}."
+      )
+    }
+
     lines.push(advice(place.body().kind))
     Impression { ..now, conditions: [] }
   }
@@ -94,6 +105,16 @@ pub fn Reporter.catch_up(edit self, sea: Sea, crew: Crew, player: Str) -> List<T
 
   @last = now
   lines
+}
+
+// These two are explained even to a player who was away at the time.
+fn explanation(departure: Departure) -> Text? {
+  match try departure.cause {
+    :held_back => "You have lost your bud, since it was held back for {body.max_held_ticks} ticks."
+    :stranded =>
+      "You gave up your body, since you were following and it was stranded off the main stem."
+    :left | :withered | :away => none
+  }
 }
 
 fn prospect(crew: Crew, player: Str, tick: Int) -> Text {
