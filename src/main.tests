@@ -633,3 +633,25 @@ test "whatever fails as a follower's wait ends, they're placed once, with their 
     expect reflexes_on("again") == ["when fed signal hello"] + instincts_of(:swimmer)
   })
 }
+
+test "signing in starts the week afresh for a follower who has no body" {
+  with_server(() => {
+    login = join("ann")
+    send_sigterm()
+    with saved_state.Store = database.open_in("data") {
+      _ = state.save_for("ann", (crew, _, player) => {
+        crew.follow(player, 2 - 302_400)
+        ""
+      })
+
+      database.close()
+    }
+
+    start([])
+    signs_in_at = each(2, 3)
+    wait_for_tick(signs_in_at)
+    _ = send("again", "news off\n{login}")
+    wait_for_tick(5)
+    expect send("again", "follow") == "Following is {if signs_in_at == 2 { "on" } else { "off" }}."
+  })
+}

@@ -1,3 +1,4 @@
+import system { FakeDisk }
 import ./body { BodyId }
 import ./commands
 import ./diary { Cause }
@@ -494,4 +495,59 @@ test "a follower whose body withers just as their week ends stops following" {
 test "a player's change can't have another follow" {
   expect broken_by_bo((crew, sea, _) => commands.run(edit crew, sea, "cy", :follow(true)))
     == "a player changes only their own berth"
+}
+
+// Opens the saved game, runs it up to a tick, and closes it. No body goes hungry or is fed enough
+// to bud, and a predator bites behind place 8 in the tick that ends at 200.
+fn reopen_and_run_to(last: Int) -> State {
+  with saved_state.Store = database.open_in("data") {
+    for tick in database.state().sea().tick + 1..=last {
+      database.change(rules.no_caller(), (state, tx) => {
+        tx.skip_proof()
+        state.advance(1)
+        state.edit_sea(
+          sea => for edit piece in sea.pieces {
+            bite = Predator { target: BodyId(8), depth: piece.depth, bites_in: 1 }
+            piece.predator = if tick == 199 { bite } else { none }
+            for edit body in piece.bodies { (body.food, body.prey) = (300, 0) }
+          }
+        )
+      })
+
+      if tick == 1 {
+        for (player, command) in opening_moves {
+          _ = save_for(player, (crew, sea, name) => commands.run(edit crew, sea, name, command))
+        }
+      }
+    }
+
+    state = copy database.state().value
+    database.close()
+    state
+  }
+}
+
+const opening_moves: List<(Name, Command)> = [
+  ("ann", :inhabit(:place(11), none)),
+  ("ann", :forget_all),
+  ("ann", :follow(true)),
+  ("bo", :inhabit(:place(12), none)),
+]
+
+test "restarts change nothing for a follower who's stranded by a bite and then placed"
+    with Fs, Disk, FileInfo, FileControl = FakeDisk.new() {
+  _ = reopen_and_run_to(250)
+  expect reopen_and_run_to(298).crew.body_of("ann") == BodyId(11)
+  expect reopen_and_run_to(310).crew.body_of("ann") is none
+  expect reopen_and_run_to(318).crew.check_may_inhabit("ann", 318) fails :must_wait(1)
+  state = reopen_and_run_to(319)
+  expect state.crew.body_of("ann") == BodyId(6) and state.crew.is_following("ann")
+  expect view.reply(state, "ann", :reflexes) == "You have no reflexes."
+  the_break = "Tick 200: The stem broke, and you are in piece 2, with 5 bodies."
+  expect state.diary("ann")[1..] == [
+    the_break,
+    "Tick 299: You gave up your stinger, since it was stranded off the main stem.",
+    "Tick 319: You were placed in the stinger at place 6 of piece 1.",
+  ]
+  expect state.crew.body_of("bo") == BodyId(12) and state.diary("bo")[1..] == [the_break]
 }

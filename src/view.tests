@@ -76,7 +76,10 @@ test "no news and no view gives away a signal or a predator that hasn't reached 
     }
 
     sea.advance(crew.helms(), edit rng)
+    var other_crew = copy crew
+    other_crew.end_tick(with_other_warnings(sea, none, edit rng))
     crew.end_tick(sea)
+    expect crew.diaries.show("ann") == other_crew.diaries.show("ann")
   }
 }
 
