@@ -192,7 +192,11 @@ test "the crew agrees with a plain version of its rules" (seed: u64) {
   var sea = Sea { pieces: [piece_of("WDBSSWDSSD")], next_body_id: 10 }
   bodies = sea.pieces[0].bodies.split_off(5 + rng.below(3))
   sea.pieces.push(Piece { id: PieceId(2), bodies, depth: 50 })
-  for _ in 0..20 { play(edit members, edit crew, sea, edit rng) }
+
+  // In about half of the games, there are hardly enough bodies to go round.
+  for i in 0..one_of([0, 5], edit rng) { members.push(Member { name: "e{i}" }) }
+
+  for _ in 0..one_of([20, 150], edit rng) { play(edit members, edit crew, sea, edit rng) }
 
   for _ in 0..300 {
     if rng.below(6) == 0 { play(edit members, edit crew, sea, edit rng) }
