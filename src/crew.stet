@@ -230,6 +230,25 @@ pub fn Crew.makes_movers_wait(self, before: Crew, tick: Int) -> Bool {
     })
 }
 
+// Returns false if reflexes have changed on their way from a player's body to their next of its
+// kind, or orders have come along.
+pub fn Crew.carries_reflexes(self, before: Crew) -> Bool {
+  @habits.all_changes(before.habits, ((player, kind), _, now) => {
+    (_, ended) = before.berth_of(player) else return false
+    ended.kind.name == kind and now == ended.helm.reflexes
+  })
+    and @berths.all_changes(before.berths, (_, was, now) => {
+      if was?.player == now?.player { return true }
+      if was is some(ended)
+          and @first_helm(ended.player, ended.kind).reflexes != ended.helm.reflexes {
+        return false
+      }
+
+      begun = now else return true
+      begun.helm == before.first_helm(begun.player, begun.kind)
+    })
+}
+
 // Returns false if a change has touched anything that wasn't this player's, or made a berth for
 // another.
 pub fn Crew.changes_only_own(self, before: Crew, player: Str) -> Bool {

@@ -117,6 +117,7 @@ fn play(edit members: List<Member>, edit crew: Crew, sea: Sea, edit rng: random.
   reply = commands.run(edit draft, sea, member.name, command) catch _ { "" }
   expect reply.is_empty() != is_allowed
   if not is_allowed { return }
+  expect draft.carries_reflexes(crew) and draft.changes_only_own(crew, member.name)
   crew = draft
   member.last_seen = sea.tick
   match (command, member.kind) {
@@ -208,7 +209,7 @@ test "the crew agrees with a plain version of its rules" (seed: u64) {
 
     // A rule that refused a fair tick could stop the game for good.
     expect crew.ends_only_lapsed(before, sea) and crew.places_only_followers(before)
-    expect crew.makes_movers_wait(before, sea.tick)
+    expect crew.makes_movers_wait(before, sea.tick) and crew.carries_reflexes(before)
   }
 
   for member in members.filter(each => not each.diary.is_empty()) {

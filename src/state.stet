@@ -59,6 +59,8 @@ pub State is saved_state.Stored {
     kept_waits = tx.keeps_rule("20 ticks pass between a player's bodies", movers_wait)
     proved require kept_waits
 
+    tx.guard_rule("reflexes outlive a body unchanged", after.crew.carries_reflexes(before.crew))
+
     keys_are_fixed = after.players.all_old_rows(before.players, _ => false)
     kept_keys = tx.keeps_rule("a name keeps its key", keys_are_fixed)
     proved require kept_keys

@@ -138,6 +138,20 @@ test "a tick can't steer a player, or turn out one whose body lives" {
   }) == "a tick ends only lapsed berths"
 }
 
+test "a change can't alter reflexes as a body is left or taken, or start one with an order" {
+  rule = "reflexes outlive a body unchanged"
+  var state = with_ann()
+  _ = state.say("ann", "always rest")
+  expect broken_rule(state, next => { _ = next.say("ann", "leave") }) is none
+  slip = each("forget all", "instincts")
+  expect broken_rule(state, next => for line in [slip, "leave"] { _ = next.say("ann", line) })
+    == rule
+  for extra in ["forget all", "rest"] {
+    expect broken_rule(state, next => for line in ["inhabit 2", extra] { _ = next.say("bo", line) })
+      == rule
+  }
+}
+
 test "a name can't be given another key, or be freed for someone else" {
   var before = State {}
   before.join("ann", "first")
