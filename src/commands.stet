@@ -13,6 +13,8 @@ import ./sea { Place, Sea }
 pub fn run(edit crew: Crew, sea: Sea, player: Str, command: Command) -> Text {
   claim crew.is_same_for_others(old crew, player)
   claim command is :leave or crew.keeps_everyone(old crew)
+  claim command is :follow(true) or crew.adds_no_follower(old crew)
+  claim crew.sends_nobody_astray(old crew)
 
   crew.mark_seen(player, sea.tick)
   match command {

@@ -1,5 +1,5 @@
 // Who lives in which body. Other modules can edit a helm only by its player's name.
-part following
+part following, promises
 
 import server/store
 import ./body { BodyId, Kind }
@@ -157,6 +157,9 @@ pub fn Crew.mark_seen(edit self, player: Str, tick: Int) {
 
 // Does all that a tick does to the crew. `sea` is as that tick left it.
 pub fn Crew.end_tick(edit self, sea: Sea) {
+  claim @makes_movers_wait(old self, sea.tick)
+  claim @is_fair_tick(old self, sea)
+
   @release_lapsed(sea)
   @drop_absent_seekers(sea.tick)
   @release_stranded(sea)
@@ -167,22 +170,24 @@ pub fn Crew.end_tick(edit self, sea: Sea) {
 // Ends the berths whose bodies have withered or broken free, or whose players have stayed away too
 // long.
 fn Crew.release_lapsed(edit self, sea: Sea) {
-  claim @makes_movers_wait(old self, sea.tick)
-  claim @spares_the_blameless(old self, sea)
+  claim @only_releases(old self, sea)
+  claim every id: Int {
+    if @berths.row(id) is some(berth) {
+      identical((old @berths).row(id), some(berth)) and sea.tick - berth.last_seen <= 302_400
+    }
+  }
 
   living = Set.of(sea.body_ids())
   freed = Set.of(sea.freed_buds())
-  for (id, berth) in @berths.all().to_list() {
-    invariant every name: Text {
-      identical(@departures.row(name), (old @departures).row(name))
-        or @departures.row(name)?.tick == sea.tick
+  rows = @berths.all().to_list()
+  for at, (id, berth) in rows {
+    invariant @only_releases(old self, sea)
+    invariant every key: Int {
+      @berths.row(key) is none or identical(@berths.row(key), (old @berths).row(key))
     }
 
-    invariant every key: Int {
-      identical(@berths.row(key), (old @berths).row(key))
-        or (@berths.row(key) is none
-          and (old @berths).row(key) is some(ended)
-          and @departures.row(ended.player)?.tick == sea.tick)
+    invariant every i in 0..at {
+      @berths.row(rows[i].0) is none or sea.tick - rows[i].1.last_seen <= 302_400
     }
 
     cause: Cause = if freed.has(BodyId(id)) {
@@ -277,37 +282,4 @@ pub fn Crew.ends_only_lapsed(self, before: Crew, sea: Sea) -> Bool {
       or sea.tick - berth.last_seen > longest_absence
       or (berth.is_stranded(sea.tick) and place.piece.id != main_id)
   })
-}
-
-// Everyone but this player has the body, the orders, the reflexes and the wait that they had.
-pub spec fn Crew.is_same_for_others(self, before: Crew, player: Str) -> Bool {
-  @departures.differs_only_at(before.departures, player) and every id: Int {
-    (was, now) = (before.berths.row(id), @berths.row(id))
-    identical(was, now)
-      or ((was is none or was?.player == player) and (now is none or now?.player == player))
-  }
-}
-
-// Everyone who had a body still has it.
-pub spec fn Crew.keeps_everyone(self, before: Crew) -> Bool {
-  every id: Int {
-    if before.berths.row(id) is some(was) { @berths.row(id)?.player == was.player }
-  }
-}
-
-// A player whose body lives still has it, as it was, unless they've been away for over a week, or
-// it's a bud that has just been held back to 300.
-pub spec fn Crew.spares_the_blameless(self, before: Crew, sea: Sea) -> Bool {
-  every id: Int {
-    identical(@berths.row(id), before.berths.row(id))
-      or (before.berths.row(id) is some(was) and sea.tick - was.last_seen > 302_400)
-      or (every piece in sea.pieces {
-        every body in piece.bodies { body.id != BodyId(id) }
-      })
-      or any piece in sea.pieces {
-        any body in piece.bodies {
-          body.id == BodyId(id) and body.budding is :held_back and body.held_ticks == 300
-        }
-      }
-  }
 }

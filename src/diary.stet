@@ -39,9 +39,20 @@ pub fn Diaries.show(self, player: Str) -> Text {
   entries.map(entry => "Tick {entry.tick}: {describe(entry.event)}").join("\n")
 }
 
+// What a player is shown depends on nobody else's diary.
+pub proof fn others_are_hidden(one: Diaries, other: Diaries, player: Str) {
+  require identical(one.entries.row(player), other.entries.row(player))
+
+  claim one.show(player) == other.show(player)
+}
+
 // Returns false if a change has written in another's diary.
 pub fn Diaries.changes_only_own(self, before: Diaries, player: Str) -> Bool {
   @entries.all_changes(before.entries, (name, _, _) => name == player)
+}
+
+pub spec fn Diaries.is_same_for_others(self, before: Diaries, player: Str) -> Bool {
+  @entries.differs_only_at(before.entries, player)
 }
 
 fn describe(event: Event) -> Text {

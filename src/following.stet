@@ -43,6 +43,12 @@ pub fn Crew.stop_following(edit self, player: Str) {
 }
 
 fn Crew.drop_absent_seekers(edit self, tick: Int) {
+  claim every name: Text {
+    if @seekers.row(name) is some(seeker) {
+      identical((old @seekers).row(name), some(seeker)) and tick - seeker.last_seen <= 302_400
+    }
+  }
+
   for player in @seekers.all_by(it => it.last_seen).before(tick - longest_absence).keys() {
     @seekers.remove(player)
   }
@@ -55,9 +61,21 @@ fn Berth.is_stranded(self, tick: Int) -> Bool {
 // Notes which followers are off the main stem, and has the stranded give up their bodies if they
 // could have another.
 fn Crew.release_stranded(edit self, sea: Sea) {
+  claim @only_releases(old self, sea) and @counts_only_ticks_astray(old self, sea)
+
   on_main_stem = Set.of((sea.main_stem()?.bodies else []).map(body => body.id))
+  prove every id: Int { on_main_stem.has(BodyId(id)) == is_on_main_stem(id, sea) }
   vacancies = @vacancies(sea)
-  for (id, berth) in @berths.all().to_list() {
+  rows = @berths.all().to_list()
+  for at, (id, berth) in rows {
+    invariant @only_releases(old self, sea)
+    invariant every i in at..rows.size { identical(@berths.row(rows[i].0), some(rows[i].1)) }
+    invariant every i in 0..at {
+      if @berths.row(rows[i].0) is some(now) and now.following is :astray(since) {
+        not on_main_stem.has(BodyId(rows[i].0)) and (since == sea.tick or identical(rows[i].1, now))
+      }
+    }
+
     match (berth.following, on_main_stem.has(BodyId(id))) {
       (:off, _) | (:on, true) => {}
       (:on, false) => @berths.put(id, Berth { ..berth, following: :astray(sea.tick) })
@@ -97,8 +115,12 @@ fn Crew.first_in_line(self, kind: Kind, tick: Int) -> (Int, Text)? {
 }
 
 fn Crew.place_followers(edit self, sea: Sea) {
+  claim @only_places(old self, sea.tick)
+
   var vacancies = @vacancies(sea)
   loop {
+    invariant @only_places(old self, sea.tick)
+
     next = Kind.all.filter_map(kind => {
       open = try find_open(vacancies, kind)
       (try @first_in_line(kind, sea.tick), open)

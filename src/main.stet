@@ -8,8 +8,10 @@ import tasks
 import server/listener
 import server/rate
 import server/saved_state
+import ./diary
 import ./state { database }
 import ./talk
+import ./view
 
 // So no change gets past the rules and claims that these have.
 claim never uses saved_state.Database.change except [
@@ -17,6 +19,9 @@ claim never uses saved_state.Database.change except [
   state.save_player,
   state.save_for,
 ]
+
+// So a diary is read only for its own player.
+claim never uses diary.Diaries.show except [view.reply]
 
 type TickLength = Duration where 10ms <= it <= 1h
 

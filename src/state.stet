@@ -120,7 +120,7 @@ fn State.advance(edit self, seed: u64) {
 
   claim if (old self).is_sound() { @is_sound() }
   claim @crew.makes_movers_wait(old @crew, @sea().tick)
-  claim @crew.spares_the_blameless(old @crew, @sea())
+  claim @crew.is_fair_tick(old @crew, @sea())
 
   var sea = @sea(), rng = random.new(seed)
   helms = @crew.helms()

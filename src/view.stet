@@ -3,6 +3,7 @@ import ./body { Body, BodyId }
 import ./chart
 import ./commands
 import ./crew { Berth, Crew }
+import ./diary
 import ./look
 import ./news { Reporter }
 import ./phrases
@@ -14,6 +15,8 @@ import ./state { State }
 
 // `viewer` is none for someone who hasn't signed in.
 pub fn reply(state: State, viewer: Str?, view: View) -> Text {
+  claim before diary.Diaries.show(_, owner) { viewer == owner }
+
   own = if viewer is some(name) { state.crew.body_of(name) } else { none }
   show(known_to(own, state.sea()), state.crew, viewer, view)
 }
