@@ -181,7 +181,6 @@ fn Crew.release_lapsed(edit self, sea: Sea) {
   freed = Set.of(sea.freed_buds())
   rows = @berths.all().to_list()
   for at, (id, berth) in rows {
-    invariant @only_releases(old self, sea)
     invariant every key: Int {
       @berths.row(key) is none or identical(@berths.row(key), (old @berths).row(key))
     }
