@@ -24,9 +24,9 @@ Connect with any line-by-line client, such as `nc 127.0.0.1 7000`, and try:
     chart
 
 `join` gives you a key to come back with. `help` lists the commands, and `help rules` explains
-fishing, swimming, predators, growth and changing bodies. A line that begins with `~` is news from
-your body, one that begins with `no:` is a refusal, and `bye:` ends the connection. A chart looks like
-this:
+fishing, swimming, predators, growth, changing bodies and following. A line that begins with `~` is
+news from your body, one that begins with `no:` is a refusal, and `bye:` ends the connection. A chart
+looks like this:
 
     Piece 1: 8 bodies at 500 m.
 
@@ -48,6 +48,15 @@ then wait 20 ticks, as you do after losing one. These rules have limits: a move 
 of more than 20 bodies, and one person can use several names. And a bud's neighbor may keep signaling
 "hungry". The bud then rests by instinct, so it isn't held back, and grows nothing until someone takes
 it and tells it to bud, or signals "grow".
+
+Your reflexes outlive your body, in a list for each kind. Before you go away, say `follow on`. If your
+body then withers, or spends 100 ticks off the main stem, you're moved to a free one of its kind on the
+main stem when there's one to spare. That lasts until you've been away for a week. When you come back,
+`diary` says what happened:
+
+    Tick 200: The stem broke, and you are in piece 2, with 5 bodies.
+    Tick 299: You gave up your stinger, since it was stranded off the main stem.
+    Tick 319: You were placed in the stinger at place 6 of piece 1.
 
 ## What's proved
 The first four are proved of the whole tick that the server saves, whatever is born, withers or
@@ -77,17 +86,31 @@ breaks in it. No other change edits the sea.
   reflexes pick, and an action costs nothing unless it's done. In a piece's turn, a living bud keeps
   its growth unless its newborn goes on the stem. What the piece then makes of each stroke and sting,
   and that a newborn is of the kind that was picked, is only tested.
-- **My body is mine.** A player's command changes nobody else's body, orders or reflexes. A
-  request gives a connection only a name that it has just taken or has given the key to. It acts,
-  looks and gets news in that name alone, and a name keeps its key. That a connection starts with no
-  name, and gets one only by a request, is only tested.
+- **My body is mine.** A player's command changes nobody else's body, orders, reflexes, following,
+  week or diary. A request gives a connection only a name that it has just taken or has given the key
+  to. It acts, looks and gets news in that name alone, and a name keeps its key. That a connection
+  starts with no name, and gets one only by a request, is only tested.
 - **I don't lose it without cause.** No command but `leave` gives a body up. A tick turns a player
-  out of a living body only after a week's absence, or if it has just held their bud back and the
-  count is 300. A bud is held back only if it had the food, its instincts would have budded, and its
-  player's orders and reflexes didn't, so keeping to the instincts never costs a bud. It counts just
-  those ticks, and only a birth clears the count. That every such tick is counted unless the sea is
-  full, that the player then does lose the bud, and that signing in or a command starts their week
-  afresh, is only tested.
+  out of a living body only after a week's absence, if they follow and are stranded, or if it has just
+  held their bud back and the count is 300. A bud is held back only if it had the food, its instincts
+  would have budded, and its player's orders and reflexes didn't, so keeping to the instincts never
+  holds a bud back. It counts just those ticks, and only a birth clears the count. That every such tick
+  is counted unless the sea is full, that the player then does lose the bud, and that signing in or a
+  command starts their week afresh, is only tested.
+- **Following.** No tick, and no command but their own `follow on`, makes a player follow. It costs
+  them a living body only once 100 ticks in a row have ended with them following in it off the main
+  stem. A tick gives a body only to a follower, and only one that nobody has any longer. It never
+  changes when a player was last seen, and leaves nobody with a body, or following, after a week away.
+  That a follower does give up and is placed, which bodies are open, who goes first, and what turns
+  following off, is only tested.
+- **My reflexes are mine.** A tick changes neither the reflexes nor the orders in a player's body. It
+  puts nothing in their list for a kind but the reflexes that their own body of that kind had, and a
+  body that it places them in starts with their list and no orders. A body is steered by its own
+  player alone. That the list is always saved, and that `inhabit` starts from it, is checked on every
+  change.
+- **My diary is mine.** A diary is shown only to a connection that has its player's name, and what's
+  shown depends on no other diary. What's written in it, and that this gives away no signal or
+  predator, is only tested.
 - **Changing bodies takes time.** Whatever ends a player's time in a body starts their wait, and they
   get no body until 20 ticks later. Nobody else's command touches that wait. That they can then have
   one, and what the refusals say, is only tested.
@@ -107,30 +130,37 @@ A change isn't saved if it would:
 - put a body in two places, give two pieces one number, or leave a body in no piece when it could
   neither wither nor drift off
 - change the sea without moving it on by exactly one tick
-- give a player two bodies, or put one player in another's place
-- let a player touch another's body, orders, reflexes or wait
+- give a player two bodies, or let a command put one player in another's place
+- let a player touch another's body, orders, reflexes, wait, following or diary
 - end a player's time in a body without starting their wait, or give them a body during it
 - let a tick rewrite a player's orders or reflexes, or turn them out of a living body before their
-  week is up, unless it's a bud that they've just held back to 300
+  week is up, unless they're stranded or it's a bud that they've just held back to 300
+- let a tick give a body to someone who doesn't follow, make a player follow, or stretch their week
+- alter or lose a player's reflexes between two bodies, or start a body with an order
 - replace or remove a name's key
 
 ## What's only tested
 Everything else. That includes how orders and reflexes choose, what the charts and the news say,
 players who race for a name or a body, and that confirmed commands survive crashes and power
 failures. Generated seas, full of births, deaths and bites, test the one-step rule again without the
-proofs' definitions, and that the checks above allow a fair tick.
+proofs' definitions, and that the checks above allow a fair tick. Random games compare following,
+reflexes and diaries with a plain version of their rules.
 test/play.py runs the built server with 300 players, test/full_roster.py takes all of its 100,000
 names, and test/deaf_crowd.py floods it with strangers who never read.
 `slow/full_sea.py tmp/main 7001` has bots fill the sea, which takes about a minute. With its 1,000
 bodies and about as many players, a tick took 3 to 13 ms, and the server 25 MB.
+`slow/all_following.py tmp/main 7001` has all 100,000 names follow and wait for a body, which takes
+about as long. Ticks kept the pace of an empty game, and the server took 30 MB with two entries in each
+diary. A tick does pay for each week that ends in it: with all 100,000 at once, that one took 0.45 s,
+and the server 70 MB.
 
 ## The code
 - **body**, **stem**, **helm**, **water**, **predator**, **piece** and **sea** are the simulation.
   Nothing in them waits or reads a clock.
-- **state** and **crew** are what's saved. Only a tick changes the sea, and **commands** change only
-  the crew.
+- **state**, **crew** and **diary** are what's saved, and **following** is the part of the crew that
+  moves followers. Only a tick changes the sea, and **commands** change only the crew.
 - **protocol** and **phrases** read a player's lines. **look**, **chart**, **news**, **help** and
   **refusal** have what they're told, and **view** is how a connection gets at the first three.
 - **talk** handles a connection, and **main** starts the listener and the ticks.
-- **turn** and **tick** say what a piece's turn and the sea's tick may do, and **secrets** what a
-  player may not learn. They're only for proofs.
+- **turn** and **tick** say what a piece's turn and the sea's tick may do, **promises** what may happen
+  to the crew, and **secrets** what a player may not learn. They're only for proofs.
