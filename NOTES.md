@@ -1,7 +1,10 @@
 # Notes
 
 ## Open questions
-None.
+- Is it right that a digester hands over less than 10% when it's nearly empty, or its neighbor nearly
+  full, even if the seep then happens to leave enough food and room? To go by what the seep leaves would
+  let one body's food reach a body two places away in a tick, against rule 1. So for now "as much as it
+  can" means as much as is safe whatever the bodies beyond the two hold. The amounts are given below.
 
 ## Rules that must always hold
 1. Food and signals move only between neighbors on the stem, at most one step per tick.
@@ -19,6 +22,8 @@ None.
 11. Following never takes another's body, skips my wait or stretches my week.
 12. My reflexes change only by my own commands, and steer only my body.
 13. Only I can read my diary, and it gives away no signal or predator.
+14. Only a digester can feed.
+15. A colony in which nobody feeds lives just as it did before there was feeding.
 
 ## Other rules
 `help` and `help rules` in the game give the commands and the main numbers.
@@ -67,6 +72,16 @@ None.
 - A body is hungry below 20% food, and fed from 50%. Living costs 0.2% a tick, a stroke 0.8%, a sting
   2% and a tick of budding 3%. One prey gives 10%. A body that can't pay for an action, or can't
   do it, rests and isn't charged, and `look` says why.
+- `feed head` and `feed tail` hand up to 10% to the neighbor on that side, on top of the tick's seep,
+  which they don't change. They need no prey and cost nothing more, and no instinct uses them. With
+  nobody on that side, or no more food than living costs, the digester rests.
+- A gift goes by the food that the two have after their own work and living, and before the seep. It's
+  no more than the digester has, nor than the seep would leave it if its other neighbor were empty. It's
+  no more than the seep would leave room for if the body beyond the neighbor were full. If that body is
+  a digester, feeding or not, the gift and the seep beside it fill at most half of the neighbor's room.
+  So it's always the whole 10% if the digester has from 30% to 80%, and the neighbor at most 80%.
+- A gift crosses with the seep. So a body that's born between a bud and a digester gets what was meant
+  for the bud, and a body that withers in that tick takes its gift with it.
 - A digester keeps 4 prey, and a body carries at most 9. Any more, or any that passes the head, is
   lost.
 - A plain `bud` makes a swimmer, three stingers and a digester in turn, and never another bud.
