@@ -2,7 +2,7 @@
 import random
 import ./body { Action, Kind }
 import ./fixtures { all_resting, always_doing, eventful_sea, one_of, piece_of }
-import ./helm { Reflex }
+import ./helm { Helm, Reflex }
 import ./predator { Predator }
 
 table jobs(kind: Kind) -> List<Action> {
@@ -134,4 +134,34 @@ test "a signal that is at a link as it's bitten gets across, and the next one do
     sea.pieces[0].bodies[behind].tailward = [:hello]
     sea.pieces[1].bodies[0].headward = [:hello]
   }
+}
+
+// Sums up what each body holds after every tick.
+fn life_story(take sea: Sea, helms: Helms, ticks: Int, edit rng: random.Rng) -> Int {
+  var story = 0
+  for _ in 0..ticks {
+    sea.advance(helms, edit rng)
+    for piece in sea.pieces {
+      for body in piece.bodies {
+        for number in [piece.depth, Int(body.id), body.food, body.prey, body.growth, body.starved] {
+          story = (story * 1009 + number) % 1_000_000_007
+        }
+      }
+    }
+  }
+
+  story
+}
+
+// The numbers were recorded before a digester could feed.
+test "a colony in which nobody feeds lives just as it always has" {
+  var rng = random.new(1), stories = List<Int>()
+  stories.push(life_story(Sea.new(), Map(), 2400, edit rng))
+  for _ in 0..3 {
+    sea = eventful_sea(edit rng)
+    helms = Map.of(sea.pieces[0].bodies, body => (body.id, Helm { reflexes: [] }))
+    stories.push(life_story(sea, helms, 200, edit rng))
+  }
+
+  expect stories == [729_114_471, 602_907_540, 205_906_334, 738_187_164]
 }
