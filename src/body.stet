@@ -20,6 +20,7 @@ pub type Kind = swimmer | stinger | digester | bud
 pub type Signal = alarm | rise | sink | spread | furl | hungry | grow | hello
 
 pub type Heading = up | down
+pub type Side = head | tail
 pub type Tentacle = furled | spread | tangled(knots: Size)
 
 // What a bud did in a tick. Any other kind of body is always idle. A bud is held back if it could
@@ -59,6 +60,7 @@ pub data Body {
   starved: Size = 0,          // for how many ticks it has had no nourishment
   budding: Budding = :idle,   // in the last tick
   held_ticks: HeldTicks = 0,  // for how many ticks it has been held back since its last birth
+  offer: Side? = none,        // the side that it offered food to in the last tick
 }
 
 // Returns the only kind of body that can perform this action, or none if any can.
@@ -75,6 +77,11 @@ pub table cost(action: Action) -> Food {
   :swim(_)                             => 8
   :sting                               => 20
   :bud(_)                              => 30
+}
+
+// The place that's next to `at` on this side, whether or not the stem goes that far.
+pub fn Side.of(self, at: Int) -> Int {
+  if self is :head { at - 1 } else { at + 1 }
 }
 
 pub fn Kind.can(self, action: Action) -> Bool { (specialist(action) else self) == self }

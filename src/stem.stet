@@ -1,14 +1,13 @@
 // What the stem carries. A stem is a list of bodies, with the head first.
-import ./body { Body, Food, max_prey, Prey }
+import ./body { Body, Food, max_food, max_prey, Prey, Side }
 
 const stomach_size = 4  // A digester hands on any prey beyond this.
+const portion = 100     // the most that a digester hands to its neighbor in a tick
 
 // Moves food and signals one step, and returns the bodies as they are after that.
 pub fn pass_along(stem: [Body]) -> List<Body> {
   claim result.size == stem.size
-  claim every i in 0..stem.size {
-    result[i] == receive(stem.get(i - 1), stem[i], stem.get(i + 1))
-  }
+  claim every i in 0..stem.size { result[i] == receive(stem, i) }
 
   claim every i in 0..stem.size {
     result[i].id == stem[i].id and result[i].kind == stem[i].kind
@@ -45,12 +44,11 @@ pub fn pass_along(stem: [Body]) -> List<Body> {
   }
 
   var next = List<Body>()
-  for at, body in stem {
+  for at in 0..stem.size {
     invariant next.size == at
 
     invariant next.sum(each => each.food)
-      == stem[..at].sum(each => each.food)
-        + if 0 < at < stem.size { flow(stem[at].food, stem[at - 1].food) } else { 0 }
+      == stem[..at].sum(each => each.food) - food_across(stem, at)
 
     invariant next.sum(each => each.prey) + prey_across(stem, 0)
       <= stem[..at].sum(each => each.prey) + prey_across(stem, at)
@@ -60,7 +58,7 @@ pub fn pass_along(stem: [Body]) -> List<Body> {
         == stem[..at].sum(each => each.prey) + prey_across(stem, at)
     }
 
-    next.push(receive(stem.get(at - 1), body, stem.get(at + 1)))
+    next.push(receive(stem, at))
   }
 
   next
@@ -85,7 +83,31 @@ pub spec fn is_one_step(was: [Body], now: [Body]) -> Bool {
 
 // The nourishment that crosses a link toward the tail, or if it's negative, toward the head.
 spec fn food_across(stem: [Body], link: Int) -> Int {
+  if not 0 < link < stem.size { return 0 }
+  seep_across(stem, link) + handed(stem, link - 1, :tail) - handed(stem, link, :head)
+}
+
+spec fn seep_across(stem: [Body], link: Int) -> Int {
   if 0 < link < stem.size { (stem[link - 1].food - stem[link].food) / 3 } else { 0 }
+}
+
+// What a body hands to its neighbor on one side, on top of the seep.
+spec fn handed(stem: [Body], at: Int, side: Side) -> Int {
+  step = if side is :tail { 1 } else { -1 }
+  if not (0 <= at < stem.size and 0 <= at + step < stem.size) { return 0 }
+  if stem[at].kind is not :digester or stem[at].offer != side { return 0 }
+  (has, room) = (stem[at].food, 1000 - stem[at + step].food)
+  seep = (has - stem[at + step].food) / 3
+  most_out = if 0 <= at - step < stem.size { has - has / 3 } else { has }
+  most_in = if not 0 <= at + 2 * step < stem.size {
+    room
+  } else if stem[at + 2 * step].kind is :digester {
+    room / 2
+  } else {
+    room - room / 3
+  }
+
+  min(min(100, has), min(most_out, most_in) - seep)
 }
 
 // The prey that crosses a link toward the head. At link 0, it falls into the water.
@@ -103,26 +125,32 @@ spec fn food_at(stem: [Body], at: Int) -> Int {
   if 0 <= at < stem.size { stem[at].food } else { 0 }
 }
 
-// What a body holds after a step depends on nothing further away than its two neighbors.
+// What a body holds after a step depends on nothing that's held further away than its two
+// neighbors. Where one of the three offers food, it matters what kinds of body are just beyond
+// them, but still not what those hold or do.
 pub proof fn only_neighbors_matter(one: [Body], other: [Body], at: Size) {
   require one.size == other.size and at < one.size
   require one.get(at - 1) == other.get(at - 1)
   require one[at] == other[at]
   require one.get(at + 1) == other.get(at + 1)
+  require (every i in at - 1..at + 2 { one.get(i)?.offer is none })
+    or (one.get(at - 2)?.kind == other.get(at - 2)?.kind
+      and one.get(at + 2)?.kind == other.get(at + 2)?.kind)
 
   claim pass_along(one)[at] == pass_along(other)[at]
 }
 
-fn receive(ahead: Body?, body: Body, behind: Body?) -> Body {
+fn receive(stem: [Body], at: Size) -> Body {
+  body = stem[at]
   var next = Body { ..body, prey: prey_kept(body), headward: [], tailward: [] }
   var food: Int = body.food
-  if ahead is some(neighbor) {
-    food += flow(neighbor.food, body.food)
+  if stem.get(at - 1) is some(neighbor) {
+    food += flow(neighbor.food, body.food) + gift(stem, at - 1, :tail) - gift(stem, at, :head)
     next.tailward = neighbor.tailward
   }
 
-  if behind is some(neighbor) {
-    food += flow(neighbor.food, body.food)
+  if stem.get(at + 1) is some(neighbor) {
+    food += flow(neighbor.food, body.food) + gift(stem, at + 1, :head) - gift(stem, at, :tail)
     next.headward = neighbor.headward
     next.prey = min(next.prey + neighbor.prey - prey_kept(neighbor), max_prey)  // The rest falls.
   }
@@ -134,6 +162,26 @@ fn receive(ahead: Body?, body: Body, behind: Body?) -> Body {
 // Nourishment seeps from the fuller of two neighbors to the emptier. At a third of the difference,
 // a body can feed both sides at once and not run dry.
 fn flow(from: Food, to: Food) -> Int { (from - to) / 3 }
+
+// What a body hands to its neighbor on that side, on top of the seep. The amount mustn't depend on
+// what the bodies beyond those two hold, or food would travel two steps in a tick. So it leaves
+// food and room for the most that they could take and bring.
+fn gift(stem: [Body], at: Size, side: Side) -> Food {
+  giver = stem[at]
+  if giver.offer != side or giver.kind is not :digester { return 0 }
+  to = side.of(at)
+  taker = stem.get(to) else return 0
+  kept_food = if 0 < at < stem.size - 1 { flow(giver.food, 0) } else { 0 }
+  room = max_food - taker.food
+  kept_room = match stem.get(side.of(to))?.kind {
+    none => 0
+    some(:digester) => room - room / 2  // It may be feeding the same body.
+    some(_) => flow(max_food, taker.food)
+  }
+
+  most_across = min(giver.food - kept_food, room - kept_room)
+  min(min(portion, giver.food), most_across - flow(giver.food, taker.food))
+}
 
 // Prey is handed toward the head until a digester has room for it. The head drops what's left.
 fn prey_kept(body: Body) -> Prey {
