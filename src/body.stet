@@ -34,13 +34,14 @@ pub type Action =
   | furl
   | sting
   | digest
+  | feed(Side)
   | bud(Kind?)  // With none, the bud follows `growth_pattern`.
 
 // What an action does beyond the body that performs it.
 pub type Effect = nothing | stroke(Heading) | sting | birth(Kind)
 
 // What can keep a body from its own work.
-pub type Hindrance = too_weak | tangled | no_prey | too_full | no_room
+pub type Hindrance = too_weak | tangled | no_prey | too_full | no_room | no_neighbor
 
 // Each new body goes right behind its bud, so from the head this reads in reverse: a digester, the
 // stingers that feed it, and a swimmer.
@@ -68,15 +69,15 @@ pub table specialist(action: Action) -> Kind? {
   :rest                      => none
   :swim(_)                   => :swimmer
   :spread or :furl or :sting => :stinger
-  :digest                    => :digester
+  :digest or :feed(_)        => :digester
   :bud(_)                    => :bud
 }
 
 pub table cost(action: Action) -> Food {
-  :rest or :spread or :furl or :digest => 0
-  :swim(_)                             => 8
-  :sting                               => 20
-  :bud(_)                              => 30
+  :rest or :spread or :furl or :digest or :feed(_) => 0
+  :swim(_) => 8
+  :sting   => 20
+  :bud(_)  => 30
 }
 
 // The place that's next to `at` on this side, whether or not the stem goes that far.
@@ -101,12 +102,13 @@ pub fn Body.is_withered(self) -> Bool { @starved >= starvation_ticks }
 
 pub fn Body.hears(self, signal: Signal) -> Bool { @headward.has(signal) or @tailward.has(signal) }
 
-// `has_room` is whether the sea has room for another body.
+// `has_room` is whether the sea has room for another body. Who is beside it isn't known here.
 pub fn Body.hindrance(self, action: Action, has_room: Bool) -> Hindrance? {
   match action {
     :spread | :sting if @is_tangled() => :tangled
     :digest if @prey == 0 => :no_prey
     :digest if @food + food_per_prey > max_food => :too_full
+    :feed(_) if @food <= upkeep => :too_weak
     :bud(_) if not has_room => :no_room
     else => if @food < cost(action) { :too_weak } else { none }
   }
@@ -120,7 +122,7 @@ pub fn Body.perform(edit self, action: Action, has_room: Bool = true) -> Effect 
   // A body performs only its own specialty.
   claim if @kind is not :swimmer { result is not :stroke(_) }
   claim if @kind is not :stinger { result is not :sting and @tentacle == old @tentacle }
-  claim if @kind is not :digester { @food <= old @food and @prey == old @prey }
+  claim if @kind is not :digester { @food <= old @food and @prey == old @prey and @offer is none }
   claim if @kind is not :bud { result is not :birth(_) and @growth == old @growth }
 
   // Nourishment only ever comes from prey.
@@ -129,6 +131,7 @@ pub fn Body.perform(edit self, action: Action, has_room: Bool = true) -> Effect 
   // It pays only for work that gets done.
   claim @food >= old @food or result is not :nothing or @growth > old @growth
 
+  @offer = none
   if not @kind.can(action) or @hindrance(action, has_room) is not none { return :nothing }
   @food -= cost(action)
   match action {
@@ -141,6 +144,7 @@ pub fn Body.perform(edit self, action: Action, has_room: Bool = true) -> Effect 
       @prey -= 1
       @food += food_per_prey
     }
+    :feed(side) => @offer = side  // The food crosses in the stem's step.
     :bud(kind) => return @bud(kind)
   }
 

@@ -7,6 +7,8 @@ test "each kind of body can do its own work, and no other" {
     (Kind.stinger, Action.spread),
     (Kind.stinger, Action.sting),
     (Kind.digester, Action.digest),
+    (Kind.digester, Action.feed(:head)),
+    (Kind.digester, Action.feed(:tail)),
     (Kind.bud, Action.bud(none)),
   )
   var body = fed(kind)

@@ -1,5 +1,5 @@
 // What a player sees from inside their body.
-import ./body { Body, Hindrance, Signal }
+import ./body { Action, Body, Hindrance, Signal }
 import ./chart
 import ./crew { Crew }
 import ./helm { Helm }
@@ -103,7 +103,7 @@ pub fn holding_back(bud: Body) -> Text {
 fn intent(place: Place, helm: Helm, tick: Int, has_room: Bool) -> Text {
   decision = helm.decide(place.body(), place.piece.senses(place.at, tick), tick)
   action = phrases.of_response(:perform(decision.action))
-  var text = match place.body().hindrance(decision.action, has_room) {
+  var text = match hindrance_at(place, decision.action, has_room) {
     some(hindrance) => "You would {action}, but {excuse(hindrance)}. Next you will rest"
     none => "Next you will {action}"
   }
@@ -120,10 +120,19 @@ fn intent(place: Place, helm: Helm, tick: Int, has_room: Bool) -> Text {
   text + "."
 }
 
+fn hindrance_at(place: Place, action: Action, has_room: Bool) -> Hindrance? {
+  if action is :feed(side) and place.piece.bodies.get(side.of(place.at)) is none {
+    return :no_neighbor
+  }
+
+  place.body().hindrance(action, has_room)
+}
+
 table excuse(hindrance: Hindrance) -> Str {
-  :too_weak => "you are too weak"
-  :tangled  => "you are tangled"
-  :no_prey  => "you hold no prey"
-  :too_full => "you are too full"
-  :no_room  => "the sea is full"
+  :too_weak    => "you are too weak"
+  :tangled     => "you are tangled"
+  :no_prey     => "you hold no prey"
+  :too_full    => "you are too full"
+  :no_room     => "the sea is full"
+  :no_neighbor => "nobody is there"
 }

@@ -529,6 +529,46 @@ test "a player's reflexes wait for their next body of that kind, even through a 
   })
 }
 
+test "a reflex to feed waits for a player's next digester, even through a restart" {
+  with_server(() => {
+    login = join("ann")
+    _ = send("ann", "news off\ninhabit digester")
+    expect send("ann", "when fed feed tail") == "ok: Your first reflex is now: when fed feed tail"
+    wait_for_tick(1)
+    expect send("ann", "leave").starts_with("ok:")
+    send_sigterm()
+    start([])
+
+    wait_for_tick(22)
+    expect send("again", "news off\n{login}\ninhabit digester").contains("ok: You are the digester")
+    expect reflexes_on("again") == ["when fed feed tail"] + instincts_of(:digester)
+  })
+}
+
+test "feeding is refused to the other kinds, with no side, or for too long" {
+  with_server(() => {
+    for kind in ["swimmer", "stinger", "bud", "digester"] {
+      _ = join(kind)
+      _ = send(kind, "news off\ninhabit {kind}")
+    }
+
+    for kind in ["swimmer", "stinger", "bud"] {
+      refusal = send(kind, "digest")
+      expect refusal.starts_with("no: Your body can't do that.")
+      for line in ["feed head", "always feed tail"] { expect send(kind, line) == refusal }
+    }
+
+    for line in ["feed", "feed 5", "feed up", "feed head tail", "when fed feed"] {
+      expect send("digester", line)
+        == "no: The actions are: swim up, swim down, spread, furl, sting, digest, feed head, feed tail, bud [KIND], rest."
+    }
+
+    for line in ["feed head 61", "digest 61"] {
+      expect send("digester", line) == "no: An order lasts from 1 to 60 ticks."
+    }
+  })
+}
+
 test "a diary takes a sign-in but no body, is its player's alone, and survives a power failure" {
   with_server(() => {
     expect send("ann", "diary").ends_with("no: Sign in first, with: join NAME, or login NAME KEY")

@@ -1,5 +1,5 @@
 // The words for actions, signals and reflexes. A player can type back whatever they're shown.
-import ./body { Heading, Kind, Signal }
+import ./body { Heading, Kind, Side, Signal }
 import ./helm { Cue, Reflex, Response }
 import ./refusal { Refusal }
 
@@ -12,11 +12,12 @@ pub fn parse_response(words: [Str]) -> Response? fails Refusal {
     ["sting"] => :perform(:sting)
     ["digest"] => :perform(:digest)
     ["swim", way] => :perform(:swim(Heading.from_name(way) else fail Refusal.bad_action))
+    ["feed", side] => :perform(:feed(Side.from_name(side) else fail Refusal.bad_action))
     ["bud"] => :perform(:bud(none))
     ["bud", kind] => :perform(:bud(Kind.from_name(kind) else fail Refusal.bad_action))
     ["signal", word] => :send(parse_signal(word))
     ["signal", ..] => fail Refusal.bad_signal
-    ["rest" | "spread" | "furl" | "sting" | "digest" | "swim" | "bud", ..] =>
+    ["rest" | "spread" | "furl" | "sting" | "digest" | "feed" | "swim" | "bud", ..] =>
       fail Refusal.bad_action
     else => none
   }
@@ -50,6 +51,7 @@ pub fn of_response(response: Response) -> Text {
     :perform(:sting) => "sting"
     :perform(:digest) => "digest"
     :perform(:swim(heading)) => "swim {heading.name}"
+    :perform(:feed(side)) => "feed {side.name}"
     :perform(:bud(none)) => "bud"
     :perform(:bud(some(kind))) => "bud {kind.name}"
     :send(signal) => "signal {signal.name}"

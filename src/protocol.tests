@@ -1,7 +1,8 @@
 const vocabulary: List<Text> = [
   "join", "login", "help", "chart", "news", "inhabit", "forget", "all", "when", "always", "heard",
-  "prey", "above", "fed", "swim", "up", "bud", "signal", "hello", "follow", "on", "diary", "0", "1",
-  "-1", "61", "9223372036854775807", "-9223372036854775808", "99999999999999999999",
+  "prey", "above", "fed", "swim", "up", "bud", "signal", "hello", "follow", "on", "diary", "feed",
+  "head", "0", "1", "-1", "61", "9223372036854775807", "-9223372036854775808",
+  "99999999999999999999",
 ]
 
 // The only thing that can fail these tests is a panic.

@@ -20,7 +20,7 @@ pub table Refusal       | message: Str {
   body_taken            | "That body is taken."
   none_free             | "No body of that kind is free. A bud could grow one."
   no_such_place         | "Name a place from the chart, or a kind: swimmer, stinger, digester or bud."
-  bad_action            | "The actions are: swim up, swim down, spread, furl, sting, digest, bud [KIND], rest."
+  bad_action            | "The actions are: swim up, swim down, spread, furl, sting, digest, feed head, feed tail, bud [KIND], rest."
   bad_signal            | "The signals are: alarm, rise, sink, spread, furl, hungry, grow, hello."
   bad_cue               | "The cues are: hungry, fed, tangled, moving, predator, prey above|below, heard SIGNAL."
   bad_ticks             | "An order lasts from 1 to 60 ticks."

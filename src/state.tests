@@ -1,5 +1,5 @@
 import system { FakeDisk }
-import ./body { BodyId }
+import ./body { BodyId, Food, Prey }
 import ./commands
 import ./diary { Cause }
 import ./fixtures { eventful_sea, piece_of }
@@ -564,4 +564,76 @@ test "restarts change nothing for a follower who's stranded by a bite and then p
     "Tick 319: You were placed in the stinger at place 6 of piece 1.",
   ]
   expect state.crew.body_of("bo") == BodyId(12) and state.diary("bo")[1..] == [the_break]
+}
+
+// ## Feeding
+
+// A lone piece with this much food, in which Ann has the digester.
+fn with_digester(letters: Str, foods: [Food], prey: Prey = 0) -> State {
+  var state = State {}, piece = piece_of(letters)
+  for at, food in foods { piece.bodies[at].food = food }
+
+  at = letters.find('D') else panic("there's a digester")
+  piece.bodies[at].prey = prey
+  state.seas.put(sea_key, Frozen.of(Sea { pieces: [piece], next_body_id: 9, next_piece_id: 2 }))
+  _ = state.say("ann", "inhabit {at + 1} 1")
+  state
+}
+
+fn State.food_after_tick(edit self) -> List<Int> {
+  @advance(1)
+  @sea().pieces[0].bodies.map(body => Int(body.food))
+}
+
+fn State.intent(self, player: Str) -> Text {
+  view.reply(self, player, :look).lines().last() else panic("a look has lines")
+}
+
+test "a digester feeds its neighbor for as long as it's ordered to" {
+  var state = with_digester("WDW", [600, 600, 600])
+  expect state.say("ann", "feed tail 2") == "You will feed tail for 2 ticks."
+  expect state.intent("ann") == "Next you will feed tail. Ordered: feed tail for 2 ticks."
+  expect state.food_after_tick() == [598, 498, 698]
+  expect state.food_after_tick() == [563, 495, 730]
+  expect state.food_after_tick() == [539, 593, 650]
+}
+
+test "a digester doesn't digest in a tick of feeding" {
+  var state = with_digester("WDW", [300, 900, 600], prey: 2)
+  _ = state.say("ann", "feed head 1")
+  expect state.food_after_tick() == [598, 498, 698] and state.sea().pieces[0].bodies[1].prey == 2
+  expect state.food_after_tick() == [596, 629, 663] and state.sea().pieces[0].bodies[1].prey == 1
+}
+
+test "a digester feeds by reflex while the cue holds" {
+  var state = with_digester("WDW", [500, 500, 500])
+  _ = state.say("ann", "when fed feed tail")
+  expect state.food_after_tick() == [498, 398, 598]
+  expect state.food_after_tick() == [463, 495, 530]
+}
+
+test "a bud that's fed by its neighbor buds by instinct" {
+  var state = with_digester("DB", [450, 450])
+  _ = state.say("bo", "inhabit bud 1")
+  _ = state.say("ann", "feed tail 1")
+  expect state.intent("bo") == "Next you will rest."
+  expect state.food_after_tick() == [348, 548]
+  expect state.intent("bo") == "Next you will bud."
+}
+
+test "a digester with nobody on that side rests" {
+  (letters, side) = each(("DW", "head"), ("WD", "tail"))
+  var state = with_digester(letters, [600, 600], prey: 1)
+  expect state.say("ann", "feed {side} 1") == "You will feed {side} for 1 tick."
+  expect state.intent("ann")
+    .starts_with("You would feed {side}, but nobody is there. Next you will rest.")
+  expect state.food_after_tick() == [598, 598]
+  expect state.sea().pieces[0].bodies.sum(body => body.prey) == 1
+}
+
+test "a digester that has nothing left after living is too weak to feed" {
+  var state = with_digester("DW", [each(0, 1, 2), 0])
+  _ = state.say("ann", "feed tail 1")
+  expect state.intent("ann").starts_with("You would feed tail, but you are too weak.")
+  expect state.food_after_tick()[1] == 0
 }
