@@ -9,6 +9,10 @@ test "every instinct is something that its body can do" {
   }
 }
 
+test "no instinct feeds" {
+  expect not instincts(each(Kind.all)).reflexes.any(reflex => reflex.response is :perform(:feed(_)))
+}
+
 test "a swimmer that senses a predator dives and raises the alarm in the same tick" {
   helm = instincts(:swimmer)
   expect helm.decide(body_of(:swimmer), Senses {}, 0) == Decision {}

@@ -1,6 +1,6 @@
 // These run whole ticks, and use none of the spec functions that the proofs do.
 import random
-import ./body { Action, Kind }
+import ./body { Action, Kind, Side }
 import ./fixtures { all_resting, always_doing, eventful_sea, one_of, piece_of }
 import ./helm { Helm, Reflex }
 import ./predator { Predator }
@@ -8,7 +8,7 @@ import ./predator { Predator }
 table jobs(kind: Kind) -> List<Action> {
   :swimmer  => [:swim(:up), :swim(:down), :rest]
   :stinger  => [:spread, :furl, :sting]
-  :digester => [:digest, :digest, :rest]
+  :digester => [:digest, :digest, :rest, :feed(:head), :feed(:tail)]
   :bud      => [:bud(none), :bud(:bud)]
 }
 
@@ -133,6 +133,64 @@ test "a signal that is at a link as it's bitten gets across, and the next one do
     expect tail.bodies[0].tailward.has(:hello) == (tick == 0)
     sea.pieces[0].bodies[behind].tailward = [:hello]
     sea.pieces[1].bodies[0].headward = [:hello]
+  }
+}
+
+// The rest of the sea is busy too, so the neighbor may be fed from both sides, or feeding.
+test "feeding moves up to 10% to a neighbor, and changes nothing else in a tick" (seed: u64) {
+  var rng = random.new(seed), sea = eventful_sea(edit rng)
+  for edit piece in sea.pieces {
+    piece.predator = none
+    piece.abandoned_for = 0
+    for edit body in piece.bodies {
+      body.starved = 0
+      if rng.below(2) == 0 { body.food = rng.below(1001) }
+    }
+  }
+
+  busy = busy_helms(sea, edit rng)
+  for giver in sea.pieces.flat_map(piece => piece.bodies) {
+    var helms = copy busy
+    side = one_of(Side.all, edit rng)
+    helms[giver.id] = always_doing(:rest)
+    rested = after_tick(sea, helms, 1)
+    helms[giver.id] = always_doing(:feed(side))
+    var fed = after_tick(sea, helms, 1)
+
+    // Once the gift is handed back, the two seas are the same.
+    for i, edit piece in fed.pieces {
+      at = piece.bodies.find_where(body => body.id == giver.id) else continue
+      to = if side is :head { at - 1 } else { at + 1 }
+      piece.bodies[at].offer = none
+      if giver.kind is not :digester or piece.bodies.get(to) is none { continue }
+      given = rested.pieces[i].bodies[at].food - piece.bodies[at].food
+      expect 0 <= given <= min(100, giver.food)
+      expect (given > 0) == (giver.food > 2)
+      piece.bodies[at].food += given
+      piece.bodies[to].food -= given
+    }
+
+    expect fed == rested
+  }
+}
+
+test "a gift doesn't jump over a body that's born in its way" {
+  var sea = Sea { pieces: [piece_of("BD")], next_body_id: 2, next_piece_id: 2 }
+  sea.pieces[0].bodies[0].growth = 9
+  (action, foods) = each((Action.rest, [246, 254, 266]), (Action.feed(:head), [246, 354, 166]))
+  helms = Map.of_pairs([(BodyId(0), always_doing(:bud(none))), (BodyId(1), always_doing(action))])
+  expect after_tick(sea, helms, 1).pieces[0].bodies.map(body => body.food) == foods
+}
+
+test "a gift that is at a link as it's bitten gets across, and the next one doesn't" {
+  hunter = Predator { target: BodyId(0), depth: 50, bites_in: 1 }
+  piece = Piece { ..piece_of("DW"), predator: hunter }
+  var sea = Sea { pieces: [piece], next_body_id: 2, next_piece_id: 2 }, helms = all_resting(piece)
+  helms[BodyId(0)] = always_doing(:feed(:tail))
+  for foods in [[298, 498], [296, 496]] {
+    sea = after_tick(sea, helms, 1)
+    expect [0, 1].map(id => sea.find(BodyId(id))?.body().food else 0) == foods
+    expect sea.find(BodyId(0))?.piece.bodies.size == 1
   }
 }
 

@@ -1,5 +1,5 @@
 import random
-import ./body { Action, Signal }
+import ./body { Action, Signal, Side }
 import ./piece { PieceId }
 import ./protocol { Command }
 import ./fixtures { eventful_sea, one_of, piece_of, some_predator, some_signals }
@@ -156,6 +156,22 @@ test "look says that a body will work just when the next tick shows that it did"
     is_so_already = (action, own.tentacle) is (:spread, :spread) | (:furl, :furled)
     expect seen.contains("Next you will {phrases.of_response(:perform(action))}")
       == (worked != rested or is_so_already)
+  }
+}
+
+test "look says that a digester will feed just when the next tick shows that it did" (seed: u64) {
+  var rng = random.new(seed), crew = Crew.new()
+  var piece = piece_of(each("D", "DB", "SD", "WDD", "DWD"))
+  for edit body in piece.bodies { body.food = one_of([0, 1, 2, 3, 500, 997, 1000], edit rng) }
+
+  own = piece.bodies.first_where(body => body.kind is :digester) else panic("each piece has one")
+  crew.inhabit("ann", own.id, :digester, 0)
+  sea = Sea { pieces: [piece], next_body_id: 5, next_piece_id: 2 }
+  (_, rested) = follow_order(sea, copy crew, :rest)
+  for side in Side.all {
+    (seen, fed) = follow_order(sea, copy crew, :feed(side))
+    expect seen.contains("Next you will feed {side.name}")
+      == (fed.find(own.id)?.body().food != rested.find(own.id)?.body().food)
   }
 }
 
