@@ -21,7 +21,7 @@ pub const commands = """
   Orders last 10 ticks, or add a number up to 60. To end them: stop
     swimmer    swim up, swim down
     stinger    spread, furl, sting
-    digester   digest
+    digester   digest, feed head, feed tail
     bud        bud, bud KIND (if you hold it back for 300 ticks, you lose it)
     anyone     rest, signal alarm|rise|sink|spread|furl|hungry|grow|hello
   Reflexes act whenever you have no order, even while you're away. The newest wins.
@@ -37,6 +37,9 @@ pub const rules = """
   FISHING  Spread tentacles catch prey, more so side by side and in the heart of the swarm,
            which slowly sinks and rises. Only stingers can scent it. A catch is handed toward
            the head until a digester has room, and food seeps out from there.
+  FEEDING  Instead of digesting, a digester can feed head or feed tail. That hands 10% food to its
+           neighbor on that side, on top of what seeps, and needs no prey. It hands over less if
+           it's low on food, or if the neighbor is nearly full or could be filled from beyond.
   SWIMMING The longer the colony, the more strokes it takes to move. Any tentacle that's out
            gets tangled, and takes 8 ticks of furling to free. So signal furl first.
   DANGER   A predator circles for 20 ticks, and is sensed only within 3 bodies. Flee 30 m,

@@ -347,6 +347,17 @@ test "a newcomer can read the help before joining" {
   })
 }
 
+test "the help and the advice to a new digester mention feeding" {
+  with_server(() => {
+    for asked in ["help", "help rules"] {
+      expect ["feed head", "feed tail"].all(words => send("a", asked).contains(words))
+    }
+
+    _ = join("ann")
+    expect send("ann", "inhabit digester").contains("Try: look, digest, feed tail, signal grow")
+  })
+}
+
 test "one address gets thirty new names an hour" {
   with_server(() => {
     for i in 0..30 { _ = join("p{i}") }

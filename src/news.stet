@@ -176,6 +176,6 @@ fn ending(condition: Condition, place: Place) -> Text? {
 table advice(kind: Kind) -> Str {
   :swimmer  => "You move the colony, but can't scent prey. Try: look, swim up, signal furl"
   :stinger  => "You fish, fight and scent the swarm. Try: look, spread, furl, sting, signal rise"
-  :digester => "You turn prey into food for your neighbors. Try: look, digest, signal grow"
+  :digester => "You turn prey into food for your neighbors. Try: look, digest, feed tail, signal grow"
   :bud      => "You decide what the colony becomes. Try: look, bud stinger, bud bud"
 }
