@@ -100,6 +100,11 @@ fn Piece.work(edit self, tick: Int, helms: Helms, room: Int) -> List<Effect> {
       and @bodies[i].catches == (old @bodies)[i].catches
       and turn.is_own_effect(@bodies[i].kind, result[i])
       and turn.is_effect_of(turn.chosen(old self, i, tick, helms).action, result[i])
+      and turn.is_own_offer(
+        (old @bodies)[i],
+        turn.chosen(old self, i, tick, helms).action,
+        @bodies[i].offer,
+      )
       and turn.keeps_growth((old @bodies)[i], result[i] is :birth(_), @bodies[i])
       and turn.is_fair_count(
         (old @bodies)[i],
@@ -117,6 +122,11 @@ fn Piece.work(edit self, tick: Int, helms: Helms, room: Int) -> List<Effect> {
         and @bodies[i].catches == (old @bodies)[i].catches
         and turn.is_own_effect(@bodies[i].kind, effects[i])
         and turn.is_effect_of(turn.chosen(old self, i, tick, helms).action, effects[i])
+        and turn.is_own_offer(
+          (old @bodies)[i],
+          turn.chosen(old self, i, tick, helms).action,
+          @bodies[i].offer,
+        )
         and turn.keeps_growth((old @bodies)[i], effects[i] is :birth(_), @bodies[i])
         and turn.is_fair_count(
           (old @bodies)[i],
@@ -142,6 +152,7 @@ fn carry_out(edit body: Body, decision: Decision, has_room: Bool) -> Effect {
   claim turn.is_own_work(old body, decision.signal, body) and body.catches == old body.catches
   claim turn.is_own_effect(body.kind, result) and turn.is_effect_of(decision.action, result)
   claim turn.keeps_growth(old body, result is :birth(_), body)
+  claim turn.is_own_offer(old body, decision.action, body.offer)
 
   effect = body.perform(decision.action, has_room)
   if decision.signal is some(signal) { body.send(signal) }

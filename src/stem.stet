@@ -91,6 +91,11 @@ spec fn seep_across(stem: [Body], link: Int) -> Int {
   if 0 < link < stem.size { (stem[link - 1].food - stem[link].food) / 3 } else { 0 }
 }
 
+// The nourishment that a body would have after a step in which it only seeped.
+pub spec fn food_after_seep(stem: [Body], at: Int) -> Int {
+  food_at(stem, at) + seep_across(stem, at) - seep_across(stem, at + 1)
+}
+
 // What a body hands to its neighbor on one side, on top of the seep.
 spec fn handed(stem: [Body], at: Int, side: Side) -> Int {
   step = if side is :tail { 1 } else { -1 }
@@ -138,9 +143,61 @@ pub proof fn only_neighbors_matter(one: [Body], other: [Body], at: Size) {
       and one.get(at + 2)?.kind == other.get(at + 2)?.kind)
 
   claim pass_along(one)[at] == pass_along(other)[at]
+
+  prove handed(one, at - 1, :tail) == handed(other, at - 1, :tail)
+  prove handed(one, at, :head) == handed(other, at, :head)
+  prove handed(one, at, :tail) == handed(other, at, :tail)
+  prove handed(one, at + 1, :head) == handed(other, at + 1, :head)
+  prove food_across(one, at) == food_across(other, at)
+  prove food_across(one, at + 1) == food_across(other, at + 1)
+}
+
+// The harm: more food never leaves a body, by both links together, than it began the step with.
+pub proof fn nothing_passes_through(stem: [Body], at: Size) {
+  require at < stem.size
+  claim max(-food_across(stem, at), 0) + max(food_across(stem, at + 1), 0) <= stem[at].food
+}
+
+// An offer leaves the neighbor with up to 10% more and the digester with that much less, whoever
+// else is feeding, and it changes nothing else.
+pub proof fn feeding_moves_only_the_gift(rested: [Body], fed: [Body], at: Size, side: Side) {
+  spec to = if side is :tail { at + 1 } else { at - 1 }
+
+  require fed.size == rested.size and at < fed.size and 0 <= to < fed.size
+  require rested[at].kind is :digester and rested[at].offer is none
+  require fed[at] == Body { ..rested[at], offer: side }
+  require every i in 0..fed.size { i == at or fed[i] == rested[i] }
+
+  spec without = pass_along(rested)
+  spec with_gift = pass_along(fed)
+  spec given = without[at].food - with_gift[at].food
+  claim 0 <= given <= min(100, fed[at].food) and with_gift[to].food == without[to].food + given
+  claim if 300 <= fed[at].food <= 800 and fed[to].food <= 800 { given == 100 }
+  claim every i in 0..fed.size {
+    (i == at or i == to or with_gift[i].food == without[i].food)
+      and with_gift[i] == Body { ..without[i], food: with_gift[i].food, offer: fed[i].offer }
+  }
+
+  spec amount = handed(fed, at, side)
+  prove 0 <= amount <= min(100, fed[at].food)
+  prove if 300 <= fed[at].food <= 800 and fed[to].food <= 800 { amount == 100 }
+  prove every link in 0..fed.size + 1 {
+    food_across(fed, link)
+      == food_across(rested, link)
+        + if link != max(at, to) { 0 } else if to > at { amount } else { -amount }
+  } by {
+    prove handed(fed, link - 1, :tail)
+      == handed(rested, link - 1, :tail) + if link - 1 == at and side is :tail { amount } else { 0 }
+    prove handed(fed, link, :head)
+      == handed(rested, link, :head) + if link == at and side is :head { amount } else { 0 }
+  }
 }
 
 fn receive(stem: [Body], at: Size) -> Body {
+  proved require at < stem.size
+  claim never panics  // No gift overfills a body or overdraws one.
+  claim result.food == stem[at].food + food_across(stem, at) - food_across(stem, at + 1)
+
   body = stem[at]
   var next = Body { ..body, prey: prey_kept(body), headward: [], tailward: [] }
   var food: Int = body.food
@@ -167,6 +224,8 @@ fn flow(from: Food, to: Food) -> Int { (from - to) / 3 }
 // what the bodies beyond those two hold, or food would travel two steps in a tick. So it leaves
 // food and room for the most that they could take and bring.
 fn gift(stem: [Body], at: Size, side: Side) -> Food {
+  claim result == handed(stem, at, side)
+
   giver = stem[at]
   if giver.offer != side or giver.kind is not :digester { return 0 }
   to = side.of(at)

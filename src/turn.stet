@@ -1,5 +1,5 @@
 // What a piece's turn may do, for claims to use. None of this runs.
-import ./body { Action, Body, BodyId, Effect, Kind, Signal }
+import ./body { Action, Body, BodyId, Effect, Kind, Side, Signal }
 import ./helm { Decision }
 import ./piece { Helms, Piece }
 import ./stem
@@ -18,6 +18,7 @@ pub spec fn is_turn(was: Piece, tick: Int, helms: Helms, turn: Turn) -> Bool {
     and (every i in 0..was.bodies.size {
       is_own_work(was.bodies[i], started(was, i, tick, helms), turn.worked[i])
         and is_fair_count(was.bodies[i], is_overruled(was, i, tick, helms), turn.worked[i])
+        and is_own_offer(was.bodies[i], chosen(was, i, tick, helms).action, turn.worked[i].offer)
     })
     and is_growth(turn.worked, turn.origins, turn.grown)
     and stem.is_one_step(turn.grown, turn.stepped)
@@ -99,6 +100,15 @@ pub spec fn is_own_work(was: Body, sent: Signal?, now: Body) -> Bool {
     and (caught == 0 or (caught == 1 and has_tentacle(was)))
     and (now.tentacle is :furled or has_tentacle(was))
     and (was.kind is :bud or (now.growth == was.growth and now.births == was.births))
+}
+
+// A body offers food just if it's a digester that means to, and has more than it needs to live.
+pub spec fn is_own_offer(was: Body, action: Action, offer: Side?) -> Bool {
+  if was.kind is :digester and was.food > 2 and action is :feed(side) {
+    offer == side
+  } else {
+    offer is none
+  }
 }
 
 pub spec fn is_own_effect(kind: Kind, effect: Effect) -> Bool {
@@ -203,6 +213,25 @@ pub proof fn nothing_skips_a_body(was: Piece, tick: Int, helms: Helms, turn: Tur
     <= most_food(was.bodies, at - 1) + most_food(was.bodies, at) + most_food(was.bodies, at + 1)
 
   claim now.prey <= most_prey(was.bodies, at) + most_prey(was.bodies, at + 1)
+}
+
+// The harm: no body loses more food to the stem than seeps out of it, unless it's a digester whose
+// own helm has it feed. And where no digester's does, food only seeps.
+pub proof fn only_digesters_feed(was: Piece, tick: Int, helms: Helms, turn: Turn, j: Size) {
+  require is_turn(was, tick, helms, turn) and j < turn.stepped.size
+
+  spec seeped = stem.food_after_seep(turn.grown, j)
+  claim if turn.stepped[j].food < seeped {
+    not is_newborn(turn.origins, j) and means_to_feed(was, turn.origins[j], tick, helms)
+  }
+
+  claim if every at in 0..was.bodies.size { not means_to_feed(was, at, tick, helms) } {
+    turn.stepped[j].food == seeped
+  }
+}
+
+spec fn means_to_feed(was: Piece, at: Size, tick: Int, helms: Helms) -> Bool {
+  was.bodies[at].kind is :digester and chosen(was, at, tick, helms).action is :feed(_)
 }
 
 spec fn most_food(stem: [Body], at: Int) -> Int {
