@@ -145,8 +145,6 @@ pub proof fn only_neighbors_matter(one: [Body], other: [Body], at: Size) {
   claim pass_along(one)[at] == pass_along(other)[at]
 
   prove handed(one, at - 1, :tail) == handed(other, at - 1, :tail)
-  prove handed(one, at, :head) == handed(other, at, :head)
-  prove handed(one, at, :tail) == handed(other, at, :tail)
   prove handed(one, at + 1, :head) == handed(other, at + 1, :head)
   prove food_across(one, at) == food_across(other, at)
   prove food_across(one, at + 1) == food_across(other, at + 1)
@@ -180,7 +178,6 @@ pub proof fn feeding_moves_only_the_gift(rested: [Body], fed: [Body], at: Size, 
 
   spec amount = handed(fed, at, side)
   prove 0 <= amount <= min(100, fed[at].food)
-  prove if 300 <= fed[at].food <= 800 and fed[to].food <= 800 { amount == 100 }
   prove every link in 0..fed.size + 1 {
     food_across(fed, link)
       == food_across(rested, link)
