@@ -24,6 +24,8 @@ REFLEXES = {
 
 
 class Bot:
+    kind = None
+
     async def join(self, name):
         self.reader, self.writer = await asyncio.open_connection("127.0.0.1", PORT)
         self.lines = asyncio.Queue()
@@ -52,6 +54,7 @@ class Bot:
             return False
         for line in ["forget all"] + REFLEXES[{"swimmer": "W"}.get(kind, kind[0].upper())]:
             await self.ask(line)
+        self.kind = kind
         return True
 
     # Returns the tick, and the length of each piece.
@@ -114,6 +117,14 @@ async def play(server):
         began = time.monotonic()
         await bots[0].ask(line, end)
         print(f"{line} takes {1000 * (time.monotonic() - began):.0f} ms")
+
+    digesters = [bot for bot in bots if bot.kind == "digester"]
+    orders = [bot.ask(f"always feed {['head', 'tail'][i % 2]}") for i, bot in enumerate(digesters)]
+    feeding = sum(reply.startswith("ok:") for reply in await asyncio.gather(*orders))
+    first, _ = await watcher.sea()
+    await asyncio.sleep(3)
+    last, lengths = await watcher.sea()
+    print(f"with {feeding} digesters feeding in {sum(lengths)} bodies, they take {3_000 / (last - first):.0f} ms")
     print(re.search(r"VmHWM.*", open(f"/proc/{server.pid}/status").read())[0])
     assert not any(helper.done() for helper in helpers)
 
