@@ -24,9 +24,9 @@ Connect with any line-by-line client, such as `nc 127.0.0.1 7000`, and try:
     chart
 
 `join` gives you a key to come back with. `help` lists the commands, and `help rules` explains
-fishing, swimming, predators, growth, changing bodies and following. A line that begins with `~` is
-news from your body, one that begins with `no:` is a refusal, and `bye:` ends the connection. A chart
-looks like this:
+fishing, feeding, swimming, predators, growth, changing bodies and following. A line that begins with
+`~` is news from your body, one that begins with `no:` is a refusal, and `bye:` ends the connection. A
+chart looks like this:
 
     Piece 1: 8 bodies at 500 m.
 
@@ -42,6 +42,11 @@ looks like this:
     Hungry: 1, 6-8
     Tangled: 5
     Growing: 3
+
+A digester can `feed head` or `feed tail` instead of digesting, as in `when fed feed tail`. That hands
+10% food to its neighbor on that side, on top of what seeps. It hands over less when it's low on food or
+the neighbor is nearly full, since it leaves enough for whatever the bodies beyond them might take or
+bring in that tick. NOTES.md has the amounts.
 
 A player who holds a bud back from budding for 300 ticks loses it. To change bodies, you `leave` and
 then wait 20 ticks, as you do after losing one. These rules have limits: a move still outruns a nerve
@@ -86,6 +91,15 @@ breaks in it. No other change edits the sea.
   reflexes pick, and an action costs nothing unless it's done. In a piece's turn, a living bud keeps
   its growth unless its newborn goes on the stem. What the piece then makes of each stroke and sting,
   and that a newborn is of the kind that was picked, is only tested.
+- **Feeding.** No body loses more food to the stem than seeps out of it, unless it's a digester whose
+  own orders and reflexes have it feed, and in a piece where none does, food only seeps. In the stem's
+  step, a gift leaves the neighbor with up to 10% more and the digester with that much less, and changes
+  nothing else, whoever else is feeding. It's the whole 10% if the digester then has from 30% to 80%,
+  and the neighbor at most 80%. No more food leaves a body than it began the step with, and what it
+  ends with depends on nothing that's held beyond its two neighbors, though a gift's size can depend
+  on what kind of body is there. That a smaller gift is as large as it can be, that a feeding digester
+  doesn't also digest, that no instinct feeds, and that colonies in which nobody feeds live as they did
+  before in every other way, is only tested.
 - **My body is mine.** A player's command changes nobody else's body, orders, reflexes, following,
   week or diary. A request gives a connection only a name that it has just taken or has given the key
   to. It acts, looks and gets news in that name alone, and a name keeps its key. That a connection
@@ -148,7 +162,8 @@ reflexes and diaries with a plain version of their rules.
 test/play.py runs the built server with 300 players, test/full_roster.py takes all of its 100,000
 names, and test/deaf_crowd.py floods it with strangers who never read.
 `slow/full_sea.py tmp/main 7001` has bots fill the sea, which takes about a minute. With its 1,000
-bodies and about as many players, a tick took 3 to 13 ms, and the server 25 MB.
+bodies and about as many players, a tick took 3 to 14 ms, whether or not the digesters were feeding,
+and the server 25 MB.
 `slow/all_following.py tmp/main 7001` has all 100,000 names follow and wait for a body, which takes
 about as long. Ticks kept the pace of an empty game, and the server took 30 MB with two entries in each
 diary. A tick does pay for each week that ends in it: with all 100,000 at once, that one took 0.45 s,
