@@ -44,9 +44,9 @@ chart looks like this:
     Growing: 3
 
 A digester can `feed head` or `feed tail` instead of digesting, as in `when fed feed tail`. That hands
-10% food to its neighbor on that side, on top of what seeps. It hands over less when it's low on food or
-the neighbor is nearly full, since it leaves enough for whatever the bodies beyond them might take or
-bring in that tick. NOTES.md has the amounts.
+10% food to its neighbor on that side, on top of what seeps. It may hand over less when it has under 30%, or
+when either of them has over 80%, since it leaves enough for whatever the bodies beyond them might take
+or bring in that tick. NOTES.md has the amounts.
 
 A player who holds a bud back from budding for 300 ticks loses it. To change bodies, you `leave` and
 then wait 20 ticks, as you do after losing one. These rules have limits: a move still outruns a nerve
@@ -64,14 +64,12 @@ main stem when there's one to spare. That lasts until you've been away for a wee
     Tick 319: You were placed in the stinger at place 6 of piece 1.
 
 ## What's proved
-The first four are proved of the whole tick that the server saves, whatever is born, withers or
-breaks in it. No other change edits the sea.
-- **One step at a time.** In a tick, each body works alone, buds give birth, and each stem takes
-  exactly one step. So a body ends up with no signal, prey or nourishment but what it or its two
-  neighbors held, caught, digested or started. A body starts only the signal that its own orders and
-  reflexes pick, from what it holds and senses, and its senses don't depend on what another body
-  holds. That they pick the right one, and that what a body holds doesn't stir the water, is only
-  tested.
+The first four rules are proved of the whole tick that the server saves, whatever is born, withers or
+breaks in it. Nothing but a tick changes the sea.
+- **One step at a time.** In a tick, each body works alone, buds give birth, and then what's on the
+  stem moves exactly one step. So a body ends up with no signal, prey or nourishment but what it or its
+  two neighbors held, caught, digested or started. What it senses doesn't depend on what another body
+  holds. That merely holding something can't move the colony or draw a predator is only tested.
 - **Nothing is made or lost on the way.** What one body gives in the step, its neighbor gets, and
   every signal moves exactly one body. Signals end at the ends of the stem. Prey is lost only at the
   head or at a body that's full. A withered body takes what it holds with it.
@@ -87,57 +85,60 @@ breaks in it. No other change edits the sea.
   number. A body leaves the sea only by starving, or with no player in it, by drifting off. That a
   predator comes, gives up and bites when it should, that the main stem never drifts off, and when a
   larva hatches, is only tested. Pieces do share the sea's room for births.
-- **Work.** As a body works, it makes only the stroke, sting or birth that its own orders and
-  reflexes pick, and an action costs nothing unless it's done. In a piece's turn, a living bud keeps
-  its growth unless its newborn goes on the stem. What the piece then makes of each stroke and sting,
-  and that a newborn is of the kind that was picked, is only tested.
+- **Work.** As it works, a body makes only the signal, gift, stroke, sting or birth that its own
+  orders and reflexes pick. A living bud keeps its growth until its newborn goes on the stem. The rest is
+  only tested: that they pick the right thing, that a body spreads, furls and digests only when they say
+  so, that it isn't charged for what it couldn't do, what the piece then makes of each stroke and sting,
+  and that a newborn is of the kind that was picked.
 - **Feeding.** No body loses more food to the stem than seeps out of it, unless it's a digester whose
-  own orders and reflexes have it feed, and in a piece where none does, food only seeps. In the stem's
-  step, a gift leaves the neighbor with up to 10% more and the digester with that much less, and changes
-  nothing else, whoever else is feeding. It's the whole 10% if the digester then has from 30% to 80%,
-  and the neighbor at most 80%. No more food leaves a body than it began the step with, and what it
-  ends with depends on nothing that's held beyond its two neighbors, though a gift's size can depend
-  on what kind of body is there. That a smaller gift is as large as it can be, that a feeding digester
-  doesn't also digest, that no instinct feeds, and that colonies in which nobody feeds live as they did
-  before in every other way, is only tested.
+  own orders and reflexes have it feed. In a piece where nobody feeds, food only seeps. A gift leaves the
+  neighbor with up to 10% more and the digester with that much less, and changes nothing else in that
+  step, whoever else is feeding. It's the whole 10% if, after their own work and living, the digester has
+  from 30% to 80% and the neighbor at most 80%. The neighbor is whoever is there after the tick's births,
+  and may still wither in that tick. No body passes on food that's only now reaching it, and a gift's
+  size depends on nothing that's held beyond the two. The rest is only tested: that a smaller gift is as
+  large as is safe, that a feeding digester doesn't also digest, that no instinct feeds, and that
+  colonies in which nobody feeds live as they did before in every other way.
 - **My body is mine.** A player's command changes nobody else's body, orders, reflexes, following,
-  week or diary. A request gives a connection only a name that it has just taken or has given the key
-  to. It acts, looks and gets news in that name alone, and a name keeps its key. That a connection
-  starts with no name, and gets one only by a request, is only tested.
+  week or diary. A line signs a connection in only if it takes a new name, or gives that name's key.
+  The connection then acts, looks and gets news in that name alone, and a name keeps its key. That a
+  connection starts signed out, and has no other way in, is only tested.
 - **I don't lose it without cause.** No command but `leave` gives a body up. A tick turns a player
-  out of a living body only after a week's absence, if they follow and are stranded, or if it has just
-  held their bud back and the count is 300. A bud is held back only if it had the food, its instincts
-  would have budded, and its player's orders and reflexes didn't, so keeping to the instincts never
-  holds a bud back. It counts just those ticks, and only a birth clears the count. That every such tick
-  is counted unless the sea is full, that the player then does lose the bud, and that signing in or a
-  command starts their week afresh, is only tested.
-- **Following.** No tick, and no command but their own `follow on`, makes a player follow. It costs
-  them a living body only once 100 ticks in a row have ended with them following in it off the main
-  stem. A tick gives a body only to a follower, and only one that nobody has any longer. It never
-  changes when a player was last seen, and leaves nobody with a body, or following, after a week away.
-  That a follower does give up and is placed, which bodies are open, who goes first, and what turns
-  following off, is only tested.
+  out of a living body only after a week's absence, if they follow and are stranded, or if they've just
+  held their bud back and its count is 300. A tick adds to that count only if the bud had the food, its
+  instincts would have budded, and its player's orders and reflexes didn't. So keeping to the instincts
+  never holds a bud back. Only a birth clears the count. That every such tick is counted unless
+  the sea is full, that the player then does lose the bud, and that signing in or a command starts their
+  week afresh, is only tested.
+- **Following.** Only a player's own `follow on` makes them follow. Following costs them a living body
+  only once 100 ticks in a row have ended with them following in it off the main stem. A tick gives a
+  body only to a follower, and only one that nobody has any longer. A tick never stretches a player's
+  week, and leaves nobody with a body, or following, after a week away. That a follower does give up and
+  is placed, which bodies are open, who goes first, and what turns following off, is only tested.
 - **My reflexes are mine.** A tick changes neither the reflexes nor the orders in a player's body. It
   puts nothing in their list for a kind but the reflexes that their own body of that kind had, and a
-  body that it places them in starts with their list and no orders. A body is steered by its own
-  player alone. That the list is always saved, and that `inhabit` starts from it, is checked on every
-  change.
+  body that it places them in starts with their list and no orders. Nobody else's orders or reflexes
+  stand in for theirs. That the list is always saved, and that `inhabit` starts from it, is checked on
+  every change.
 - **My diary is mine.** A diary is shown only to a connection that has its player's name, and what's
   shown depends on no other diary. What's written in it, and that this gives away no signal or
   predator, is only tested.
 - **Changing bodies takes time.** Whatever ends a player's time in a body starts their wait, and they
   get no body until 20 ticks later. Nobody else's command touches that wait. That they can then have
   one, and what the refusals say, is only tested.
-- **Keys are secret.** No view, news, reply to a command or refusal of one depends on anyone's key,
-  and `login` tells only whether a guess was right. That the connection's own code sends a key just
-  once, and that only its hash is saved, is only tested.
+- **Keys are secret.** Nothing that a player is shown of the game, and no reply to a command or refusal
+  of one, depends on anyone's key. Checking a key tells only whether the guess was right. That `join`
+  sends a key just once, that nothing else in signing in gives it away, and that only its hash is saved,
+  is only tested. That a key is hard to guess isn't proved: it's 16 random bytes.
 - **Warnings travel by nerve.** `sea`, `chart`, `look` and `reflexes`, and their refusals, depend on
   no signal outside the player's own body, and on no predator more than three bodies from it. For
   the news and the replies to commands, that's only tested. What a warning makes bodies do, such as
   furl or swim, is there for anyone to see.
 
-The proofs take the store's word for what it keeps. They say nothing of how long a reply takes, or
-of a call that panics, which saves nothing.
+These rules share some gaps. That each line is read as the right command is only tested. `login` is
+proved to leave other players alone, but not to leave its own player's body and following as they were.
+The proofs take the store's word for what it keeps. They say nothing of how long a reply takes, or of a
+call that panics, which saves nothing.
 
 ## What's checked as it runs
 A change isn't saved if it would:
