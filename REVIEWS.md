@@ -41,3 +41,43 @@ All but the last two are named in NOTES.md or README.md.
 9. **A saved game that's cut short after a crash opens at an earlier tick.** With half of state.1 gone
    after a kill, a confirmed name and reflex were lost, and the log said only that it had removed an
    incomplete line. After a clean stop, the same cut is refused with exit code 4. This is the store's way.
+
+## 2027-01-08, a second look, where the review above didn't go
+No bug found. Its nine cases still stand.
+
+### What was tried
+All on the built server:
+- 24 players for about 6,900 ticks, with each one's `look` compared at every tick with their news, their
+  neighbors' `look`, the chart and, at a break, their diary. Signals moved one body a tick. The only
+  mismatches that I found were on a second connection, as in case 4.
+- Connections half closed or reset in the middle of a line, junk sent after `join` or `quit`, HTTP and
+  telnet openings, and five real minutes of silence. No part of a line was run, and no key was lost.
+- 1,000 connections of one name flooding commands or charts, all 100,000 names following in 32 MB with
+  strangers who never read, and a limit of 64 open files. Ticks kept their pace.
+- Writes that really failed and then worked again, SIGINT and SIGHUP, and 25 copies of the data folder
+  taken in play. Nothing confirmed was lost.
+- Games from the builds before waits, following and feeding, played on for 2,000 ticks with followers.
+  Each old build then refused the game with exit code 4, and this one still opened it.
+- Followers who tie by name across a kill, the limit on joins, bad options, and 25,000 ticks of instinct
+  alone, in which the main stem's median was 37 bodies.
+
+### For the owner to decide
+1. **A server that runs out of memory stops the game, and can cost a newcomer their name.** With
+   `STET_MEMORY=16M`, joins each followed by `follow on` filled it at about 54,000 names. Ticks failed, and
+   a seated player was cut off with no `bye:`. Of 500 joins that got no reply, two had been saved, so nobody
+   has those names' keys. A restart got the game going again. The log warns that 16 MB is small, and 32 MB
+   held all 100,000, but README.md sizes memory by connections alone.
+2. **One name can keep everyone else out.** In 32 MB, one player signed in on all 126 free connections,
+   and 60 newcomers from other addresses got "bye: The server is full." A silent player is never dropped,
+   and nor is a stranger who sends a blank line now and then. This was on loopback. By the listener's
+   documentation, a private address can do the same, and an Internet address can take half.
+3. **`inhabit KIND` may pick a body that's about to wither.** `inhabit swimmer 1` at tick 380 gave one
+   with a tick to live. The player lost it at 381, and then had to wait 20 ticks.
+4. **A player's other connections hear of a command only at the next tick.** In case 3, the player's
+   second connection was told nothing of the body or of its loss. The player who had left that body at
+   380 was told on theirs, "Your body has starved and withered away." Both diaries were right.
+5. **A player who leaves a line half sent for five minutes is dropped,** with "You were silent for too
+   long." NOTES.md gives that limit only for someone who hasn't signed in.
+6. **In a game saved before diaries, `follow on` can be accepted and do nothing.** A player who had left
+   a swimmer was told "Following is on.", and still had no body 2,000 ticks later. NOTES.md has the rule,
+   but nothing tells them that they have to `inhabit` once first.
