@@ -1,11 +1,5 @@
 # Notes
 
-## Open questions
-- Is it right that a digester hands over less than 10% when it's nearly empty, or its neighbor nearly
-  full, even if the seep then happens to leave enough food and room? To go by what the seep leaves would
-  let one body's food reach a body two places away in a tick, against rule 1. So for now "as much as it
-  can" means as much as is safe whatever the bodies beyond the two hold. The amounts are given below.
-
 ## Rules that must always hold
 1. Food and signals move only between neighbors on the stem, at most one step per tick.
 2. Passing things along the stem neither makes nor loses nourishment, and drops no signal.
@@ -75,7 +69,8 @@
 - `feed head` and `feed tail` hand up to 10% to the neighbor on that side, on top of the tick's seep,
   which they don't change. They need no prey and cost nothing more, and no instinct uses them. With
   nobody on that side, or no more food than living costs, the digester rests.
-- A gift goes by the food that the two have after their own work and living, and before the seep. It's
+- A gift is only as much as is safe whatever the bodies beyond the two hold.
+  It goes by the food that the two have after their own work and living, and before the seep. It's
   no more than the digester has, nor than the seep would leave it if its other neighbor were empty. It's
   no more than the seep would leave room for if the body beyond the neighbor were full. If that body is
   a digester, feeding or not, the gift and the seep beside it fill at most half of the neighbor's room.
