@@ -4,6 +4,7 @@
 import contextlib
 import os
 import re
+import resource
 import socket
 import subprocess
 import tempfile
@@ -14,10 +15,11 @@ FULL = "bye: The server is full.\n"
 
 
 @contextlib.contextmanager
-def serving(memory):
+def serving(memory, files):
     server = subprocess.Popen(
         [os.environ["PROGRAM"], "--listen", f"127.0.0.1:{PORT}", "--data", tempfile.mkdtemp(dir=".")],
         env={**os.environ, "STET_MEMORY": memory},
+        preexec_fn=lambda: resource.setrlimit(resource.RLIMIT_NOFILE, (files, files)),
         stdout=subprocess.PIPE)
     try:
         assert server.stdout.readline().startswith(b"listening on")
@@ -45,6 +47,7 @@ class Client:
 def take_all(address, use):
     held, refusals = [], 0
     while refusals < 10:
+        assert len(held) < 2000, "it's never refused, so somebody is being dropped"
         client = Client(address)
         if client.is_in:
             use(client)
@@ -62,11 +65,7 @@ def admit_newcomers():
     return newcomers
 
 
-def expect_answers(clients):
-    for client in clients:
-        reply = client.ask("sea")
-        assert reply.startswith("Tick"), reply
-
+# Each of these returns the connections that the greedy address then holds.
 
 def sign_in_everywhere():
     first = Client(GREEDY)
@@ -75,9 +74,46 @@ def sign_in_everywhere():
     def sign_in(client):
         assert client.ask(login).startswith("ok:")
 
-    held = [first] + take_all(GREEDY, sign_in)
-    expect_answers(held + admit_newcomers())
+    return [first] + take_all(GREEDY, sign_in)
 
 
-with serving("32M"):
-    sign_in_everywhere()
+def send_blank_lines():
+    return take_all(GREEDY, lambda client: client.socket.sendall(b"\n"))
+
+
+def leave_lines_unfinished():
+    return take_all(GREEDY, lambda client: client.socket.sendall(b" "))
+
+
+def send_nothing():
+    return take_all(GREEDY, lambda client: None)
+
+
+# A full server is where a listener would drop somebody.
+def fill_up():
+    return [client for i in range(1, 4) for client in take_all(f"127.0.2.{i}", expect_answer)]
+
+
+def expect_answer(client):
+    reply = client.ask("sea")
+    assert reply.startswith("Tick"), reply
+
+
+def try_lockout(grab):
+    held = grab()
+    others = admit_newcomers()
+    assert not Client(GREEDY).is_in
+    others += fill_up()
+    assert len(others) <= len(held) <= 3 * len(others), (len(held), len(others))
+    for client in held + others:
+        expect_answer(client)
+
+
+resource.setrlimit(resource.RLIMIT_NOFILE, (4096, resource.getrlimit(resource.RLIMIT_NOFILE)[1]))
+
+# In the last, it's files that the server runs out of.
+for memory, files in [("32M", 4096), ("17M", 4096), ("256M", 4096), ("256M", 200)]:
+    for grab in [sign_in_everywhere, send_blank_lines, leave_lines_unfinished, send_nothing]:
+        print(f"{grab.__name__} with {memory} and {files} files", flush=True)
+        with serving(memory, files):
+            try_lockout(grab)
