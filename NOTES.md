@@ -18,6 +18,7 @@
 13. Only I can read my diary, and it gives away no signal or predator.
 14. Only a digester can feed.
 15. A colony in which nobody feeds lives just as it did before there was feeding.
+16. One address alone can't keep other addresses out.
 
 ## Other rules
 `help` and `help rules` in the game give the commands and the main numbers.
@@ -100,3 +101,5 @@
 - Before signing in, a wrong key, a line that isn't a command or five silent minutes ends the
   connection. A line over 256 bytes always does.
 - After a burst of 50 lines, a connection is slowed to 10 a second.
+- An IPv6 /48 counts as one address. If dozens of an address's connections are being refused at once,
+  the rest are reset without a `bye:`.

@@ -13,6 +13,12 @@ come from one address (30). The connection is plain TCP, so whoever can read it 
 The server lets in four connections for each MB of its memory (`STET_MEMORY`, or else the machine's),
 so a player in each of 1,000 bodies takes 256 MB.
 
+An address's share is just under half of those connections, whether it's on the Internet, a private
+network or the server's own machine. It may go past its share only while more than a quarter of them
+are free, so it never has more than three quarters. With 32 MB, the share is 63 of 128, and an address
+that has the server to itself gets 96. Its further connections are told that the server is full, and
+nobody is dropped to make room for anyone. Several addresses together can still fill the server.
+
 ## Playing
 Connect with any line-by-line client, such as `nc 127.0.0.1 7000`, and try:
 
@@ -161,7 +167,9 @@ failures. Generated seas, full of births, deaths and bites, test the one-step ru
 proofs' definitions, and that the checks above allow a fair tick. Random games compare following,
 reflexes and diaries with a plain version of their rules.
 test/play.py runs the built server with 300 players, test/full_roster.py takes all of its 100,000
-names, and test/deaf_crowd.py floods it with strangers who never read.
+names, and test/deaf_crowd.py floods it with strangers who never read. test/one_address.py has one
+address take all the connections that it can. It uses only local addresses, so for the other kinds we
+take the listener's word.
 `slow/full_sea.py tmp/main 7001` has bots fill the sea, which takes about a minute. With its 1,000
 bodies and about as many players, a tick took 3 to 14 ms, whether or not the digesters were feeding,
 and the server 25 MB.

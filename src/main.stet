@@ -50,7 +50,7 @@ fn serve(options: Options) {
   has_listened = listener.serve(
     address.host,
     address.port,
-    talk.options,
+    talk.options(),
     port => Console.line("listening on {address.line_with_port(port)}"),
     connection => talk.handle_connection(edit connection, joins),
     talk.send_goodbye,

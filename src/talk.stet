@@ -19,13 +19,22 @@ const max_send_size = 4096
 const key_bytes = 16
 const pace = rate_limit.BucketLimit { n: 10, per: 1s, burst: 50 }  // lines from one connection
 
-pub const options: listener.Options = listener.Options {
+const base_options: listener.Options = listener.Options {
   idle_timeout: 5m,
   request_read_timeout: 5m,
   shutdown_timeout: 4s,
+  evict_when_full: :never,
   files_per_connection: 0,
   memory_per_connection: 128 << 10,  // It may hold the chart of a full sea.
   limits: tasks.Limits { cpu: :per_slice(10s), memory: 8 << 20 },
+}
+
+// Once three quarters of the connections are taken, the listener refuses an address that has its
+// share. That's just under half, since from half on, it would also keep the last eighth from any
+// address that has eight.
+pub fn options() -> listener.Options {
+  share = (base_options.effective_max_connections() - 1) / 2
+  listener.Options { ..base_options, max_per_address: max(share, 1) }
 }
 
 // `name` is none until the player has signed in, and `reporter` while they want no news.

@@ -32,5 +32,5 @@ fn longest_list_of_pieces() -> Text {
 // its size, and a connection's task and unread lines take up to 32 KB.
 test "the listener allows each connection the memory to hold the longest reply" {
   reply = each(help.commands, help.rules, longest_chart(), longest_list_of_pieces())
-  expect 2 * reply.size + (32 << 10) <= options.memory_per_connection
+  expect 2 * reply.size + (32 << 10) <= options().memory_per_connection
 }

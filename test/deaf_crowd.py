@@ -25,9 +25,14 @@ def start(data, memory, tick):
     return server
 
 
+# One address can't fill the server, so ten clients come from each.
+def address_of(number):
+    return (f"127.0.1.{1 + number // 10}", 0)
+
+
 class Client:
-    def __init__(self):
-        self.socket = socket.create_connection(("127.0.0.1", PORT), timeout=30)
+    def __init__(self, address=None):
+        self.socket = socket.create_connection(("127.0.0.1", PORT), 30, address)
         self.lines = self.socket.makefile()
 
     # Returns the first line of the reply.
@@ -39,8 +44,9 @@ class Client:
         return int(re.match(r"Tick (\d+)", self.ask("sea"))[1])
 
 
-def deaf_stranger(line):
+def deaf_stranger(address, line):
     stranger = socket.socket()
+    stranger.bind(address)
     stranger.settimeout(30)
     # These keep the kernel from taking the replies off the server's hands.
     stranger.setsockopt(socket.SOL_SOCKET, socket.SO_RCVBUF, 1024)
@@ -57,7 +63,7 @@ def play_through_flood(line):
         player = Client()
         assert player.ask("join ann").startswith("ok:")
         assert player.ask("inhabit stinger").startswith("ok:")
-        strangers = [deaf_stranger(line) for _ in range(STRANGERS)]
+        strangers = [deaf_stranger(address_of(i), line) for i in range(STRANGERS)]
         last, deadline = player.tick() + 40, time.monotonic() + 60
         while player.tick() < last:
             assert time.monotonic() < deadline, "time has stopped"
@@ -80,7 +86,7 @@ def admit_full_crew():
     try:
         crew = []
         for i in range(FULL_CREW):
-            crew.append(Client())
+            crew.append(Client(address_of(i)))
             assert crew[i].ask(f"join p{i}").startswith("ok:")
         assert all(player.ask("news off").startswith("ok:") for player in crew)
     finally:
