@@ -1,5 +1,5 @@
 import random
-import ./body { BodyId }
+import ./body { Body, BodyId, Food, Kind }
 import ./fixtures { eventful_sea, one_of, piece_of }
 
 fn two_pieces() -> Sea {
@@ -28,6 +28,52 @@ test "a kind means the first free body of that kind on the main stem" {
   expect crew.say("dee", "inhabit 2 2") == "You are the digester at place 2 of piece 2."
   expect choose_piece(crew, two_pieces(), "dee", none).id == PieceId(2)
   expect crew.say("eve", "inhabit digester") == "You are the digester at place 2 of piece 1."
+}
+
+// The only bodies of this kind are these, each given by its place, food and ticks of starving.
+fn sea_with(kind: Kind, bodies: [(Int, Food, Size)]) -> Sea {
+  var piece = piece_of("D".repeat(14) + if kind is :swimmer { "BS" } else { "BW" })
+  for (place, food, starved) in bodies {
+    piece.bodies[place - 1] = Body { ..piece.bodies[place - 1], kind, food, starved }
+  }
+
+  Sea { tick: 100, pieces: [piece] }
+}
+
+test "a kind means the first that isn't hungry, or else the least starved, or else the best fed" {
+  (kind, sea, places) = each(
+    (
+      Kind.swimmer,
+      sea_with(:swimmer, [(1, 0, 1), (2, 199, 0), (9, 200, 0), (14, 800, 0)]),
+      [9, 14, 2, 1],
+    ),
+    (
+      Kind.stinger,
+      sea_with(:stinger, [(6, 1, 29), (7, 0, 3), (8, 0, 3), (11, 1, 3)]),
+      [11, 7, 8, 6],
+    ),
+  )
+  var crew = Crew.new()
+  for place in places {
+    expect run(edit crew, sea, "p{place}", :inhabit(:kind(kind), none))
+      == "You are the {kind.name} at place {place} of piece 1."
+  }
+
+  expect run(edit crew, sea, "late", :inhabit(:kind(kind), none)) fails :none_free
+}
+
+test "a starving body still goes to a player who names its place, or to a follower" {
+  sea = sea_with(:swimmer, [(1, 0, 1), (2, 199, 0), (9, 200, 0), (14, 800, 0)])
+  var crew = Crew.new()
+  if each(true, false) {
+    _ = run(edit crew, sea, "ann", :inhabit(:place(1), none))
+  } else {
+    for line in ["inhabit swimmer", "leave", "follow on"] { _ = crew.say("ann", line, 0) }
+
+    crew.end_tick(sea)
+  }
+
+  expect crew.body_of("ann") == BodyId(0)
 }
 
 test "with no main stem, a newcomer is given the longest piece" {
