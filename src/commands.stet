@@ -1,5 +1,6 @@
 // The commands that change something for a player who has signed in. Each edits a draft of the
 // State, which is discarded if the command is refused. None of them can edit the sea.
+import ./body { Body, Kind }
 import ./crew { Crew, wait_ticks }
 import ./diary
 import ./helm
@@ -64,6 +65,13 @@ pub fn run(edit crew: Crew, sea: Sea, player: Str, command: Command) -> Text {
 fn choose_body(crew: Crew, sea: Sea, choice: Choice, id: PieceId?) -> Place {
   from sea
 
+  // Asking for a kind gives a free body of it, and passes over no better one.
+  claim if succeeds and choice is :kind(kind) {
+    is_on_offer(crew, kind, result.body()) and every at, other in result.piece.bodies {
+      if is_on_offer(crew, kind, other) { not is_better(other, at, result.body(), result.at) }
+    }
+  }
+
   piece = choose_piece(crew, sea, none, id)
   match choice {
     :kind(kind) => {
@@ -77,6 +85,17 @@ fn choose_body(crew: Crew, sea: Sea, choice: Choice, id: PieceId?) -> Place {
     }
     :unclear(reason) => fail reason
   }
+}
+
+spec fn is_on_offer(crew: Crew, kind: Kind, body: Body) -> Bool {
+  body.kind == kind and crew.player_in(body.id) is none
+}
+
+spec fn is_better(one: Body, one_at: Int, other: Body, other_at: Int) -> Bool {
+  if other.food >= 200 { return one.food >= 200 and one_at < other_at }
+  if one.food >= 200 { return true }
+  if one.starved != other.starved { return one.starved < other.starved }
+  one.food > other.food or (one.food == other.food and one_at < other_at)
 }
 
 // Returns the piece that was named, or else the player's own, or else the main stem. A sea
