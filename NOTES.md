@@ -59,6 +59,8 @@
 - `inhabit` is refused to a player who has a body, and for 20 ticks from the tick that `sea` shows
   when they first have none, however they lost it. A newcomer doesn't wait. Both refusals come before
   any about the body that was asked for, even if the words name no body at all.
+- `inhabit KIND` gives the free body of that kind nearest the head that isn't hungry. If they all are, it
+  goes by the fewest ticks of starving, then the most food, and then nearest the head.
 - A bud is "growing" if it budded in the last tick, even if that ended in a birth. Any other with a
   part-grown body is "paused".
 - Anyone can chart any piece as it is now, but a chart never shows a signal or a predator.

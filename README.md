@@ -132,6 +132,10 @@ breaks in it. Nothing but a tick changes the sea.
 - **Changing bodies takes time.** Whatever ends a player's time in a body starts their wait, and they
   get no body until 20 ticks later. Nobody else's command touches that wait. That they can then have
   one, and what the refusals say, is only tested.
+- **A kind means its best free body.** The body that `inhabit KIND` picks is the free one of that kind
+  nearest its piece's head that isn't hungry. If all are hungry, it's the least starved, then the best fed,
+  and then the nearest the head. That it looks in the right piece, that it finds a body whenever one is
+  free, and that the player then gets that body, is only tested.
 - **Keys are secret.** Nothing that a player is shown of the game, and no reply to a command or refusal
   of one, depends on anyone's key. Checking a key tells only whether the guess was right. That `join`
   sends a key just once, that nothing else in signing in gives it away, and that only its hash is saved,

@@ -67,18 +67,18 @@ fn choose_body(crew: Crew, sea: Sea, choice: Choice, id: PieceId?) -> Place {
 
   // Asking for a kind gives a free body of it, and passes over no better one.
   claim if succeeds and choice is :kind(kind) {
-    is_on_offer(crew, kind, result.body()) and every at, other in result.piece.bodies {
-      if is_on_offer(crew, kind, other) { not is_better(other, at, result.body(), result.at) }
-    }
+    result.body().kind == kind
+      and crew.player_in(result.body().id) is none
+      and every at, other in result.piece.bodies {
+        if other.kind == kind and crew.player_in(other.id) is none {
+          not is_better(other, at, result.body(), result.at)
+        }
+      }
   }
 
   piece = choose_piece(crew, sea, none, id)
   match choice {
-    :kind(kind) => {
-      at = piece.bodies.find_where(body => body.kind == kind and crew.player_in(body.id) is none)
-        else fail Refusal.none_free
-      Place { piece, at }
-    }
+    :kind(kind) => Place { piece, at: find_best(crew, piece, kind) else fail Refusal.none_free }
     :place(number) => {
       if not 1 <= number <= piece.bodies.size { fail Refusal.no_such_place }
       Place { piece, at: number - 1 }
@@ -87,8 +87,19 @@ fn choose_body(crew: Crew, sea: Sea, choice: Choice, id: PieceId?) -> Place {
   }
 }
 
-spec fn is_on_offer(crew: Crew, kind: Kind, body: Body) -> Bool {
+// Returns where the least frail free body of this kind is. A tie goes to the one nearest the head.
+fn find_best(crew: Crew, piece: Piece, kind: Kind) -> Size? {
+  at = try piece.bodies.find_min_by(body => (not is_on_offer(crew, kind, body), frailty(body)))
+  if is_on_offer(crew, kind, piece.bodies[at]) { at } else { none }
+}
+
+fn is_on_offer(crew: Crew, kind: Kind, body: Body) -> Bool {
   body.kind == kind and crew.player_in(body.id) is none
+}
+
+// All bodies that aren't hungry are equally good.
+fn frailty(body: Body) -> (Bool, Int, Int) {
+  if body.is_hungry() { (true, body.starved, -body.food) } else { (false, 0, 0) }
 }
 
 spec fn is_better(one: Body, one_at: Int, other: Body, other_at: Int) -> Bool {

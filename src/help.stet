@@ -50,6 +50,9 @@ pub const rules = """
            It counts those ticks, in a row or not, whoever its player is, and only a birth clears
            the count. Hold it back to 300, or once it's there, and you lose it. A bud that budded
            in the last tick is growing, and any other with a part-grown body is paused.
+  INHABIT  If you name a kind, you get the free body of that kind nearest the head that isn't
+           hungry (under 20% food). If they all are, you get the one that has been starving for
+           the fewest ticks, then the one with the most food, and then the one nearest the head.
   MOVING   To change bodies, leave yours first. After you leave or lose a body, you must wait
            20 ticks to inhabit any, even the same one. Meanwhile you have sea and chart.
   AWAY     Your reflexes outlive your body, but your orders don't. You have a list for each kind,

@@ -341,6 +341,7 @@ test "a newcomer can read the help before joining" {
   with_server(() => {
     expect send("a", "help").contains("inhabit KIND")
     expect send("a", "help rules").starts_with("Everything on the stem")
+    expect send("a", "help rules").contains("you get the free body of that kind nearest the head")
     for asked in ["help", "help rules"] {
       expect ["follow on", "diary", "for each kind"].all(words => send("a", asked).contains(words))
     }
