@@ -1,5 +1,5 @@
 import system { FakeDisk }
-import ./body { BodyId, Food, Prey }
+import ./body { BodyId, Food, Prey, Tentacle }
 import ./commands
 import ./diary { Cause }
 import ./fixtures { eventful_sea, piece_of }
@@ -636,4 +636,60 @@ test "a digester that has nothing left after living is too weak to feed" {
   _ = state.say("ann", "feed tail 1")
   expect state.intent("ann").starts_with("You would feed tail, but you are too weak.")
   expect state.food_after_tick()[1] == 0
+}
+
+// ## Stinging
+
+fn with_only(piece: Piece) -> State {
+  var state = State {}
+  state.seas.put(sea_key, Frozen.of(Sea { pieces: [piece], next_body_id: 20, next_piece_id: 2 }))
+  state
+}
+
+// Ann's stinger is a piece by itself.
+fn with_stinger(food: Food, tentacle: Tentacle) -> State {
+  var piece = piece_of("S")
+  piece.bodies[0] = Body { ..piece.bodies[0], food, tentacle }
+  var state = with_only(piece)
+  _ = state.say("ann", "inhabit 1 1")
+  state
+}
+
+const no_predator = "You would sting, but no predator is near. Next you will rest."
+
+test "a stinger that senses no predator rests, and pays only for living" {
+  (line, is_order) = each(("sting 3", true), ("always sting", false))
+  var state = with_stinger(500, :furled)
+  _ = state.say("ann", line)
+  for (left, food) in [("3 ticks", 498), ("2 ticks", 496), ("1 tick", 494)] {
+    order: Text = if is_order { " Ordered: sting for {left}." } else { "" }
+    expect (state.intent("ann"), state.food_after_tick()) == (no_predator + order, [food])
+  }
+}
+
+test "being tangled or too weak to sting is given before there being no predator" {
+  (food, tentacle, excuse) = each((500, Tentacle.tangled(8), "tangled"), (10, :furled, "too weak"))
+  var state = with_stinger(food, tentacle)
+  _ = state.say("ann", "sting 3")
+  expect state.intent("ann").starts_with("You would sting, but you are {excuse}.")
+}
+
+test "of two stingers side by side, only the one that senses the predator stings and pays" {
+  var piece = piece_of("DDDDDDSSDDDDD")
+  for edit body in piece.bodies { body.food = 500 }
+
+  var state = with_only(piece)
+  for (name, place) in [("ann", 7), ("bo", 8)] {
+    for line in ["inhabit {place} 1", "sting 1"] { _ = state.say(name, line) }
+  }
+
+  unhunted = view.reply(state, "bo", :look)
+  state.edit_sea(sea => {
+    sea.pieces[0].predator = Predator { target: BodyId(3), depth: 50, bites_in: 10 }
+  })
+
+  expect state.intent("ann").starts_with("Next you will sting")
+  expect view.reply(state, "bo", :look) == unhunted
+  expect state.food_after_tick()[5..9] == [492, 490, 492, 498]
+  expect state.sea().pieces[0].predator?.stings == 1
 }
