@@ -54,6 +54,7 @@ pub fn Piece.advance(
   claim turn.is_turn(old self, tick, helms, result) and @bodies == result.survivors()
   claim turn.is_by_specialists(old self, self)
   claim turn.loses_no_growth(old @bodies, result)
+  claim turn.pays_only_for_hits(old self, result.worked, self)
   claim @predator?.target == (old @predator)?.target
     and @predator?.bites_in == (old @predator)?.bites_in
   claim turn.adds_only(old @bodies, old nursery.next_id, nursery.next_id, @bodies)

@@ -35,6 +35,25 @@ pub spec fn is_by_specialists(was: Piece, now: Piece) -> Bool {
 
 spec fn count_of(piece: Piece, kind: Kind) -> Int { piece.bodies.count(body => body.kind == kind) }
 
+// A stinger pays for more than living only if it senses the predator, and the predator is stung
+// exactly once for each that does.
+pub spec fn pays_only_for_hits(was: Piece, worked: [Body], now: Piece) -> Bool {
+  worked.size == was.bodies.size
+    and (every i, body in was.bodies {
+      if has_paid_to_sting(body, worked[i]) { was.predator_near(i) is not none }
+    })
+    and (now.predator?.stings else 0)
+      == (was.predator?.stings else 0) + stings_paid_for(was.bodies, worked)
+}
+
+pub spec fn has_paid_to_sting(was: Body, now: Body) -> Bool {
+  was.kind is :stinger and now.food < was.food - 2
+}
+
+spec fn stings_paid_for(was: [Body], now: [Body]) -> Int {
+  range_list(0, min(was.size, now.size)).count(i => has_paid_to_sting(was[i], now[i]))
+}
+
 // The bodies that a turn ends with. Only those that have starved for thirty ticks are gone.
 pub spec fn Turn.survivors(self) -> [Body] { @stepped.filter(body => body.starved < 30) }
 
