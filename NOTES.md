@@ -17,8 +17,10 @@
 12. My reflexes change only by my own commands, and steer only my body.
 13. Only I can read my diary, and it gives away no signal or predator.
 14. Only a digester can feed.
-15. A colony in which nobody feeds lives just as it did before there was feeding.
+15. A colony in which nobody feeds lives just as it did before there was feeding, except that a sting
+    with no predator near is a rest.
 16. One address alone can't keep other addresses out.
+17. I pay for a sting only when it hits a predator.
 
 ## Other rules
 `help` and `help rules` in the game give the commands and the main numbers.
@@ -69,6 +71,8 @@
 - A body is hungry below 20% food, and fed from 50%. Living costs 0.2% a tick, a stroke 0.8%, a sting
   2% and a tick of budding 3%. One prey gives 10%. A body that can't pay for an action, or can't
   do it, rests and isn't charged, and `look` says why.
+- A stinger that senses no predator can't sting, by order or by reflex, and an order goes on running.
+  `look` gives being tangled or too weak before that.
 - `feed head` and `feed tail` hand up to 10% to the neighbor on that side, on top of the tick's seep,
   which they don't change. They need no prey and cost nothing more, and no instinct uses them. With
   nobody on that side, or no more food than living costs, the digester rests.

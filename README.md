@@ -94,8 +94,11 @@ breaks in it. Nothing but a tick changes the sea.
 - **Work.** As it works, a body makes only the signal, gift, stroke, sting or birth that its own
   orders and reflexes pick. A living bud keeps its growth until its newborn goes on the stem. The rest is
   only tested: that they pick the right thing, that a body spreads, furls and digests only when they say
-  so, that it isn't charged for what it couldn't do, what the piece then makes of each stroke and sting,
-  and that a newborn is of the kind that was picked.
+  so, that a swimmer, digester or bud isn't charged for what it couldn't do, what the piece then makes of
+  each stroke, and that a newborn is of the kind that was picked.
+- **No sting is wasted.** A stinger pays for more than living only if it senses a predator, and the
+  predator is stung exactly once for each stinger that pays. That a stinger does sting when it can, that
+  it costs 2%, and what `look` says of it, is only tested.
 - **Feeding.** No body loses more food to the stem than seeps out of it, unless it's a digester whose
   own orders and reflexes have it feed. In a piece where nobody feeds, food only seeps. A gift leaves the
   neighbor with up to 10% more and the digester with that much less, and changes nothing else in that
@@ -143,7 +146,7 @@ breaks in it. Nothing but a tick changes the sea.
 - **Warnings travel by nerve.** `sea`, `chart`, `look` and `reflexes`, and their refusals, depend on
   no signal outside the player's own body, and on no predator more than three bodies from it. For
   the news and the replies to commands, that's only tested. What a warning makes bodies do, such as
-  furl or swim, is there for anyone to see.
+  furl, swim or spend food on a sting, is there for anyone to see.
 
 These rules share some gaps. That each line is read as the right command is only tested. `login` is
 proved to leave other players alone, but not to leave its own player's body and following as they were.

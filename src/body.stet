@@ -41,7 +41,7 @@ pub type Action =
 pub type Effect = nothing | stroke(Heading) | sting | birth(Kind)
 
 // What can keep a body from its own work.
-pub type Hindrance = too_weak | tangled | no_prey | too_full | no_room | no_neighbor
+pub type Hindrance = too_weak | tangled | no_prey | too_full | no_room | no_neighbor | no_predator
 
 // Each new body goes right behind its bud, so from the head this reads in reverse: a digester, the
 // stingers that feed it, and a swimmer.
@@ -103,19 +103,26 @@ pub fn Body.is_withered(self) -> Bool { @starved >= starvation_ticks }
 pub fn Body.hears(self, signal: Signal) -> Bool { @headward.has(signal) or @tailward.has(signal) }
 
 // `has_room` is whether the sea has room for another body. Who is beside it isn't known here.
-pub fn Body.hindrance(self, action: Action, has_room: Bool) -> Hindrance? {
+pub fn Body.hindrance(self, action: Action, has_room: Bool, is_predator_near: Bool) -> Hindrance? {
   match action {
     :spread | :sting if @is_tangled() => :tangled
     :digest if @prey == 0 => :no_prey
     :digest if @food + food_per_prey > max_food => :too_full
     :feed(_) if @food <= upkeep => :too_weak
     :bud(_) if not has_room => :no_room
-    else => if @food < cost(action) { :too_weak } else { none }
+    _ if @food < cost(action) => :too_weak
+    :sting if not is_predator_near => :no_predator
+    else => none
   }
 }
 
 // Does nothing if this is the wrong kind of body, or something hinders it.
-pub fn Body.perform(edit self, action: Action, has_room: Bool = true) -> Effect {
+pub fn Body.perform(
+  edit self,
+  action: Action,
+  has_room: Bool = true,
+  is_predator_near: Bool = true,
+) -> Effect {
   claim @id == old @id and @kind == old @kind
   claim @headward == old @headward and @tailward == old @tailward
 
@@ -132,7 +139,10 @@ pub fn Body.perform(edit self, action: Action, has_room: Bool = true) -> Effect 
   claim @food >= old @food or result is not :nothing or @growth > old @growth
 
   @offer = none
-  if not @kind.can(action) or @hindrance(action, has_room) is not none { return :nothing }
+  if not @kind.can(action) or @hindrance(action, has_room, is_predator_near) is not none {
+    return :nothing
+  }
+
   @food -= cost(action)
   match action {
     :rest => {}

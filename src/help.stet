@@ -44,6 +44,7 @@ pub const rules = """
            gets tangled, and takes 8 ticks of furling to free. So signal furl first.
   DANGER   A predator circles for 20 ticks, and is sensed only within 3 bodies. Flee 30 m,
            or sting it 24 times, which takes two. Otherwise it bites the stem in two.
+           A stinger that senses no predator can't sting, so it rests and isn't charged.
   GROWING  A bud makes a body behind itself in 10 ticks, for 30% of its food. A body with no
            food withers in 30 ticks. A broken piece drifts off unless someone lives in it.
   BUDS     A bud is held back when it could bud, and would by instinct, but you have it rest.

@@ -125,7 +125,7 @@ fn hindrance_at(place: Place, action: Action, has_room: Bool) -> Hindrance? {
     return :no_neighbor
   }
 
-  place.body().hindrance(action, has_room)
+  place.body().hindrance(action, has_room, place.piece.predator_near(place.at) is not none)
 }
 
 table excuse(hindrance: Hindrance) -> Str {
@@ -135,4 +135,5 @@ table excuse(hindrance: Hindrance) -> Str {
   :too_full    => "you are too full"
   :no_room     => "the sea is full"
   :no_neighbor => "nobody is there"
+  :no_predator => "no predator is near"
 }

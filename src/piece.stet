@@ -65,6 +65,7 @@ pub fn Piece.advance(
   @swim(effects)
   @sting(effects)
   spec worked = @bodies
+  proof turn.stings_are_paid_for(old @bodies, effects, worked)
   origins = @grow(effects, edit nursery)
   spec grown = @bodies
   @bodies = stem.pass_along(@bodies)
@@ -107,6 +108,12 @@ fn Piece.work(edit self, tick: Int, helms: Helms, room: Int) -> List<Effect> {
         @bodies[i].offer,
       )
       and turn.keeps_growth((old @bodies)[i], result[i] is :birth(_), @bodies[i])
+      and turn.is_fair_sting(
+        (old @bodies)[i],
+        (old self).senses(i, tick).is_predator_near,
+        result[i],
+        @bodies[i],
+      )
       and turn.is_fair_count(
         (old @bodies)[i],
         turn.is_overruled(old self, i, tick, helms),
@@ -129,6 +136,12 @@ fn Piece.work(edit self, tick: Int, helms: Helms, room: Int) -> List<Effect> {
           @bodies[i].offer,
         )
         and turn.keeps_growth((old @bodies)[i], effects[i] is :birth(_), @bodies[i])
+        and turn.is_fair_sting(
+          (old @bodies)[i],
+          (old self).senses(i, tick).is_predator_near,
+          effects[i],
+          @bodies[i],
+        )
         and turn.is_fair_count(
           (old @bodies)[i],
           turn.is_overruled(old self, i, tick, helms),
@@ -141,7 +154,7 @@ fn Piece.work(edit self, tick: Int, helms: Helms, room: Int) -> List<Effect> {
     decision = decide(body, senses, tick, helms)
     has_room = births < room
     body.count_tick(budding_of(body, senses, tick, decision.action, has_room))
-    effect = carry_out(edit body, decision, has_room)
+    effect = carry_out(edit body, decision, has_room, senses.is_predator_near)
     if effect is :birth(_) { births += 1 }
     effects.push(effect)
   }
@@ -149,13 +162,19 @@ fn Piece.work(edit self, tick: Int, helms: Helms, room: Int) -> List<Effect> {
   effects
 }
 
-fn carry_out(edit body: Body, decision: Decision, has_room: Bool) -> Effect {
+fn carry_out(
+  edit body: Body,
+  decision: Decision,
+  has_room: Bool,
+  is_predator_near: Bool,
+) -> Effect {
   claim turn.is_own_work(old body, decision.signal, body) and body.catches == old body.catches
   claim turn.is_own_effect(body.kind, result) and turn.is_effect_of(decision.action, result)
   claim turn.keeps_growth(old body, result is :birth(_), body)
   claim turn.is_own_offer(old body, decision.action, body.offer)
+  claim turn.is_fair_sting(old body, is_predator_near, result, body)
 
-  effect = body.perform(decision.action, has_room)
+  effect = body.perform(decision.action, has_room, is_predator_near)
   if decision.signal is some(signal) { body.send(signal) }
   body.live()
   effect
@@ -234,7 +253,11 @@ fn Piece.swim(edit self, effects: [Effect]) {
 
 // What a tick counts as, for a body that's about to perform this action.
 fn budding_of(body: Body, senses: Senses, tick: Int, action: Action, has_room: Bool) -> Budding {
-  if body.kind is not :bud or body.hindrance(:bud(none), has_room) is not none { return :idle }
+  if body.kind is not :bud
+      or body.hindrance(:bud(none), has_room, senses.is_predator_near) is not none {
+    return :idle
+  }
+
   if action is :bud(_) { return :budded }
   by_instinct = helm.instincts(:bud).decide(body, senses, tick)
   if by_instinct.action is :bud(_) { :held_back } else { :idle }
@@ -281,18 +304,13 @@ pub fn Piece.predator_near(self, at: Size) -> Predator? {
   if @around(at, predator.reach).any(body => body.id == hunter.target) { hunter } else { none }
 }
 
+// Every sting hits, since only a stinger that senses the predator can give one.
 fn Piece.sting(edit self, effects: [Effect]) {
+  proved require @predator is not none or every effect in effects { effect is not :sting }
   claim (@predator?.stings else 0)
-    <= ((old @predator)?.stings else 0) + effects.count(effect => effect is :sting)
+    == ((old @predator)?.stings else 0) + effects.count(effect => effect is :sting)
 
-  for at, effect in effects {
-    invariant (@predator?.stings else 0)
-      <= ((old @predator)?.stings else 0) + effects[..at].count(each => each is :sting)
-
-    if effect is :sting and @predator_near(at) is not none and edit @predator is some(hunter) {
-      hunter.stings += 1
-    }
-  }
+  if edit @predator is some(hunter) { hunter.stings += effects.count(effect => effect is :sting) }
 }
 
 // Gives the predator its turn, or perhaps brings one. If it bites through the stem, this keeps the

@@ -46,7 +46,7 @@ pub spec fn pays_only_for_hits(was: Piece, worked: [Body], now: Piece) -> Bool {
       == (was.predator?.stings else 0) + stings_paid_for(was.bodies, worked)
 }
 
-pub spec fn has_paid_to_sting(was: Body, now: Body) -> Bool {
+spec fn has_paid_to_sting(was: Body, now: Body) -> Bool {
   was.kind is :stinger and now.food < was.food - 2
 }
 
@@ -157,6 +157,16 @@ pub proof fn only_specialists_count(stem: [Body], effects: [Effect]) {
   if stem.size > 0 {
     only_specialists_count(stem[..stem.size - 1], effects[..stem.size - 1])
   }
+}
+
+pub spec fn is_fair_sting(was: Body, is_predator_near: Bool, effect: Effect, now: Body) -> Bool {
+  has_paid_to_sting(was, now) == (effect is :sting) and (is_predator_near or effect is not :sting)
+}
+
+pub proof fn stings_are_paid_for(was: [Body], effects: [Effect], now: [Body]) {
+  require effects.size == was.size and now.size == was.size
+  require every i, effect in effects { has_paid_to_sting(was[i], now[i]) == (effect is :sting) }
+  claim effects.count(effect => effect is :sting) == stings_paid_for(was, now)
 }
 
 // In a sound sea, this is true only of a stinger.
