@@ -215,7 +215,9 @@ test "following is off at first, needs no body, lasts through inhabit, and ends 
   expect not crew.is_following("ann")
   for line in ["follow on", "inhabit 1"] {
     expect crew.say("ann", "follow off") == "Following is off." and not crew.is_following("ann")
-    expect crew.say("ann", "follow on") == "Following is on." and crew.is_following("ann")
+    expect crew.say("ann", "follow on")
+        == "Following is on, but it can't place you until you inhabit a body once."
+      and crew.is_following("ann")
     _ = crew.say("ann", line)
     expect crew.is_following("ann") and not crew.is_following("bo")
   }

@@ -126,6 +126,16 @@ test "a player is placed only while they follow, in the kind that they last had"
   expect game.crew.is_following("cy") and game.spot("cy") is none
 }
 
+test "a player who had no body in a game saved before diaries is told that they can't be placed" {
+  var game = Game.new("WDBS", [1, 2, 3, 4])
+  saved = DepartureV1 { tick: 0, held_bud_back: each(false, true) }
+  game.crew.departures.put("di", Departure.upgrade(saved))
+  expect commands.run(edit game.crew, game.sea, "di", :follow(true))
+    == "Following is on, but it can't place you until you inhabit a body once."
+  game.run_to(50)
+  expect game.crew.is_following("di") and game.spot("di") is none
+}
+
 test "turning following on doesn't cut a wait short" {
   var game = Game.new("WDBS", [1, 4])
   game.say("ann", ["inhabit 4", "leave", "follow on"])

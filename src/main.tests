@@ -601,6 +601,8 @@ test "a diary takes a sign-in but no body, is its player's alone, and survives a
   })
 }
 
+const cant_place = "Following is on, but it can't place you until you inhabit a body once."
+
 test "following takes a sign-in but no body, and survives a power failure" {
   with_server(() => {
     for line in ["follow", "follow on", "follow off"] {
@@ -611,11 +613,17 @@ test "following takes a sign-in but no body, and survives a power failure" {
     expect send("ann", "follow maybe")
       == "no: Say which: follow on, or follow off. To see which it is: follow"
     expect send("ann", "follow") == "Following is off."
-    expect send("ann", "follow on") == "ok: Following is on."
+    expect send("ann", "follow on") == "ok: {cant_place}"
+    expect send("ann", "follow") == cant_place
     power_loss()
     start([])
     _ = send("again", login)
+    expect send("again", "follow") == cant_place
+
+    _ = send("again", "news off\ninhabit stinger")
     expect send("again", "follow") == "Following is on."
+    _ = send("again", "leave")
+    expect send("again", "follow on") == "ok: Following is on."
   })
 }
 
@@ -704,6 +712,7 @@ test "signing in starts the week afresh for a follower who has no body" {
     wait_for_tick(signs_in_at)
     _ = send("again", "news off\n{login}")
     wait_for_tick(5)
-    expect send("again", "follow") == "Following is {if signs_in_at == 2 { "on" } else { "off" }}."
+    expect send("again", "follow")
+      == if signs_in_at == 2 { cant_place } else { "Following is off." }
   })
 }

@@ -488,7 +488,8 @@ test "a follower with no body follows for a week after they were last seen" {
   state.edit_sea(sea => { sea.tick = 500 + 302_400 - 1 })
   expect state.say("ann", "leave") fails :no_body
   state.run(1)
-  expect view.reply(state, "ann", :following) == "Following is on."
+  expect view.reply(state, "ann", :following)
+    == "Following is on, but it can't place you until you inhabit a body once."
   state.run(1)
   expect view.reply(state, "ann", :following) == "Following is off."
   expect state.diary("ann") == ["Your diary is empty."]
