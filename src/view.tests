@@ -1,5 +1,5 @@
 import random
-import ./body { Action, Signal, Side }
+import ./body { Action, Kind, Signal, Side }
 import ./piece { PieceId }
 import ./protocol { Command }
 import ./fixtures { eventful_sea, one_of, piece_of, some_predator, some_signals }
@@ -227,4 +227,39 @@ test "a bud's count is shown to its own player alone, while it's above 0" {
     .lines()
     .has("This bud has been held back for 1 of 300 ticks.")
   expect show(sea, crew, "bo", :look) == seen_by_bo
+}
+
+type Happening = inhabits(Kind) | leaves | follows(Bool) | withers | stays_away | waits
+
+fn pass_ticks(edit sea: Sea, edit crew: Crew, ticks: Int) {
+  sea.tick += ticks
+  crew.end_tick(sea)
+}
+
+test "with bodies to spare, a follower gets one unless they were told that they can't" (
+  past: List<Happening>,
+) {
+  var sea = Sea { pieces: [piece_of("WDBS".repeat(past.size + 1))] }, crew = Crew.new()
+  for happening in past {
+    own = crew.body_of("ann")
+    match happening {
+      :inhabits(kind) =>
+        _ = or_refusal(() => commands.run(edit crew, sea, "ann", :inhabit(:kind(kind), none)))
+      :leaves => _ = or_refusal(() => commands.run(edit crew, sea, "ann", :leave))
+      :follows(is_wanted) => _ = commands.run(edit crew, sea, "ann", :follow(is_wanted))
+      :withers => sea.pieces[0].bodies.retain(body => own != body.id)
+      :stays_away => sea.tick += 302_400
+      :waits => sea.tick += 20
+    }
+
+    pass_ticks(edit sea, edit crew, 1)
+  }
+
+  reply = commands.run(edit crew, sea, "ann", :follow(true))
+  expect show(sea, crew, "ann", :following) == reply
+  pass_ticks(edit sea, edit crew, 20)
+  expect reply == match crew.body_of("ann") {
+    some(_) => "Following is on."
+    none => "Following is on, but it can't place you until you inhabit a body once."
+  }
 }
