@@ -37,6 +37,8 @@
 - A body is open to a follower if it's free, on the main stem, and of the kind that they have or last
   had, unless it's the main stem's only free body. Nothing is open with no main stem, or to someone
   who never had a body. A body that's freed in a tick is free at the end of that tick.
+- Someone who never had a body can still turn following on. `follow on` and `follow` then tell them that
+  it can't place them until they inhabit a body once.
 - A follower is stranded if, while they followed in this body, the last 100 ticks all ended with it
   off the main stem, as every body is when there's none. `follow on` doesn't restart that count
   unless following was off.

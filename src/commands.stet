@@ -57,7 +57,7 @@ pub fn run(edit crew: Crew, sea: Sea, player: Str, command: Command) -> Text {
     }
     :follow(is_wanted) => {
       if is_wanted { crew.follow(player, sea.tick) } else { crew.stop_following(player) }
-      phrases.of_following(is_wanted)
+      phrases.of_following(is_wanted, crew.has_kind(player))
     }
   }
 }

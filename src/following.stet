@@ -27,6 +27,12 @@ pub fn Crew.is_following(self, player: Str) -> Bool {
   berth.following is not :off
 }
 
+// Whether it's known what kind of body this player has or last had. If not, nothing is open to
+// them.
+pub fn Crew.has_kind(self, player: Str) -> Bool {
+  @body_of(player) is not none or @departure_of(player)?.kind is not none
+}
+
 pub fn Crew.follow(edit self, player: Str, tick: Int) {
   match @body_of(player) {
     some(id) =>

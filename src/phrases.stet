@@ -82,7 +82,11 @@ pub fn of_reflexes(reflexes: [Reflex]) -> Text {
   text
 }
 
-pub fn of_following(is_on: Bool) -> Text { "Following is {if is_on { "on" } else { "off" }}." }
+pub table of_following(is_on: Bool, has_kind: Bool) -> Str {
+  false | _     => "Following is off."
+  true  | true  => "Following is on."
+  true  | false => "Following is on, but it can't place you until you inhabit a body once."
+}
 
 pub fn of_ticks(ticks: Int) -> Text { ticks.with_noun("tick", "ticks") }
 

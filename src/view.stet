@@ -56,7 +56,10 @@ fn show(sea: Sea, crew: Crew, viewer: Str?, view: View) -> Text {
     }
     :reflexes => phrases.of_reflexes(own_berth(crew, viewer).1.helm.reflexes)
     :diary => crew.diaries.show(viewer else fail Refusal.not_signed_in)
-    :following => phrases.of_following(crew.is_following(viewer else fail Refusal.not_signed_in))
+    :following => {
+      player = viewer else fail Refusal.not_signed_in
+      phrases.of_following(crew.is_following(player), crew.has_kind(player))
+    }
   }
 }
 
