@@ -716,3 +716,20 @@ test "signing in starts the week afresh for a follower who has no body" {
       == if signs_in_at == 2 { cant_place } else { "Following is off." }
   })
 }
+
+test "a withering is told once, even on a connection that keeps saying news on" {
+  scenarios.run(main, settings: ["--listen", "127.0.0.1:8090", "--tick", "10ms"], () => {
+    // With no digester at work, and no new ones, the whole colony starves.
+    for i, kind in ["bud", "digester", "digester", "digester"] {
+      _ = send("p{i}", "news off\njoin p{i}\ninhabit {kind}\nforget all\nalways signal hungry")
+    }
+
+    login = join("ann")
+    flood = "{login}\ninhabit 1\n" + "news on\n".repeat(150) + "diary\nquit\n"
+    reply = write_bytes_until("second", flood, 30s, so_far => so_far.bytes().contains("Goodbye"))
+    expect reply.bytes().contains("You lost your swimmer, since it starved")
+    for heard in [receive("ann"), reply.bytes().utf8_lossy()] {
+      expect heard.count("Your body has starved and withered away.") == 1
+    }
+  })
+}
