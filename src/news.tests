@@ -1,5 +1,5 @@
 import random
-import ./fixtures { all_resting, piece_of }
+import ./fixtures { all_resting, one_of, piece_of }
 import ./predator { Predator }
 
 // Ann is a stinger in the middle of a stem where nobody does anything.
@@ -78,4 +78,46 @@ test "a player whose body withered is told what's left of their wait" {
   scene.crew.end_tick(scene.sea)
   scene.sea.tick = tick
   expect scene.news() == ["Your body has starved and withered away. You can inhabit another{wait}."]
+}
+
+// `diary` is its player's, as it was when this connection last had news.
+data Connection { player: Text, reporter: Reporter = Reporter.new(), diary: Text? = none }
+
+fn Connection.expect_news_of_diary(edit self, sea: Sea, crew: Crew) {
+  diary = crew.diaries.show(@player)
+  before = replace(edit @diary, diary) else diary
+  witherings = diary.lines().count(line => line.contains("withered") and not before.contains(line))
+  heard = @reporter.catch_up(sea, crew, @player)
+  expect heard.count(line => line.contains("withered")) == witherings
+}
+
+// Two players keep changing between a few bodies, which keep withering. A connection may miss any
+// number of their commands and of the ticks.
+test "a connection is told once of each withering that goes into its diary, and of no other" (
+  seed: u64,
+) {
+  var rng = random.new(seed), crew = Crew.new(), sea = Sea { pieces: [piece_of("WDBS")] }
+  var connections = ["ann", "ann", "bo", "bo"].map(player => Connection { player })
+  for step in 0..120 {
+    player = one_of(connections, edit rng).player
+    at = rng.below(2)
+    body = sea.pieces[0].bodies[at]
+    match rng.below(8) {
+      0..=2 => crew.inhabit(player, body.id, body.kind, sea.tick) catch _ {}
+      3 => crew.leave(player, sea.tick) catch _ {}
+      4 => crew.follow(player, sea.tick)
+      else => {
+        if rng.below(2) == 0 { sea.pieces[0].bodies[at].id = BodyId(100 + step) }
+        sea.tick += one_of([1, 1, 20, 20, 20, 302_401], edit rng)
+        crew.end_tick(sea)
+      }
+    }
+
+    for i, edit connection in connections {
+      if rng.below(50) == 0 { connection = Connection { player: connection.player } }
+      if rng.below(if i % 2 == 0 { 2 } else { 15 }) == 0 {
+        connection.expect_news_of_diary(sea, crew)
+      }
+    }
+  }
 }
