@@ -21,6 +21,7 @@
     with no predator near is a rest.
 16. One address alone can't keep other addresses out.
 17. I pay for a sting only when it hits a predator.
+18. News says that my body withered only if my diary does.
 
 ## Other rules
 `help` and `help rules` in the game give the commands and the main numbers.
@@ -48,6 +49,9 @@
   nobody up.
 - News tells a follower that they gave a body up, and why, on each connection until they have another.
   It tells them that they were placed on each connection while they have that body.
+- News tells a player that their body withered once on each connection that was then signed in with news
+  on, even one that has fallen behind. A later connection is told only that they have no body. News of a
+  command on another connection may wait for the next tick.
 - A diary keeps its last 20 entries: getting a body, giving one up or losing it, and a break of the
   player's piece if they had their body both before and after that tick. A week that ends with no
   body adds none. A body that withers just as the week ends is entered as withered.

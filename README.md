@@ -130,8 +130,9 @@ breaks in it. Nothing but a tick changes the sea.
   stand in for theirs. That the list is always saved, and that `inhabit` starts from it, is checked on
   every change.
 - **My diary is mine.** A diary is shown only to a connection that has its player's name, and what's
-  shown depends on no other diary. What's written in it, and that this gives away no signal or
-  predator, is only tested.
+  shown depends on no other diary. Nor does the count of witherings that news takes from it. What's
+  written in it, that this gives away no signal or predator, and that news tells of each withering in it
+  once, and of no other, is only tested.
 - **Changing bodies takes time.** Whatever ends a player's time in a body starts their wait, and they
   get no body until 20 ticks later. Nobody else's command touches that wait. That they can then have
   one, and what the refusals say, is only tested.

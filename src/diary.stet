@@ -39,11 +39,19 @@ pub fn Diaries.show(self, player: Str) -> Text {
   entries.map(entry => "Tick {entry.tick}: {describe(entry.event)}").join("\n")
 }
 
-// What a player is shown depends on nobody else's diary.
-pub proof fn others_are_hidden(one: Diaries, other: Diaries, player: Str) {
+// How many of this player's bodies have withered since `sea` showed this tick.
+pub fn Diaries.witherings_after(self, player: Str, tick: Int) -> Size {
+  @entries.read(player, entries => {
+    entries.count(entry => entry.tick > tick and entry.event is :lost(_, :withered))
+  }) else 0
+}
+
+// What a player is shown or told depends on nobody else's diary.
+pub proof fn others_are_hidden(one: Diaries, other: Diaries, player: Str, tick: Int) {
   require identical(one.entries.row(player), other.entries.row(player))
 
   claim one.show(player) == other.show(player)
+  claim one.witherings_after(player, tick) == other.witherings_after(player, tick)
 }
 
 // Returns false if a change has written in another's diary.

@@ -9,6 +9,7 @@ import server/listener
 import server/rate
 import server/saved_state
 import ./diary
+import ./news
 import ./state { database }
 import ./talk
 import ./view
@@ -22,6 +23,7 @@ claim never uses saved_state.Database.change except [
 
 // So a diary is read only for its own player.
 claim never uses diary.Diaries.show except [view.reply]
+claim never uses diary.Diaries.witherings_after except [news.Reporter.catch_up]
 
 type TickLength = Duration where 10ms <= it <= 1h
 

@@ -3,6 +3,7 @@
 import ./body { BodyId, Heading, Kind, Signal }
 import ./chart
 import ./crew { Crew, Departure }
+import ./diary
 import ./look
 import ./phrases
 import ./piece { PieceId }
@@ -32,33 +33,44 @@ data Impression {
   conditions: List<Condition>,
 }
 
-// Each connection has one. If it falls behind, it skips to the present.
-pub type Reporter { last: Impression? = none, is_new: Bool = true, told_of: Departure? = none }
+// Each connection has one. If it falls behind, it skips to the present, but skips no withering.
+pub type Reporter {
+  last: Impression? = none,
+  is_new: Bool = true,
+  told_of: Departure? = none,
+  tick: Int? = none,  // when it last caught up
+}
 
 pub fn Reporter.new() -> Reporter { Reporter {} }
 
+// Returns one that tells of the present again, and still owes any withering that this one did.
+pub fn Reporter.afresh(self) -> Reporter { Reporter { tick: @tick } }
+
 // Returns a line for each thing that has changed since the last call.
 pub fn Reporter.catch_up(edit self, sea: Sea, crew: Crew, player: Str) -> List<Text> {
+  claim before diary.Diaries.witherings_after(_, owner, _) { owner == player }
+
   last = @last.take()
   is_new = replace(edit @is_new, false)
+  since = replace(edit @tick, sea.tick) else sea.tick
+  witherings = crew.diaries.witherings_after(player, since)
+  var lines: List<Text> = List.filled(witherings, "Your body has starved and withered away.")
   (id, berth) = crew.berth_of(player) else {
-    if crew.departure_of(player) is some(departure) and explanation(departure) is some(why) {
-      if @told_of == departure { return [] }
-      @told_of = departure
-      return ["{why} {prospect(crew, player, sea.tick)}"]
+    departure = crew.departure_of(player)
+    if departure?.cause == :withered and edit lines.last() is some(line) {
+      line.add(" {prospect(crew, player, sea.tick)}")
+    } else if departure is some(latest) and explanation(latest) is some(why) {
+      if @told_of != latest { lines.push("{why} {prospect(crew, player, sea.tick)}") }
+      @told_of = latest
+    } else if last is not none or is_new {
+      lines.push("You have no body. Try: chart, inhabit swimmer|stinger|digester|bud")
     }
 
-    if last is some(was) and sea.find(was.body) is none {
-      return ["Your body has starved and withered away. {prospect(crew, player, sea.tick)}"]
-    }
-
-    if last is none and not is_new { return [] }
-    return ["You have no body. Try: chart, inhabit swimmer|stinger|digester|bud"]
+    return lines
   }
 
   place = sea.find(id) else panic("a berth ends with its body")
   now = impression(place, berth.helm.orders.any(order => order.until > sea.tick), sea.tick)
-  var lines = List<Text>()
   before = if last is some(was) and was.body == id {
     was
   } else {

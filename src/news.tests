@@ -62,21 +62,27 @@ test "a player who arrives with no body, or loses it, is told once how to get on
   expect scene.tick() == []
 }
 
+// Runs a tick in which nothing happens but that the stinger withers.
+fn Scene.wither(edit self) {
+  _ = @sea.pieces[0].bodies.remove(4)
+  @sea.tick += 1
+  @crew.end_tick(@sea)
+}
+
 test "a player is told that their body withered, but not if they only left it" {
-  has_withered = each(false, true)
+  (has_left, has_withered) = each((true, false), (true, true), (false, true))
   var scene = Scene.new()
-  scene.crew.leave("ann", 0)
-  if has_withered { _ = scene.sea.pieces[0].bodies.remove(4) }
-  expect scene.news().any(line => line.contains("withered")) == has_withered
+  if has_left { scene.crew.leave("ann", 0) }
+  if has_withered { scene.wither() }
+  expect scene.news().any(line => line.contains("withered")) == not has_left
   expect scene.news() == []
 }
 
 test "a player whose body withered is told what's left of their wait" {
-  (tick, wait) = each((0, " in 20 ticks"), (19, " in 1 tick"), (20, ""))
+  (ticks, wait) = each((0, " in 20 ticks"), (19, " in 1 tick"), (20, ""))
   var scene = Scene.new()
-  _ = scene.sea.pieces[0].bodies.remove(4)
-  scene.crew.end_tick(scene.sea)
-  scene.sea.tick = tick
+  scene.wither()
+  scene.sea.tick += ticks
   expect scene.news() == ["Your body has starved and withered away. You can inhabit another{wait}."]
 }
 

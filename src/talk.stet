@@ -178,7 +178,7 @@ fn Session.run(edit self, request: Request) -> Text {
     }
     :view(asked) => view.reply(database.state(), @name, asked)
     :news(is_wanted) => {
-      @reporter = if is_wanted { Reporter.new() } else { none }
+      @reporter = if is_wanted { @reporter?.afresh() else Reporter.new() } else { none }
       "ok: News is {if is_wanted { "on" } else { "off" }}."
     }
     :command(command) => {
