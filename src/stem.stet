@@ -183,6 +183,7 @@ pub proof fn feeding_moves_only_the_gift(rested: [Body], fed: [Body], at: Size, 
       == food_across(rested, link)
         + if link != max(at, to) { 0 } else if to > at { amount } else { -amount }
   } by {
+    // The gift may cross the link in either direction.
     prove handed(fed, link - 1, :tail)
       == handed(rested, link - 1, :tail) + if link - 1 == at and side is :tail { amount } else { 0 }
     prove handed(fed, link, :head)

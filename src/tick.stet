@@ -166,6 +166,7 @@ pub proof fn tentacles_stay_proper(was: Sea, helms: Helms, fates: [Fate], now: S
     prove every i, fate in fates {
       has_proper_tentacles(fate.head.bodies) and has_proper_tentacles(fate.tail?.bodies else [])
     } by {
+      // It holds at each stage of the turn.
       prove has_proper_tentacles(fate.turn.worked)
       prove has_proper_tentacles(fate.turn.grown)
       prove has_proper_tentacles(fate.turn.stepped)
