@@ -1,4 +1,6 @@
 # Reviews
+Each describes the game as it was then. The owner has since settled cases 1 and 8 of the first, and 2, 3,
+4 and 6 of the second. NOTES.md and README.md have today's rules.
 
 ## 2027-01-08, after feeding was added
 No bug found.
