@@ -120,7 +120,7 @@ commands and the main numbers.
 - There's room for 100,000 names. A lost key can't be replaced, even if it was the reply to `join`
   that was lost. If the server can't confirm a join, it gives the key anyway.
 - Before signing in, a wrong key, a line that isn't a command or five silent minutes ends the
-  connection. A line over 256 bytes always does.
+  connection. A line over 256 bytes, or one that's left half sent for five minutes, ends even a player's.
 - After a burst of 50 lines, a connection is slowed to 10 a second.
 - An IPv6 /48 counts as one address. If dozens of an address's connections are being refused at once,
   the rest are reset without a `bye:`.
@@ -128,5 +128,6 @@ commands and the main numbers.
 ### Saving
 - No time passes while the server is down, or can't save. While it can't save, a player who has a
   body or follows can't sign in.
+- A saved game that's cut short after a crash opens at an earlier tick, without what was in the lost part.
 - In a game saved before there were diaries, a player with no body counts as never having had one.
   They still finish their wait.

@@ -11,7 +11,8 @@ The game is saved in the `--data` folder, and goes on while the server runs, wit
 players. `--tick` sets its speed (2s by default), and `--joins-per-hour` how many new players may
 come from one address (30). The connection is plain TCP, so whoever can read it can read a key.
 The server lets in four connections for each MB of its memory (`STET_MEMORY`, or else the machine's),
-so a player in each of 1,000 bodies takes 256 MB.
+so a player in each of 1,000 bodies takes 256 MB. 32 MB holds all 100,000 names, and 16 MB may not. If
+memory runs out, ticks fail.
 
 An address's share is just under half of those connections, whether it's on the Internet, a private
 network or the server's own machine. It may go past its share only while more than a quarter of them
