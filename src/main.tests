@@ -337,6 +337,17 @@ test "a silent stranger is dropped, but a player may just listen" {
   })
 }
 
+test "a line that's left half sent for five minutes ends even a player's connection" {
+  with_server(() => {
+    _ = join("ann")
+    _ = write_bytes("ann", "loo", 10ms)
+    wait(4m)
+    expect receive("ann") == ""
+    wait(2m)
+    expect receive("ann") == "bye: You were silent for too long.\n"
+  })
+}
+
 test "a newcomer can read the help before joining" {
   with_server(() => {
     expect send("a", "help").contains("inhabit KIND")
@@ -731,5 +742,106 @@ test "a withering is told once, even on a connection that keeps saying news on" 
     for heard in [receive("ann"), reply.bytes().utf8_lossy()] {
       expect heard.count("Your body has starved and withered away.") == 1
     }
+  })
+}
+
+// ## Exact answers in a new game
+
+const orders_over = "~ Your orders are over, and your reflexes are in charge."
+
+test "a bud's player hears nothing until its birth, and then that their orders are over" {
+  with_server(() => {
+    _ = join("ann")
+    _ = send("ann", "inhabit bud\nbud digester\nsignal hello 3")
+    for tick in 0..10 {
+      wait_for_tick(tick)
+      expect receive("ann") == ""
+    }
+
+    wait_for_tick(10)
+    expect receive("ann").lines()
+      == ["~ A new body unfolds behind you. The colony has 14 bodies.", orders_over]
+    expect send("ann", "chart").lines().has("  stem   W-W-D-B-D-D-S-S-S-W-D-S-S-S")
+  })
+}
+
+fn at_tick_zero(scenario: fn()) {
+  scenarios.run(main, settings: ["--listen", "127.0.0.1:8090", "--tick", "1h"], scenario)
+}
+
+fn intent_on(connection: Str) -> Text {
+  send(connection, "look").lines().last() else panic("a look has lines")
+}
+
+test "look ends with a player's orders, which outlast instincts but not stop" {
+  at_tick_zero(() => {
+    _ = join("ann")
+    _ = send("ann", "inhabit stinger\nsignal rise 3\nsting 5")
+    expect intent_on("ann")
+      == "You would sting, but no predator is near. Next you will rest and signal rise. "
+        + "Ordered: signal rise for 3 ticks. Ordered: sting for 5 ticks."
+
+    _ = send("ann", "furl 2")
+    furling = "Next you will furl and signal rise. Ordered: signal rise for 3 ticks. Ordered: furl for 2 ticks."
+    expect intent_on("ann") == furling
+    expect send("ann", "instincts") == "ok: Your reflexes are your instincts again."
+    expect intent_on("ann") == furling
+    expect send("ann", "stop") == "ok: Your reflexes take over.\n{orders_over}"
+    expect intent_on("ann") == "Next you will spread."
+  })
+}
+
+test "each news on tells of the present again" {
+  at_tick_zero(() => {
+    _ = join("ann")
+    _ = send("ann", "inhabit stinger\nnews off")
+    for _ in 0..2 {
+      expect send("ann", "news on") == """
+        ok: News is on.
+        ~ You fish, fight and scent the swarm. Try: look, spread, furl, sting, signal rise
+        """
+    }
+  })
+}
+
+test "a player can forget only a reflex that they have" {
+  at_tick_zero(() => {
+    _ = join("bo")
+    _ = send("bo", "inhabit 2")
+    expect send("bo", "forget all") == "ok: You have no reflexes now."
+    expect send("bo", "forget 1") == "no: No reflex has that number. See: reflexes"
+    _ = send("bo", "when fed rest")
+    expect send("bo", "forget 1") == "ok: Reflex 1 is forgotten, and the later ones move up."
+  })
+}
+
+test "a stranger is told what's wrong with their words, or else to sign in" {
+  at_tick_zero(() => {
+    _ = receive("a")
+    for line in ["inhabit 1", "swim up", "look", "reflexes"] {
+      expect send("a", line) == "no: Sign in first, with: join NAME, or login NAME KEY"
+    }
+
+    expect send("a", "inhabit")
+      == "no: Name a place from the chart, or a kind: swimmer, stinger, digester or bud."
+    for line in ["chart 0", "chart x"] {
+      expect send("a", line) == "no: There's no such piece. See: sea"
+    }
+
+    reply = write_bytes("a", "chart 1 2\n", 1s)
+    expect reply.is_closed()
+      and reply.bytes().utf8_lossy().lines()
+        == ["no: That isn't a command. Try: help", "bye: Connect again to have another try."]
+  })
+}
+
+test "a line may have 256 bytes" {
+  at_tick_zero(() => {
+    _ = receive("a")
+    expect send("a", "sea" + " ".repeat(253)) == """
+      Tick 0. The longest animal so far had 13 bodies.
+      Piece 1: 13 bodies at 500 m, the main stem.
+      """
+    expect send("a", "sea" + " ".repeat(254)) == "bye: That line was too long."
   })
 }
