@@ -1,11 +1,39 @@
 import system { FakeDisk }
-import ./body { BodyId, Food, Prey, Tentacle }
+import ./body { BodyId }
 import ./commands
 import ./diary { Cause }
 import ./fixtures { eventful_sea, piece_of }
+import ./game { Game }
 import ./piece { Piece, PieceId }
 import ./predator { Predator }
 import ./protocol { Command }
+
+// ## For game.tests, which can't reach the State's sea
+
+pub fn of_game(game: Game) -> State {
+  var state = State { crew: copy game.crew }
+  state.seas.put(sea_key, Frozen.of(game.sea))
+  state
+}
+
+fn State.game(self) -> Game { Game { sea: @sea(), crew: copy @crew } }
+
+pub fn after_tick(game: Game) -> Game {
+  before = of_game(game)
+  var after = copy before
+  after.advance(1)
+  expect first_broken_rule(before, after) is none
+  after.game()
+}
+
+fn first_broken_rule(before: State, after: State) -> Text? {
+  var tx = saved_state.fake_tx("", Moment.epoch())
+  tx.skip_proof()
+  saved_state.run_rules(before, after, edit tx)
+  (try tx.broken_rule).text()
+}
+
+// ## The store's rules
 
 // Ann lives in the larva's first body.
 fn with_ann() -> State {
@@ -23,11 +51,9 @@ fn State.edit_sea(edit self, make_edit: fn(edit Sea)) {
 
 // Returns the name of the first rule that a change breaks.
 fn broken_rule(before: State, make_edit: fn(edit State) fails Refusal) -> Text? {
-  var after = copy before, tx = saved_state.fake_tx("", Moment.epoch())
-  tx.skip_proof()
+  var after = copy before
   make_edit(edit after)
-  saved_state.run_rules(before, after, edit tx)
-  (try tx.broken_rule).text()
+  first_broken_rule(before, after)
 }
 
 // The same, for a tick that goes on to damage the sea.
@@ -565,134 +591,6 @@ test "restarts change nothing for a follower who's stranded by a bite and then p
     "Tick 319: You were placed in the stinger at place 6 of piece 1.",
   ]
   expect state.crew.body_of("bo") == BodyId(12) and state.diary("bo")[1..] == [the_break]
-}
-
-// ## Feeding
-
-// A lone piece with this much food, in which Ann has the digester.
-fn with_digester(letters: Str, foods: [Food], prey: Prey = 0) -> State {
-  var state = State {}, piece = piece_of(letters)
-  for at, food in foods { piece.bodies[at].food = food }
-
-  at = letters.find('D') else panic("there's a digester")
-  piece.bodies[at].prey = prey
-  state.seas.put(sea_key, Frozen.of(Sea { pieces: [piece], next_body_id: 9, next_piece_id: 2 }))
-  _ = state.say("ann", "inhabit {at + 1} 1")
-  state
-}
-
-fn State.food_after_tick(edit self) -> List<Int> {
-  @advance(1)
-  @sea().pieces[0].bodies.map(body => Int(body.food))
-}
-
-fn State.intent(self, player: Str) -> Text {
-  view.reply(self, player, :look).lines().last() else panic("a look has lines")
-}
-
-test "a digester feeds its neighbor for as long as it's ordered to" {
-  var state = with_digester("WDW", [600, 600, 600])
-  expect state.say("ann", "feed tail 2") == "You will feed tail for 2 ticks."
-  expect state.intent("ann") == "Next you will feed tail. Ordered: feed tail for 2 ticks."
-  expect state.food_after_tick() == [598, 498, 698]
-  expect state.food_after_tick() == [563, 495, 730]
-  expect state.food_after_tick() == [539, 593, 650]
-}
-
-test "a digester doesn't digest in a tick of feeding" {
-  var state = with_digester("WDW", [300, 900, 600], prey: 2)
-  _ = state.say("ann", "feed head 1")
-  expect state.food_after_tick() == [598, 498, 698] and state.sea().pieces[0].bodies[1].prey == 2
-  expect state.food_after_tick() == [596, 629, 663] and state.sea().pieces[0].bodies[1].prey == 1
-}
-
-test "a digester feeds by reflex while the cue holds" {
-  var state = with_digester("WDW", [500, 500, 500])
-  _ = state.say("ann", "when fed feed tail")
-  expect state.food_after_tick() == [498, 398, 598]
-  expect state.food_after_tick() == [463, 495, 530]
-}
-
-test "a bud that's fed by its neighbor buds by instinct" {
-  var state = with_digester("DB", [450, 450])
-  _ = state.say("bo", "inhabit bud 1")
-  _ = state.say("ann", "feed tail 1")
-  expect state.intent("bo") == "Next you will rest."
-  expect state.food_after_tick() == [348, 548]
-  expect state.intent("bo") == "Next you will bud."
-}
-
-test "a digester with nobody on that side rests" {
-  (letters, side) = each(("DW", "head"), ("WD", "tail"))
-  var state = with_digester(letters, [600, 600], prey: 1)
-  expect state.say("ann", "feed {side} 1") == "You will feed {side} for 1 tick."
-  expect state.intent("ann")
-    .starts_with("You would feed {side}, but nobody is there. Next you will rest.")
-  expect state.food_after_tick() == [598, 598]
-  expect state.sea().pieces[0].bodies.sum(body => body.prey) == 1
-}
-
-test "a digester that has nothing left after living is too weak to feed" {
-  var state = with_digester("DW", [each(0, 1, 2), 0])
-  _ = state.say("ann", "feed tail 1")
-  expect state.intent("ann").starts_with("You would feed tail, but you are too weak.")
-  expect state.food_after_tick()[1] == 0
-}
-
-// ## Stinging
-
-fn with_only(piece: Piece) -> State {
-  var state = State {}
-  state.seas.put(sea_key, Frozen.of(Sea { pieces: [piece], next_body_id: 20, next_piece_id: 2 }))
-  state
-}
-
-// Ann's stinger is a piece by itself.
-fn with_stinger(food: Food, tentacle: Tentacle) -> State {
-  var piece = piece_of("S")
-  piece.bodies[0] = Body { ..piece.bodies[0], food, tentacle }
-  var state = with_only(piece)
-  _ = state.say("ann", "inhabit 1 1")
-  state
-}
-
-const no_predator = "You would sting, but no predator is near. Next you will rest."
-
-test "a stinger that senses no predator rests, and pays only for living" {
-  (line, is_order) = each(("sting 3", true), ("always sting", false))
-  var state = with_stinger(500, :furled)
-  _ = state.say("ann", line)
-  for (left, food) in [("3 ticks", 498), ("2 ticks", 496), ("1 tick", 494)] {
-    order: Text = if is_order { " Ordered: sting for {left}." } else { "" }
-    expect (state.intent("ann"), state.food_after_tick()) == (no_predator + order, [food])
-  }
-}
-
-test "being tangled or too weak to sting is given before there being no predator" {
-  (food, tentacle, excuse) = each((500, Tentacle.tangled(8), "tangled"), (10, :furled, "too weak"))
-  var state = with_stinger(food, tentacle)
-  _ = state.say("ann", "sting 3")
-  expect state.intent("ann").starts_with("You would sting, but you are {excuse}.")
-}
-
-test "of two stingers side by side, only the one that senses the predator stings and pays" {
-  var piece = piece_of("DDDDDDSSDDDDD")
-  for edit body in piece.bodies { body.food = 500 }
-
-  var state = with_only(piece)
-  for (name, place) in [("ann", 7), ("bo", 8)] {
-    for line in ["inhabit {place} 1", "sting 1"] { _ = state.say(name, line) }
-  }
-
-  unhunted = view.reply(state, "bo", :look)
-  state.edit_sea(sea => {
-    sea.pieces[0].predator = Predator { target: BodyId(3), depth: 50, bites_in: 10 }
-  })
-
-  expect state.intent("ann").starts_with("Next you will sting")
-  expect view.reply(state, "bo", :look) == unhunted
-  expect state.food_after_tick()[5..9] == [492, 490, 492, 498]
-  expect state.sea().pieces[0].predator?.stings == 1
 }
 
 // ## News on several connections

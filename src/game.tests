@@ -1,0 +1,58 @@
+// A game without a server, for the tests of several modules. A test may edit its sea at any time.
+import ./commands
+import ./crew { Crew }
+import ./fixtures { piece_of }
+import ./protocol { Command, View }
+import ./sea { Sea }
+import ./state
+import ./view
+
+pub data Game { sea: Sea = Sea.new(), crew: Crew = Crew.new() }
+
+// The sea has one piece, with a body for each letter, as in `piece_of`.
+pub fn Game.of(letters: Str) -> Game {
+  Game { sea: Sea { pieces: [piece_of(letters)], next_body_id: letters.size, next_piece_id: 2 } }
+}
+
+// ## Commands
+
+pub fn command_in(line: Str) -> Command {
+  :command(command) = protocol.parse(line) else panic("not a command: {line}")
+  command
+}
+
+// Returns the reply to a line. As in the server, a refusal changes nothing.
+pub fn Game.say(edit self, player: Str, line: Str) -> Text {
+  var draft = copy @crew
+  reply = commands.run(edit draft, @sea, player, command_in(line))
+  @crew = draft
+  reply
+}
+
+pub fn Game.play(edit self, player: Str, lines: [Str]) {
+  for line in lines { _ = @say(player, line) }
+}
+
+// ## Time
+
+// Runs whole ticks as the server does, with the same luck in each. The store has to allow them.
+pub fn Game.run(edit self, ticks: Int) {
+  for _ in 0..ticks { self = state.after_tick(self) }
+}
+
+// ## What a player is shown
+
+pub fn Game.show(self, player: Str, asked: View) -> Text {
+  view.reply(state.of_game(self), player, asked)
+}
+
+// The last line of `look`, which says what the player's body will do.
+pub fn Game.intent(self, player: Str) -> Text {
+  @show(player, :look).lines().last() else panic("a look has lines")
+}
+
+// Runs a tick, and returns the food of each body in the first piece.
+pub fn Game.food_after_tick(edit self) -> List<Int> {
+  @run(1)
+  @sea.pieces[0].bodies.map(body => Int(body.food))
+}
