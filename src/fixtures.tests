@@ -21,6 +21,9 @@ table kind_of(letter: u8) -> Kind {
   else => :bud
 }
 
+// Has a body wither in the next tick.
+pub fn starve(edit body: Body) { (body.food, body.starved) = (0, 29) }
+
 pub fn always_doing(action: Action) -> Helm {
   Helm { reflexes: [Reflex { cue: :always, response: :perform(action) }] }
 }

@@ -2,6 +2,7 @@
 import ./commands
 import ./crew { Crew }
 import ./fixtures { piece_of }
+import ./news { Reporter }
 import ./protocol { Command, View }
 import ./sea { Sea }
 import ./state
@@ -40,15 +41,32 @@ pub fn Game.run(edit self, ticks: Int) {
   for _ in 0..ticks { self = state.after_tick(self) }
 }
 
+// The same, but each body of the first piece begins every tick well fed.
+pub fn Game.run_fed(edit self, ticks: Int) {
+  for _ in 0..ticks {
+    for edit body in @sea.pieces[0].bodies { body.food = 800 }
+
+    @run(1)
+  }
+}
+
 // ## What a player is shown
 
 pub fn Game.show(self, player: Str, asked: View) -> Text {
   view.reply(state.of_game(self), player, asked)
 }
 
+pub fn Game.diary(self, player: Str) -> List<Text> {
+  @show(player, :diary).lines().map(line => copy line)
+}
+
 // The last line of `look`, which says what the player's body will do.
 pub fn Game.intent(self, player: Str) -> Text {
   @show(player, :look).lines().last() else panic("a look has lines")
+}
+
+pub fn Game.news(self, player: Str, edit reporter: Reporter) -> List<Text> {
+  view.news(state.of_game(self), player, edit reporter)
 }
 
 // Runs a tick, and returns the food of each body in the first piece.

@@ -1,5 +1,5 @@
 import ./body { Food, Signal }
-import ./fixtures { all_resting, always_doing, piece_of, run }
+import ./fixtures { all_resting, always_doing, piece_of, run, starve }
 import ./helm { Reflex }
 
 test "whatever one body holds, it reaches no further than a step a tick" {
@@ -165,7 +165,7 @@ test "a new body is fed in the tick that it's born" {
 
 test "the stem closes up where a body withers" {
   var piece = piece_of("WDW")
-  piece.bodies[1] = Body { ..piece.bodies[1], food: 0, starved: 29 }
+  starve(edit piece.bodies[1])
   run(edit piece, 1)
   expect piece.bodies.map(body => Int(body.id)) == [0, 2]
 }

@@ -1,7 +1,6 @@
 import system { FakeDisk }
 import ./body { BodyId }
 import ./commands
-import ./diary { Cause }
 import ./fixtures { eventful_sea, piece_of }
 import ./game { Game }
 import ./piece { Piece, PieceId }
@@ -309,190 +308,6 @@ test "a player's reflexes outlive a body that withers, and a week's absence" {
   expect view.reply(state, "ann", :reflexes).lines()[1..] == ["  1. always signal hello"]
 }
 
-// Ann's bud has no reflexes, stays fed and hears nothing. The stem is too short for a predator.
-fn with_idle_bud() -> State {
-  var state = State {}
-  state.edit_sea(sea => { sea.pieces = [piece_of("WDDBDS")] })
-  for line in ["inhabit bud", "forget all"] { _ = state.say("ann", line) }
-
-  state
-}
-
-fn State.run_fed(edit self, ticks: Int) {
-  for _ in 0..ticks {
-    @edit_sea(sea => for edit body in sea.pieces[0].bodies { body.food = 800 })
-    expect broken_rule(self, next => next.advance(1)) is none
-    @advance(1)
-  }
-}
-
-fn State.bud(self) -> Body { @sea().pieces[0].bodies[3] }
-
-test "a player loses a bud in the 300th tick of holding it back, and it buds in the next" {
-  var state = with_idle_bud()
-  state.run_fed(299)
-  expect view.reply(state, "ann", :look).contains("held back for 299 of 300 ticks.")
-  state.run_fed(1)
-  expect state.crew.body_of("ann") is none and not state.bud().is_growing()
-  expect state.say("ann", "inhabit bud") fails :must_wait(20)
-  state.run_fed(1)
-  expect state.bud().is_growing() and state.bud().growth == 1
-}
-
-test "a birth lets a player keep their bud, and nine ticks of budding don't" {
-  ticks = each(9, 10)
-  var state = with_idle_bud()
-  state.run_fed(299)
-  _ = state.say("ann", "bud {ticks}")
-  state.run_fed(ticks)
-  expect state.crew.body_of("ann") is not none
-  expect state.bud().held_ticks == if ticks == 10 { 0 } else { 299 }
-  state.run_fed(1)
-  expect (state.crew.body_of("ann") is not none) == (ticks == 10)
-}
-
-test "a player who takes a bud at 300 loses it only by holding it back again" {
-  (line, keeps_it) = each(("instincts", true), ("bud stinger", true), ("rest 1", false))
-  var state = with_idle_bud()
-  state.run_fed(300)
-  _ = state.say("bo", "inhabit bud")
-
-  // By instinct it rests while it isn't fed, so the count stays at 300.
-  state.edit_sea(sea => for edit body in sea.pieces[0].bodies { (body.food, body.prey) = (300, 0) })
-  state.run(1)
-  expect state.bud().held_ticks == 300 and not state.bud().is_growing()
-
-  _ = state.say("bo", line)
-  state.run_fed(1)
-  expect (state.crew.body_of("bo") is not none) == keeps_it
-}
-
-test "a player who keeps to their instincts has their body for as long as it lives" (seed: u64) {
-  var state = State {}, rng = random.new(seed)
-  sea = eventful_sea(edit rng)
-  buds = sea.pieces.flat_map(piece => piece.bodies.filter(body => body.kind is :bud))
-  for bud in buds { state.crew.inhabit("p{Int(bud.id)}", bud.id, :bud, sea.tick) }
-
-  state.seas.put(sea_key, Frozen.of(sea))
-  state.run(5)
-  for bud in buds {
-    expect (state.crew.player_in(bud.id) is none) == (state.sea().find(bud.id) is none)
-  }
-}
-
-// Runs some ticks, and returns what Ann hears of holding back, each with its tick.
-fn State.listen(edit self, edit reporter: Reporter, ticks: Int) -> List<Text> {
-  var heard = List<Text>()
-  for _ in 0..ticks {
-    @run_fed(1)
-    for line in view.news(self, "ann", edit reporter) {
-      if line.contains("held back") { heard.push("{@sea().tick}: {line}") }
-    }
-  }
-
-  heard
-}
-
-fn warning(count: Int) -> Text {
-  "This bud has been held back for {count} of 300 ticks. Let it give birth, or you may lose it."
-}
-
-const loss = "You have lost your bud, since it was held back for 300 ticks. You can inhabit another"
-
-test "a player is warned once at 240, and told once why they lost their bud" {
-  var state = with_idle_bud(), reporter = Reporter.new()
-  expect state.listen(edit reporter, 330) == ["240: {warning(240)}", "300: {loss} in 20 ticks."]
-}
-
-test "a player who was away is warned, or told why, when they come back" {
-  var state = with_idle_bud(), first = Reporter.new(), second = Reporter.new()
-  state.run_fed(270)
-  expect state.listen(edit first, 5) == ["271: {warning(271)}"]
-  state.run_fed(50)
-  expect state.listen(edit second, 5) == ["326: {loss}."]
-
-  // A connection that has missed all of her next body doesn't blame the bud for its end.
-  for line in ["inhabit 1", "leave"] { _ = state.say("ann", line) }
-
-  expect state.listen(edit first, 5) == []
-}
-
-test "after a birth, a player is warned afresh" {
-  var state = with_idle_bud(), reporter = Reporter.new()
-  expect state.listen(edit reporter, 240) == ["240: {warning(240)}"]
-  _ = state.say("ann", "bud 10")
-  expect state.listen(edit reporter, 260) == ["490: {warning(240)}"]
-}
-
-fn State.diary(self, player: Str) -> List<Text> {
-  view.reply(self, player, :diary).lines().map(line => copy line)
-}
-
-test "a diary says why a body was lost, and of those causes only withering leaves following on" {
-  (cause, entry) = each(
-    (Cause.left, "Tick 299: You left your bud."),
-    (:withered, "Tick 300: You lost your bud, since it starved and withered away."),
-    (:held_back, "Tick 300: You lost your bud, since it was held back for 300 ticks."),
-    (:away, "Tick 300: You lost your bud, since you were away for a week."),
-  )
-  var state = with_idle_bud()
-  _ = state.say("ann", "follow on")
-  state.run_fed(299)
-  if cause is :left { _ = state.say("ann", "leave") }
-  if cause is :away {
-    _ = state.say("ann", "instincts")
-    state.crew.mark_seen("ann", 299 - 302_400)
-  }
-
-  if cause is :withered {
-    state.edit_sea(sea => {
-      sea.pieces[0].bodies[3] = Body { id: BodyId(3), kind: :bud, starved: 29 }
-    })
-  }
-
-  state.run(2)
-  expect state.diary("ann") == ["Tick 0: You took the bud at place 4 of piece 1.", entry]
-  expect state.crew.is_following("ann") == (cause is :withered)
-}
-
-test "a break is in the diary of each player who's still on either end, and no other" {
-  var state = State {}
-  for (name, place) in [("ann", 1), ("bo", 12), ("cy", 13), ("di", 2)] {
-    _ = state.say(name, "inhabit {place}")
-  }
-
-  _ = state.say("di", "leave")
-  state.edit_sea(sea => {
-    edit piece = sea.pieces[0]
-    piece.predator = Predator { target: BodyId(8), depth: piece.depth, bites_in: 1 }
-    (piece.bodies[12].food, piece.bodies[12].starved) = (0, 29)
-  })
-
-  state.run(3)
-  expect state.diary("ann")[1..]
-    == ["Tick 1: The stem broke, and you are in piece 1, with 8 bodies."]
-  expect state.diary("bo")[1..]
-    == ["Tick 1: The stem broke, and you are in piece 2, with 4 bodies."]
-  expect state.diary("cy")[1..]
-    == ["Tick 1: You lost your stinger, since it starved and withered away."]
-  expect state.diary("di")[1..] == ["Tick 0: You left your swimmer."]
-}
-
-test "a predator that gives up, and the alarm that it sets off, add nothing to a diary" {
-  var state = State {}
-  _ = state.say("ann", "inhabit 6")
-  before = state.diary("ann")
-  state.edit_sea(sea => {
-    sea.pieces[0].predator = Predator { target: BodyId(6), depth: 50 }
-  })
-
-  state.run(3)
-  expect view.reply(state, "ann", :look).contains("PREDATOR") and state.diary("ann") == before
-  state.run(20)
-  expect state.sea().pieces.size == 1 and state.sea().pieces[0].predator is none
-  expect state.diary("ann") == before
-}
-
 test "a player's change can't write in another's diary" {
   expect broken_by_bo((crew, _, _) => {
     crew.diaries.add("ann", 1, :lost(:swimmer, :left))
@@ -518,7 +333,7 @@ test "a follower with no body follows for a week after they were last seen" {
     == "Following is on, but it can't place you until you inhabit a body once."
   state.run(1)
   expect view.reply(state, "ann", :following) == "Following is off."
-  expect state.diary("ann") == ["Your diary is empty."]
+  expect state.game().diary("ann") == ["Your diary is empty."]
 }
 
 test "a follower whose body withers just as their week ends stops following" {
@@ -585,12 +400,12 @@ test "restarts change nothing for a follower who's stranded by a bite and then p
   expect state.crew.body_of("ann") == BodyId(6) and state.crew.is_following("ann")
   expect view.reply(state, "ann", :reflexes) == "You have no reflexes."
   the_break = "Tick 200: The stem broke, and you are in piece 2, with 5 bodies."
-  expect state.diary("ann")[1..] == [
+  expect state.game().diary("ann")[1..] == [
     the_break,
     "Tick 299: You gave up your stinger, since it was stranded off the main stem.",
     "Tick 319: You were placed in the stinger at place 6 of piece 1.",
   ]
-  expect state.crew.body_of("bo") == BodyId(12) and state.diary("bo")[1..] == [the_break]
+  expect state.crew.body_of("bo") == BodyId(12) and state.game().diary("bo")[1..] == [the_break]
 }
 
 // ## News on several connections
@@ -622,7 +437,7 @@ test "a withering is told on each connection of the player who had the body, and
   state.run(1)
   expect state.news_on("ann", edit anns) == [[], [no_body]]
   expect state.news_on("bo", edit bos) == [[withered], [withered]]
-  expect state.diary("ann").last() == "Tick 400: You left your swimmer."
+  expect state.game().diary("ann").last() == "Tick 400: You left your swimmer."
 
   state.run(4)
   bos.push(Reporter.new())

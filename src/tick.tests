@@ -1,7 +1,7 @@
 // These run whole ticks, and use none of the spec functions that the proofs do.
 import random
 import ./body { Action, Kind, Side }
-import ./fixtures { all_resting, always_doing, eventful_sea, one_of, piece_of }
+import ./fixtures { all_resting, always_doing, eventful_sea, one_of, piece_of, starve }
 import ./helm { Helm, Reflex }
 import ./predator { Predator }
 
@@ -108,7 +108,7 @@ test "a signal doesn't jump the place of a body that withers" {
   var sea = Sea { pieces: [piece_of("WDBSWDBS")], next_body_id: 8, next_piece_id: 2 }
   sea.pieces[0].bodies[3].tailward = [:hello]
   sea.pieces[0].bodies[5].headward = [:hello]
-  sea.pieces[0].bodies[4] = Body { ..sea.pieces[0].bodies[4], food: 0, starved: 29 }
+  starve(edit sea.pieces[0].bodies[4])
   now = after_tick(sea, all_resting(sea.pieces[0]), 1)
   expect now.pieces[0].bodies.size == 7 and not now.pieces[0].bodies.any(body => body.hears(:hello))
 }
