@@ -50,6 +50,23 @@ pub fn Game.run_fed(edit self, ticks: Int) {
   }
 }
 
+// Runs just the crew's part of each tick up to this one, so the sea changes only as a test says.
+pub fn Game.run_crew_to(edit self, tick: Int) {
+  while @sea.tick < tick {
+    @sea.tick += 1
+    before = copy @crew
+    @crew.end_tick(@sea)
+    expect @crew.ends_only_lapsed(before, @sea) and @crew.places_only_followers(before)
+    expect @crew.makes_movers_wait(before, @sea.tick)
+  }
+}
+
+// Takes this player's body out of the sea, as withering does. The crew finds out at the next tick.
+pub fn Game.remove_body(edit self, player: Str) {
+  id = @crew.body_of(player)
+  for edit piece in @sea.pieces { piece.bodies.retain(body => body.id != id) }
+}
+
 // ## What a player is shown
 
 pub fn Game.show(self, player: Str, asked: View) -> Text {

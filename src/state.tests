@@ -315,39 +315,6 @@ test "a player's change can't write in another's diary" {
   }) == "a player changes only their own berth"
 }
 
-test "a follower with no body follows for a week after they were last seen" {
-  var state = State {}
-  _ = state.say("ann", "follow on")
-  state.edit_sea(sea => { sea.tick = 500 })
-  if each(true, false) {
-    _ = state.say("ann", "follow on")
-  } else {
-    state.crew.mark_seen("ann", 500)
-  }
-
-  // A command that's refused doesn't count.
-  state.edit_sea(sea => { sea.tick = 500 + 302_400 - 1 })
-  expect state.say("ann", "leave") fails :no_body
-  state.run(1)
-  expect view.reply(state, "ann", :following)
-    == "Following is on, but it can't place you until you inhabit a body once."
-  state.run(1)
-  expect view.reply(state, "ann", :following) == "Following is off."
-  expect state.game().diary("ann") == ["Your diary is empty."]
-}
-
-test "a follower whose body withers just as their week ends stops following" {
-  var state = with_ann()
-  _ = state.say("ann", "follow on")
-  state.edit_sea(sea => {
-    sea.tick = 302_401
-    (sea.pieces[0].bodies[0].food, sea.pieces[0].bodies[0].starved) = (0, 29)
-  })
-
-  state.run(1)
-  expect state.crew.body_of("ann") is none and not state.crew.is_following("ann")
-}
-
 test "a player's change can't have another follow" {
   expect broken_by_bo((crew, sea, _) => commands.run(edit crew, sea, "cy", :follow(true)))
     == "a player changes only their own berth"
