@@ -1,89 +1,123 @@
+// buds.tests and following.tests have the news of their own subjects.
 import random
-import ./fixtures { all_resting, one_of, piece_of }
+import ./fixtures { one_of, piece_of, starve }
+import ./game { Game }
 import ./predator { Predator }
 
-// Ann is a stinger in the middle of a stem where nobody does anything.
-type Scene { sea: Sea, crew: Crew, reporter: Reporter }
+const no_body_line = "You have no body. Try: chart, inhabit swimmer|stinger|digester|bud"
 
-fn Scene.new() -> Scene {
-  var scene = Scene {
-    sea: Sea { pieces: [piece_of("WDBSSSDW")], next_piece_id: 2, next_body_id: 8 },
-    crew: Crew.new(),
-    reporter: Reporter.new(),
+// Ann is a stinger in the middle of a stem where nobody does anything. The reporter is her
+// connection's, and is up to date.
+fn quiet_game() -> (Game, Reporter) {
+  var game = Game.of("WDBSSSDW"), reporter = Reporter.new()
+  for place in 1..=8 {
+    player: Text = if place == 5 { "ann" } else { "p{place}" }
+    game.play(player, ["inhabit {place}", "forget all"])
   }
 
-  scene.crew.inhabit("ann", BodyId(4), :stinger, 0)
-  expect scene.news() == [advice(:stinger)]
-  scene
+  expect game.news("ann", edit reporter) == [advice(:stinger)]
+  (game, reporter)
 }
 
-fn Scene.news(edit self) -> List<Text> { @reporter.catch_up(@sea, @crew, "ann") }
-
-fn Scene.tick(edit self) -> List<Text> {
-  var rng = random.new(1)
-  @sea.advance(all_resting(@sea.pieces[0]), edit rng)
-  @news()
+fn Game.news_after_tick(edit self, edit reporter: Reporter) -> List<Text> {
+  @run(1)
+  @news("ann", edit reporter)
 }
 
 test "a condition is reported as it begins and ends, and not in between" {
-  var scene = Scene.new()
-  scene.sea.pieces[0].bodies[4].tentacle = :tangled(3)
-  expect scene.news() == ["The water drags your tentacle into a tangle."]
-  expect scene.tick() == []
-  scene.sea.pieces[0].bodies[4].tentacle = :furled
-  expect scene.news() == ["Your tentacle comes free."]
+  var (game, reporter) = quiet_game()
+  game.sea.pieces[0].bodies[4].tentacle = :tangled(3)
+  expect game.news("ann", edit reporter) == ["The water drags your tentacle into a tangle."]
+  expect game.news_after_tick(edit reporter) == []
+  game.sea.pieces[0].bodies[4].tentacle = :furled
+  expect game.news("ann", edit reporter) == ["Your tentacle comes free."]
 }
 
 test "a player hears a signal only when it reaches their body" {
-  var scene = Scene.new()
-  scene.sea.pieces[0].bodies[1].send(:hello)
-  expect scene.tick() == []
-  expect scene.tick() == []
-  expect scene.tick() == ["You hear \"hello\" from the head side."]
-  expect scene.tick() == []
+  var (game, reporter) = quiet_game()
+  game.sea.pieces[0].bodies[1].send(:hello)
+  expect game.news_after_tick(edit reporter) == []
+  expect game.news_after_tick(edit reporter) == []
+  expect game.news_after_tick(edit reporter) == ["You hear \"hello\" from the head side."]
+  expect game.news_after_tick(edit reporter) == []
 }
 
 test "a player on either side is told of a break" {
   (target, piece, size) = each((3, 2, 4), (4, 1, 5))
-  var scene = Scene.new()
-  scene.sea.pieces[0].predator = Predator { target: BodyId(target), depth: 50, bites_in: 2 }
-  expect scene.tick()[0].starts_with("A PREDATOR is circling")
-  expect scene.tick() == [
+  var (game, reporter) = quiet_game()
+  game.sea.pieces[0].predator = Predator { target: BodyId(target), depth: 50, bites_in: 2 }
+  expect game.news_after_tick(edit reporter)[0].starts_with("A PREDATOR is circling")
+  expect game.news_after_tick(edit reporter) == [
     "THE STEM HAS BROKEN. You are in piece {piece}, with {size} bodies.",
     "The predator fades into the dark.",
   ]
 }
 
 test "a player who arrives with no body, or loses it, is told once how to get one" {
-  var scene = Scene.new()
-  scene.crew.leave("ann", 0)
-  if each(false, true) { scene.reporter = Reporter.new() }
-  expect scene.news() == ["You have no body. Try: chart, inhabit swimmer|stinger|digester|bud"]
-  expect scene.tick() == []
+  var (game, reporter) = quiet_game()
+  game.play("ann", ["leave"])
+  if each(false, true) { reporter = Reporter.new() }
+  expect game.news("ann", edit reporter) == [no_body_line]
+  expect game.news_after_tick(edit reporter) == []
 }
 
-// Runs a tick in which nothing happens but that the stinger withers.
-fn Scene.wither(edit self) {
-  _ = @sea.pieces[0].bodies.remove(4)
-  @sea.tick += 1
-  @crew.end_tick(@sea)
+// ## Withering
+
+// Runs a tick in which the stinger that Ann began with withers.
+fn Game.wither(edit self) {
+  starve(edit @sea.pieces[0].bodies[4])
+  @run(1)
 }
 
 test "a player is told that their body withered, but not if they only left it" {
   (has_left, has_withered) = each((true, false), (true, true), (false, true))
-  var scene = Scene.new()
-  if has_left { scene.crew.leave("ann", 0) }
-  if has_withered { scene.wither() }
-  expect scene.news().any(line => line.contains("withered")) == not has_left
-  expect scene.news() == []
+  var (game, reporter) = quiet_game()
+  if has_left { game.play("ann", ["leave"]) }
+  if has_withered { game.wither() }
+  expect game.news("ann", edit reporter).any(line => line.contains("withered")) == not has_left
+  expect game.news("ann", edit reporter) == []
 }
 
 test "a player whose body withered is told what's left of their wait" {
   (ticks, wait) = each((0, " in 20 ticks"), (19, " in 1 tick"), (20, ""))
-  var scene = Scene.new()
-  scene.wither()
-  scene.sea.tick += ticks
-  expect scene.news() == ["Your body has starved and withered away. You can inhabit another{wait}."]
+  var (game, reporter) = quiet_game()
+  game.wither()
+  game.sea.tick += ticks
+  expect game.news("ann", edit reporter)
+    == ["Your body has starved and withered away. You can inhabit another{wait}."]
+}
+
+fn Game.news_on(self, player: Str, edit connections: List<Reporter>) -> List<List<Text>> {
+  var heard = List<List<Text>>()
+  for edit reporter in connections { heard.push(@news(player, edit reporter)) }
+
+  heard
+}
+
+test "a withering is told on each connection of the player who had the body, and on no other" {
+  line = "Your body has starved and withered away. You can inhabit another in 20 ticks."
+  var game = Game {}
+  game.play("ann", ["inhabit 1"])
+  game.sea.tick = 400
+  starve(edit game.sea.pieces[0].bodies[0])
+
+  var anns = List.filled(2, Reporter.new()), bos = List.filled(2, Reporter.new())
+  _ = game.news_on("ann", edit anns)
+  _ = game.news_on("bo", edit bos)
+  game.play("ann", ["leave"])
+  expect game.news("ann", edit anns[0]) == [no_body_line]
+  game.play("bo", ["inhabit 1"])
+  _ = game.news("bo", edit bos[0])
+
+  game.run(1)
+  expect game.news_on("ann", edit anns) == [[], [no_body_line]]
+  expect game.news_on("bo", edit bos) == [[line], [line]]
+  expect game.diary("ann").last() == "Tick 400: You left your swimmer."
+
+  game.run(4)
+  bos.push(Reporter.new())
+  expect game.news_on("ann", edit anns) == [[], []]
+  expect game.news_on("bo", edit bos) == [[], [], [no_body_line]]
 }
 
 // `diary` is its player's, as it was when this connection last had news.

@@ -374,40 +374,3 @@ test "restarts change nothing for a follower who's stranded by a bite and then p
   ]
   expect state.crew.body_of("bo") == BodyId(12) and state.game().diary("bo")[1..] == [the_break]
 }
-
-// ## News on several connections
-
-fn State.news_on(self, player: Str, edit connections: List<Reporter>) -> List<List<Text>> {
-  var heard = List<List<Text>>()
-  for edit reporter in connections { heard.push(view.news(self, player, edit reporter)) }
-
-  heard
-}
-
-test "a withering is told on each connection of the player who had the body, and on no other" {
-  no_body = "You have no body. Try: chart, inhabit swimmer|stinger|digester|bud"
-  withered = "Your body has starved and withered away. You can inhabit another in 20 ticks."
-  var state = with_ann()
-  state.edit_sea(sea => {
-    sea.tick = 400
-    (sea.pieces[0].bodies[0].food, sea.pieces[0].bodies[0].starved) = (0, 29)
-  })
-
-  var anns = List.filled(2, Reporter.new()), bos = List.filled(2, Reporter.new())
-  _ = state.news_on("ann", edit anns)
-  _ = state.news_on("bo", edit bos)
-  _ = state.say("ann", "leave")
-  expect view.news(state, "ann", edit anns[0]) == [no_body]
-  _ = state.say("bo", "inhabit 1")
-  _ = view.news(state, "bo", edit bos[0])
-
-  state.run(1)
-  expect state.news_on("ann", edit anns) == [[], [no_body]]
-  expect state.news_on("bo", edit bos) == [[withered], [withered]]
-  expect state.game().diary("ann").last() == "Tick 400: You left your swimmer."
-
-  state.run(4)
-  bos.push(Reporter.new())
-  expect state.news_on("ann", edit anns) == [[], []]
-  expect state.news_on("bo", edit bos) == [[], [], [no_body]]
-}
