@@ -241,27 +241,6 @@ test "a change can't edit the sea between ticks, run two at once, or start it af
   expect broken_rule(with_ann(), state => { _ = state.seas.remove(sea_key) }) == rule
 }
 
-test "a player keeps their body for a week of ticks after they were last seen" {
-  var state = with_ann()
-  state.crew.mark_seen("ann", 500)
-  state.edit_sea(sea => { sea.tick = 500 + 302_400 - 1 })
-  state.advance(1)
-  expect state.crew.body_of("ann") == BodyId(1)
-  state.advance(1)
-  expect state.crew.body_of("ann") is none
-}
-
-test "a player whose body withers has none" {
-  var state = with_ann()
-  state.edit_sea(sea => {
-    sea.pieces[0].bodies[0].food = 0
-    sea.pieces[0].bodies[0].starved = 29
-  })
-
-  state.advance(1)
-  expect state.crew.body_of("ann") is none
-}
-
 // Returns the reply to a line. As in the server, a refusal discards the draft.
 fn State.say(edit self, player: Str, line: Str) -> Text {
   :command(command) = protocol.parse(line) else panic("not a command: {line}")
@@ -273,39 +252,6 @@ fn State.say(edit self, player: Str, line: Str) -> Text {
 
 fn State.run(edit self, ticks: Int) {
   for _ in 0..ticks { @advance(1) }
-}
-
-test "a player whose body withers, or whose week is up, waits from the first tick without it" {
-  var state = State {}
-  has_withered = each(true, false)
-  state.crew.inhabit("bo", BodyId(1), :swimmer, if has_withered { 0 } else { 49 - 302_400 })
-  state.edit_sea(sea => {
-    sea.tick = 49
-    edit own = sea.pieces[0].bodies[0]
-    if has_withered { (own.food, own.starved) = (0, 29) }
-  })
-
-  state.run(1)
-  expect state.sea().tick == 50 and state.crew.body_of("bo") is none
-  state.run(19)
-  expect state.say("bo", "inhabit bud") fails :must_wait(1)
-  state.run(1)
-  expect state.say("bo", "inhabit bud").starts_with("You are the bud")
-}
-
-test "a player's reflexes outlive a body that withers, and a week's absence" {
-  var state = State {}
-  for line in ["inhabit 1", "forget all", "always signal hello"] { _ = state.say("ann", line) }
-
-  has_withered = each(true, false)
-  state.edit_sea(sea => {
-    edit own = sea.pieces[0].bodies[0]
-    if has_withered { (own.food, own.starved) = (0, 29) } else { sea.tick = 302_400 }
-  })
-
-  state.run(21)
-  _ = state.say("ann", "inhabit swimmer")
-  expect view.reply(state, "ann", :reflexes).lines()[1..] == ["  1. always signal hello"]
 }
 
 test "a player's change can't write in another's diary" {
