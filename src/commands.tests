@@ -1,33 +1,29 @@
 import random
 import ./body { Body, BodyId, Food, Kind }
 import ./fixtures { eventful_sea, one_of, piece_of }
+import ./game { command_in, Game }
 
-fn two_pieces() -> Sea {
+fn two_pieces() -> Game {
   var stray = Piece { ..piece_of("SD"), id: PieceId(2) }
   for at, edit body in stray.bodies { body.id = BodyId(10 + at) }
 
-  Sea { tick: 100, pieces: [piece_of("WDBSS"), stray] }
+  Game { sea: Sea { tick: 100, pieces: [piece_of("WDBSS"), stray] } }
 }
 
-// Returns the reply to a line, or the name of its refusal.
-fn Crew.say(edit self, player: Str, line: Str, tick: Int = 100) -> Text {
-  {
-    :command(command) = protocol.parse(line) else panic("not a command: {line}")
-    run(edit self, Sea { ..two_pieces(), tick }, player, command)
-  } catch reason {
-    "{reason}".trim_prefix(":")
-  }
+fn refusal_of(attempt: fn() -> Text fails Refusal) -> Refusal? {
+  _ = attempt() catch reason { return reason }
+  none
 }
 
 test "a kind means the first free body of that kind on the main stem" {
-  var crew = Crew.new()
-  expect crew.say("ann", "inhabit stinger") == "You are the stinger at place 4 of piece 1."
-  expect crew.say("bo", "inhabit stinger") == "You are the stinger at place 5 of piece 1."
-  expect crew.say("cy", "inhabit stinger") == "none_free"
-  expect crew.say("cy", "inhabit stinger 2") == "You are the stinger at place 1 of piece 2."
-  expect crew.say("dee", "inhabit 2 2") == "You are the digester at place 2 of piece 2."
-  expect choose_piece(crew, two_pieces(), "dee", none).id == PieceId(2)
-  expect crew.say("eve", "inhabit digester") == "You are the digester at place 2 of piece 1."
+  var game = two_pieces()
+  expect game.say("ann", "inhabit stinger") == "You are the stinger at place 4 of piece 1."
+  expect game.say("bo", "inhabit stinger") == "You are the stinger at place 5 of piece 1."
+  expect game.say("cy", "inhabit stinger") fails :none_free
+  expect game.say("cy", "inhabit stinger 2") == "You are the stinger at place 1 of piece 2."
+  expect game.say("dee", "inhabit 2 2") == "You are the digester at place 2 of piece 2."
+  expect choose_piece(game.crew, game.sea, "dee", none).id == PieceId(2)
+  expect game.say("eve", "inhabit digester") == "You are the digester at place 2 of piece 1."
 }
 
 // The only bodies of this kind are these, each given by its place, food and ticks of starving.
@@ -53,43 +49,44 @@ test "a kind means the first that isn't hungry, or else the least starved, or el
       [11, 7, 8, 6],
     ),
   )
-  var crew = Crew.new()
+  var game = Game { sea }
   for place in places {
-    expect run(edit crew, sea, "p{place}", :inhabit(:kind(kind), none))
+    expect game.say("p{place}", "inhabit {kind.name}")
       == "You are the {kind.name} at place {place} of piece 1."
   }
 
-  expect run(edit crew, sea, "late", :inhabit(:kind(kind), none)) fails :none_free
+  expect game.say("late", "inhabit {kind.name}") fails :none_free
 }
 
 test "a starving body still goes to a player who names its place, or to a follower" {
   sea = sea_with(:swimmer, [(1, 0, 1), (2, 199, 0), (9, 200, 0), (14, 800, 0)])
-  var crew = Crew.new()
+  var game = Game { sea }
   if each(true, false) {
-    _ = run(edit crew, sea, "ann", :inhabit(:place(1), none))
+    game.play("ann", ["inhabit 1"])
   } else {
-    for line in ["inhabit swimmer", "leave", "follow on"] { _ = crew.say("ann", line, 0) }
-
-    crew.end_tick(sea)
+    game.play("ann", ["inhabit swimmer", "leave", "follow on"])
+    game.run_crew_to(120)
   }
 
-  expect crew.body_of("ann") == BodyId(0)
+  expect game.crew.body_of("ann") == BodyId(0)
 }
 
 test "with no main stem, a newcomer is given the longest piece" {
-  var sea = two_pieces()
-  sea.pieces[0].bodies.truncate(1)
-  expect choose_piece(Crew.new(), sea, none, none).id == PieceId(2)
+  var game = two_pieces()
+  game.sea.pieces[0].bodies.truncate(1)
+  expect choose_piece(game.crew, game.sea, none, none).id == PieceId(2)
 }
 
+// This test and the next three call `run` itself where they expect a refusal, to see that it does
+// no harm even before its draft is discarded.
 test "a body is taken until its player leaves it" {
-  var crew = Crew.new()
-  _ = crew.say("ann", "inhabit 1")
-  expect crew.say("bo", "inhabit 1") == "body_taken"
-  expect crew.body_of("bo") is none
-  _ = crew.say("ann", "leave")
-  expect crew.say("bo", "inhabit 1") == "You are the swimmer at place 1 of piece 1."
-  expect crew.say("cy", "leave") == "no_body"
+  var game = two_pieces()
+  game.play("ann", ["inhabit 1"])
+  expect run(edit game.crew, game.sea, "bo", command_in("inhabit 1")) fails :body_taken
+  expect game.crew.body_of("bo") is none
+  game.play("ann", ["leave"])
+  expect game.say("bo", "inhabit 1") == "You are the swimmer at place 1 of piece 1."
+  expect game.say("cy", "leave") fails :no_body
 }
 
 // A free body, Ann's, Bo's, some that aren't there, and words that name none.
@@ -98,156 +95,145 @@ const choices: List<Text> = [
 ]
 
 test "a player who has a body is told to leave it, whichever they ask for" {
-  var crew = Crew.new()
-  for line in ["inhabit 1", "always swim up", "rest 5"] { _ = crew.say("ann", line) }
-
-  _ = crew.say("bo", "inhabit 3")
-  before = crew.berth_of("ann")
-  expect crew.say("ann", "inhabit {each(choices)}") == "has_body"
-  expect crew.berth_of("ann") == before
+  var game = two_pieces()
+  game.play("ann", ["inhabit 1", "always swim up", "rest 5"])
+  game.play("bo", ["inhabit 3"])
+  before = game.crew.berth_of("ann")
+  expect run(edit game.crew, game.sea, "ann", command_in("inhabit {each(choices)}")) fails :has_body
+  expect game.crew.berth_of("ann") == before
 }
 
 test "a player who has left waits 20 ticks for any body, however often they ask" {
-  var crew = Crew.new()
-  _ = crew.say("ann", "inhabit 1")
-  _ = crew.say("bo", "inhabit 3")
-  expect crew.say("ann", "leave").ends_with("You can inhabit one again in 20 ticks.")
+  var game = two_pieces()
+  game.play("ann", ["inhabit 1"])
+  game.play("bo", ["inhabit 3"])
+  expect game.say("ann", "leave").ends_with("You can inhabit one again in 20 ticks.")
   for tick in 100..120 {
-    expect crew.say("ann", "leave", tick) == "no_body"
+    game.sea.tick = tick
+    expect run(edit game.crew, game.sea, "ann", :leave) fails :no_body
     for choice in choices {
-      expect crew.say("ann", "inhabit {choice}", tick) == "must_wait({120 - tick})"
+      expect refusal_of(() => run(edit game.crew, game.sea, "ann", command_in("inhabit {choice}")))
+        == :must_wait(120 - tick)
     }
   }
 
-  expect crew.say("ann", "inhabit {each(1, 2)}", 120).starts_with("You are the")
-  _ = crew.say("ann", "leave", 125)
-  expect crew.say("ann", "inhabit 1", 126) == "must_wait(19)"
+  game.sea.tick = 120
+  expect game.say("ann", "inhabit {each(1, 2)}").starts_with("You are the")
+  game.sea.tick = 125
+  game.play("ann", ["leave"])
+  game.sea.tick = 126
+  expect game.say("ann", "inhabit 1") fails :must_wait(19)
 }
 
 test "a place or a piece that isn't there is refused" {
-  var crew = Crew.new()
+  var game = two_pieces()
   for place in ["0", "6", "-9223372036854775808", "fin", ""] {
-    expect crew.say("ann", "inhabit {place}") == "no_such_place"
+    expect run(edit game.crew, game.sea, "ann", command_in("inhabit {place}")) fails :no_such_place
   }
 
-  expect crew.say("ann", "inhabit 1 {each("3", "x")}") == "no_such_piece"
+  expect game.say("ann", "inhabit 1 {each("3", "x")}") fails :no_such_piece
 }
 
-fn Crew.helm_of(self, player: Str) -> helm.Helm? { (try @berth_of(player)).1.helm }
+fn Game.helm_of(self, player: Str) -> helm.Helm? { (try @crew.berth_of(player)).1.helm }
 
 test "an order runs from the next tick, for ten unless it says how many" {
-  var crew = Crew.new()
-  expect crew.say("ann", "bud") == "no_body"
-  _ = crew.say("ann", "inhabit bud")
-  expect crew.say("ann", "bud digester") == "You will bud digester for 10 ticks."
-  expect crew.say("ann", "signal hello 1") == "You will signal hello for 1 tick."
-  expect crew.helm_of("ann")?.orders.map(order => order.until) == [110, 101]
-  _ = crew.say("ann", "stop")
-  expect crew.helm_of("ann") == helm.instincts(:bud)
+  var game = two_pieces()
+  expect game.say("ann", "bud") fails :no_body
+  game.play("ann", ["inhabit bud"])
+  expect game.say("ann", "bud digester") == "You will bud digester for 10 ticks."
+  expect game.say("ann", "signal hello 1") == "You will signal hello for 1 tick."
+  expect game.helm_of("ann")?.orders.map(order => order.until) == [110, 101]
+  game.play("ann", ["stop"])
+  expect game.helm_of("ann") == helm.instincts(:bud)
 }
 
 test "a bad order or reflex is refused for the right reason" {
   (line, reason) = each(
-    ("swim up", "not_your_specialty"),
-    ("when predator sting", "not_your_specialty"),
-    ("swim", "bad_action"),
-    ("bud fin", "bad_action"),
-    ("when fed", "bad_action"),
-    ("signal", "bad_signal"),
-    ("when heard boo rest", "bad_signal"),
-    ("when bored rest", "bad_cue"),
-    ("bud 0", "bad_ticks"),
-    ("bud 61", "bad_ticks"),
-    ("when fed bud 5", "timed_reflex"),
-    ("forget 5", "no_such_reflex"),
-    ("forget", "no_such_reflex"),
-    ("news", "bad_news"),
-    ("follow maybe", "bad_follow"),
-    ("follow on now", "bad_follow"),
-    ("7", "unknown_command"),
+    ("swim up", Refusal.not_your_specialty),
+    ("when predator sting", :not_your_specialty),
+    ("swim", :bad_action),
+    ("bud fin", :bad_action),
+    ("when fed", :bad_action),
+    ("signal", :bad_signal),
+    ("when heard boo rest", :bad_signal),
+    ("when bored rest", :bad_cue),
+    ("bud 0", :bad_ticks),
+    ("bud 61", :bad_ticks),
+    ("when fed bud 5", :timed_reflex),
+    ("forget 5", :no_such_reflex),
+    ("forget", :no_such_reflex),
+    ("news", :bad_news),
+    ("follow maybe", :bad_follow),
+    ("follow on now", :bad_follow),
+    ("7", :unknown_command),
   )
-  var crew = Crew.new()
-  _ = crew.say("ann", "inhabit bud")
-  expect crew.say("ann", line) == reason
+  var game = two_pieces()
+  game.play("ann", ["inhabit bud"])
+  expect refusal_of(() => game.say("ann", line)) == reason
 }
 
 test "reflexes can be learned, forgotten and put back" {
-  var crew = Crew.new()
-  for line in [
+  var game = two_pieces()
+  game.play("ann", [
     "inhabit digester",
     "forget all",
     "always digest",
     "when fed signal grow",
     "forget 2",
-  ] {
-    _ = crew.say("ann", line)
-  }
-
-  expect crew.helm_of("ann")?.reflexes.map(phrases.of_reflex) == ["when fed signal grow"]
-  _ = crew.say("ann", "instincts")
-  expect crew.helm_of("ann") == helm.instincts(:digester)
+  ])
+  expect game.helm_of("ann")?.reflexes.map(phrases.of_reflex) == ["when fed signal grow"]
+  game.play("ann", ["instincts"])
+  expect game.helm_of("ann") == helm.instincts(:digester)
 }
 
 test "a player has a list of reflexes for each kind, and commands change only their present one" {
-  var crew = Crew.new()
-  for line in ["inhabit stinger", "forget all", "always sting", "leave"] {
-    _ = crew.say("ann", line)
-  }
+  var game = two_pieces()
+  game.play("ann", ["inhabit stinger", "forget all", "always sting", "leave"])
+  game.sea.tick = 120
+  game.play("ann", ["inhabit swimmer"])
+  expect game.helm_of("ann") == helm.instincts(:swimmer)
+  game.play("ann", [each("instincts", "always rest"), "forget all", "leave"])
 
-  _ = crew.say("ann", "inhabit swimmer", 120)
-  expect crew.helm_of("ann") == helm.instincts(:swimmer)
-  for line in [each("instincts", "always rest"), "forget all", "leave"] {
-    _ = crew.say("ann", line, 120)
-  }
-
-  _ = crew.say("ann", "inhabit stinger 2", 140)
-  expect crew.helm_of("ann")?.reflexes.map(phrases.of_reflex) == ["always sting"]
-  for line in ["instincts", "leave"] { _ = crew.say("ann", line, 140) }
+  game.sea.tick = 140
+  game.play("ann", ["inhabit stinger 2"])
+  expect game.helm_of("ann")?.reflexes.map(phrases.of_reflex) == ["always sting"]
+  game.play("ann", ["instincts", "leave"])
 
   // An empty list is a list too.
   (kind, reflexes) = each(("swimmer", 0), ("stinger", 9))
-  _ = crew.say("ann", "inhabit {kind}", 160)
-  expect crew.helm_of("ann")?.reflexes.size == reflexes
+  game.sea.tick = 160
+  game.play("ann", ["inhabit {kind}"])
+  expect game.helm_of("ann")?.reflexes.size == reflexes
 }
 
 test "following is off at first, needs no body, lasts through inhabit, and ends with leave" {
-  var crew = Crew.new()
-  expect not crew.is_following("ann")
+  var game = two_pieces()
+  expect not game.crew.is_following("ann")
   for line in ["follow on", "inhabit 1"] {
-    expect crew.say("ann", "follow off") == "Following is off." and not crew.is_following("ann")
-    expect crew.say("ann", "follow on")
+    expect game.say("ann", "follow off") == "Following is off."
+      and not game.crew.is_following("ann")
+    expect game.say("ann", "follow on")
         == "Following is on, but it can't place you until you inhabit a body once."
-      and crew.is_following("ann")
-    _ = crew.say("ann", line)
-    expect crew.is_following("ann") and not crew.is_following("bo")
+      and game.crew.is_following("ann")
+    game.play("ann", [line])
+    expect game.crew.is_following("ann") and not game.crew.is_following("bo")
   }
 
   if each(false, true) {
-    _ = crew.say("ann", "follow off")
-    expect not crew.is_following("ann")
-    _ = crew.say("ann", "follow on")
+    game.play("ann", ["follow off"])
+    expect not game.crew.is_following("ann")
+    game.play("ann", ["follow on"])
   }
 
-  expect crew.say("ann", "leave")
+  expect game.say("ann", "leave")
     .starts_with("You leave your body to its instincts, and stop following.")
-  expect not crew.is_following("ann")
-}
-
-test "after eleven bodies, a diary begins with the second" {
-  var crew = Crew.new()
-  for turn in 0..11 {
-    for line in ["inhabit {1 + turn % 5}", "leave"] { _ = crew.say("ann", line, 20 * turn) }
-  }
-
-  shown = crew.diaries.show("ann")
-  expect shown.lines().size == 20
-  expect shown.starts_with("Tick 20: You took the digester at place 2 of piece 1.\n")
-  expect shown.ends_with("\nTick 200: You left your swimmer.")
+  expect not game.crew.is_following("ann")
 }
 
 test "any command that keeps a body starts its player's week afresh" {
-  var crew = Crew.new()
-  crew.inhabit("ann", BodyId(0), :swimmer, 0)
+  var game = two_pieces()
+  game.play("ann", ["inhabit 1"])
+  game.sea.tick = 200
   line = each(
     "rest",
     "stop",
@@ -258,22 +244,21 @@ test "any command that keeps a body starts its player's week afresh" {
     "follow on",
     "follow off",
   )
-  _ = crew.say("ann", line)
-  expect crew.berth_of("ann")?.1.last_seen == 100
+  game.play("ann", [line])
+  expect game.crew.berth_of("ann")?.1.last_seen == 200
 }
 
 test "nothing that one player does touches another's body" (steps: List<Command>) {
-  var crew = Crew.new()
-  for line in ["inhabit stinger", "when predator sting", "furl 3"] { _ = crew.say("ann", line) }
-
-  _ = crew.say("bo", "inhabit stinger")
-  before = crew.berth_of("ann")
+  var game = two_pieces()
+  game.play("ann", ["inhabit stinger", "when predator sting", "furl 3"])
+  game.play("bo", ["inhabit stinger"])
+  before = game.crew.berth_of("ann")
   for step in steps {
-    _ = run(edit crew, two_pieces(), "bo", step) catch _ { "" }
-    expect crew.berth_of("ann") == before
+    _ = run(edit game.crew, game.sea, "bo", step) catch _ { "" }
+    expect game.crew.berth_of("ann") == before
   }
 
-  expect crew.player_in(BodyId(3)) == "ann"
+  expect game.crew.player_in(BodyId(3)) == "ann"
 }
 
 type Member = ann | bo | cy | dee

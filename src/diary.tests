@@ -13,6 +13,19 @@ test "a diary keeps its own player's last 20 entries, oldest first" {
   expect diaries.show("an") == "Your diary is empty."
 }
 
+test "after eleven bodies, a diary begins with the second" {
+  var game = Game.of("WDBSS")
+  for turn in 0..11 {
+    game.sea.tick = 20 * turn
+    game.play("ann", ["inhabit {1 + turn % 5}", "leave"])
+  }
+
+  shown = game.crew.diaries.show("ann")
+  expect shown.lines().size == 20
+  expect shown.starts_with("Tick 20: You took the digester at place 2 of piece 1.\n")
+  expect shown.ends_with("\nTick 200: You left your swimmer.")
+}
+
 test "a diary says why a body was lost, and of those causes only withering leaves following on" {
   (cause, entry) = each(
     (Cause.left, "Tick 299: You left your bud."),
