@@ -2,7 +2,7 @@
 // room to type.
 import ./body { BodyId, Heading, Kind, Signal }
 import ./chart
-import ./crew { Crew, Departure }
+import ./crew { Berth, Crew, Departure }
 import ./diary
 import ./look
 import ./phrases
@@ -24,7 +24,7 @@ type Condition =
   | under_orders
   | holding_back
 
-// What a player was last told about their body.
+// What news has to say of a body at one moment.
 data Impression {
   body: BodyId,
   piece: PieceId,
@@ -33,95 +33,64 @@ data Impression {
   conditions: List<Condition>,
 }
 
+// What a connection was last told of its player. A Departure is how their latest body was lost.
+type Told = nothing | in_body(Impression) | bodiless(Departure?)
+
 // Each connection has one. If it falls behind, it skips to the present, but skips no withering.
 pub type Reporter {
-  last: Impression? = none,
-  is_new: Bool = true,
-  told_of: Departure? = none,
-  tick: Int? = none,  // when it last caught up
+  told: Told = :nothing,
+  diary_read_at: Int? = none,  // It owes its player each withering that's entered after this tick.
 }
 
 pub fn Reporter.new() -> Reporter { Reporter {} }
 
 // Returns one that tells of the present again, and still owes any withering that this one did.
-pub fn Reporter.afresh(self) -> Reporter { Reporter { tick: @tick } }
+pub fn Reporter.afresh(self) -> Reporter { Reporter { diary_read_at: @diary_read_at } }
 
 // Returns a line for each thing that has changed since the last call.
 pub fn Reporter.catch_up(edit self, sea: Sea, crew: Crew, player: Str) -> List<Text> {
   claim before diary.Diaries.witherings_after(_, owner, _) { owner == player }
 
-  last = @last.take()
-  is_new = replace(edit @is_new, false)
-  since = replace(edit @tick, sea.tick) else sea.tick
-  witherings = crew.diaries.witherings_after(player, since)
-  var lines: List<Text> = List.filled(witherings, "Your body has starved and withered away.")
-  (id, berth) = crew.berth_of(player) else {
-    departure = crew.departure_of(player)
-    if departure?.cause == :withered and edit lines.last() is some(line) {
-      line.add(" {prospect(crew, player, sea.tick)}")
-    } else if departure is some(latest) and explanation(latest) is some(why) {
-      if @told_of != latest { lines.push("{why} {prospect(crew, player, sea.tick)}") }
-      @told_of = latest
-    } else if last is not none or is_new {
-      lines.push("You have no body. Try: chart, inhabit swimmer|stinger|digester|bud")
-    }
-
-    return lines
-  }
+  witherings = crew.diaries.witherings_after(player, @diary_read_at else sea.tick)
+  @diary_read_at = sea.tick
+  (id, berth) =
+    crew.berth_of(player) else return @tell_of_no_body(witherings, crew, player, sea.tick)
 
   place = sea.find(id) else panic("a berth ends with its body")
-  now = impression(place, berth.helm.orders.any(order => order.until > sea.tick), sea.tick)
-  before = if last is some(was) and was.body == id {
-    was
-  } else {
-    if berth.was_placed {
-      // A connection that fell behind may have missed the whole wait.
-      if last is not none
-          and crew.departure_of(player) is some(departure)
-          and explanation(departure) is some(why) {
-        lines.push(why)
-      }
+  List.filled(witherings, withered) + @tell_of_body(place, berth, crew, sea.tick)
+}
 
-      lines.push(
-        "You were placed in this body, since you were following the main stem. You are the {berth.kind.name} at place {place.at + 1} of piece {Int(place.piece.id)}."
-      )
-    }
+// ## With no body
 
-    lines.push(advice(place.body().kind))
-    Impression { ..now, conditions: [] }
+const withered: Text = "Your body has starved and withered away."
+
+// The line that tells of the latest loss also says how long the player must wait.
+fn Reporter.tell_of_no_body(
+  edit self,
+  witherings: Size,
+  crew: Crew,
+  player: Str,
+  tick: Int,
+) -> List<Text> {
+  departure = crew.departure_of(player)
+  told = replace(edit @told, :bodiless(departure))
+  if witherings > 0 and departure?.cause == :withered {
+    return List.filled(witherings - 1, withered) + ["{withered} {prospect(crew, player, tick)}"]
   }
 
-  if (now.piece, now.broke_at) != (before.piece, before.broke_at) {
-    lines.push(
-      "THE STEM HAS BROKEN. You are in piece {Int(now.piece)}, with {chart.count(place.piece.bodies.size)}."
-    )
+  var lines = List.filled(witherings, withered)
+  if explanation(departure) is some(why) {
+    if told != :bodiless(departure) { lines.push("{why} {prospect(crew, player, tick)}") }
+  } else if told is not :bodiless(_) {
+    lines.push("You have no body. Try: chart, inhabit swimmer|stinger|digester|bud")
   }
 
-  if now.births > before.births {
-    lines.push(
-      "A new body unfolds behind you. The colony has {chart.count(place.piece.bodies.size)}."
-    )
-  }
-
-  for condition in before.conditions {
-    if not now.conditions.has(condition) and ending(condition, place) is some(line) {
-      lines.push(line)
-    }
-  }
-
-  for condition in now.conditions {
-    if not before.conditions.has(condition) and onset(condition, place, sea.tick) is some(line) {
-      lines.push(line)
-    }
-  }
-
-  @last = now
   lines
 }
 
 // These two are explained even to a player who was away at the time.
-fn explanation(departure: Departure) -> Text? {
-  match try departure.cause {
+fn explanation(departure: Departure?) -> Text? {
+  match try departure?.cause {
     :held_back => "You have lost your bud, since it was held back for {body.max_held_ticks} ticks."
     :stranded =>
       "You gave up your body, since you were following and it was stranded off the main stem."
@@ -133,6 +102,75 @@ fn prospect(crew: Crew, player: Str, tick: Int) -> Text {
   ticks = crew.wait_left(player, tick)
   if ticks == 0 { return "You can inhabit another." }
   "You can inhabit another in {phrases.of_ticks(ticks)}."
+}
+
+// ## In a body
+
+fn Reporter.tell_of_body(
+  edit self,
+  place: Place,
+  berth: Berth,
+  crew: Crew,
+  tick: Int,
+) -> List<Text> {
+  now = impression(place, berth.helm.orders.any(order => order.until > tick), tick)
+  lines = match @told {
+    :in_body(before) if before.body == now.body => changes(before, now, place, tick)
+
+    // It fell behind, and missed the loss of the last body and the whole wait.
+    :in_body(_) => arrival(berth, now, place, tick, missed: crew.departure_of(berth.player))
+    :nothing | :bodiless(_) => arrival(berth, now, place, tick, missed: none)
+  }
+
+  @told = :in_body(now)
+  lines
+}
+
+// The first news from a body. A player who didn't choose it is told how they came to be there.
+fn arrival(
+  berth: Berth,
+  now: Impression,
+  place: Place,
+  tick: Int,
+  missed: Departure?,
+) -> List<Text> {
+  var lines = List<Text>()
+  if berth.was_placed {
+    if explanation(missed) is some(why) { lines.push(why) }
+    lines.push(
+      "You were placed in this body, since you were following the main stem. You are the {berth.kind.name} at place {place.at + 1} of piece {Int(place.piece.id)}."
+    )
+  }
+
+  lines.push(advice(place.body().kind))
+  lines + now.conditions.filter_map(condition => onset(condition, place, tick))
+}
+
+// What has happened to one body between two impressions of it.
+fn changes(before: Impression, now: Impression, place: Place, tick: Int) -> List<Text> {
+  var lines = List<Text>()
+  size = place.piece.bodies.size
+  if (now.piece, now.broke_at) != (before.piece, before.broke_at) {
+    lines.push("THE STEM HAS BROKEN. You are in piece {Int(now.piece)}, with {chart.count(size)}.")
+  }
+
+  if now.births > before.births {
+    lines.push("A new body unfolds behind you. The colony has {chart.count(size)}.")
+  }
+
+  for condition in before.conditions {
+    if not now.conditions.has(condition) and ending(condition, place) is some(line) {
+      lines.push(line)
+    }
+  }
+
+  for condition in now.conditions {
+    if not before.conditions.has(condition) and onset(condition, place, tick) is some(line) {
+      lines.push(line)
+    }
+  }
+
+  lines
 }
 
 fn impression(place: Place, has_orders: Bool, tick: Int) -> Impression {
