@@ -98,27 +98,7 @@ pub fn Piece.senses(self, at: Size, tick: Int) -> Senses {
 fn Piece.work(edit self, tick: Int, helms: Helms, room: Int) -> List<Effect> {
   claim result.size == @bodies.size and @bodies.size == old @bodies.size
   claim every i in 0..@bodies.size {
-    turn.is_own_work((old @bodies)[i], turn.started(old self, i, tick, helms), @bodies[i])
-      and @bodies[i].catches == (old @bodies)[i].catches
-      and turn.is_own_effect(@bodies[i].kind, result[i])
-      and turn.is_effect_of(turn.chosen(old self, i, tick, helms).action, result[i])
-      and turn.is_own_offer(
-        (old @bodies)[i],
-        turn.chosen(old self, i, tick, helms).action,
-        @bodies[i].offer,
-      )
-      and turn.keeps_growth((old @bodies)[i], result[i] is :birth(_), @bodies[i])
-      and turn.is_fair_sting(
-        (old @bodies)[i],
-        (old self).senses(i, tick).is_predator_near,
-        result[i],
-        @bodies[i],
-      )
-      and turn.is_fair_count(
-        (old @bodies)[i],
-        turn.is_overruled(old self, i, tick, helms),
-        @bodies[i],
-      )
+    turn.is_fair_work(old self, i, tick, helms, result[i], @bodies[i])
   }
 
   var effects = List<Effect>(), births = 0
@@ -126,27 +106,7 @@ fn Piece.work(edit self, tick: Int, helms: Helms, room: Int) -> List<Effect> {
     invariant effects.size == at and @bodies.size == old @bodies.size
     invariant every i in at..@bodies.size { @bodies[i] == (old @bodies)[i] }
     invariant every i in 0..at {
-      turn.is_own_work((old @bodies)[i], turn.started(old self, i, tick, helms), @bodies[i])
-        and @bodies[i].catches == (old @bodies)[i].catches
-        and turn.is_own_effect(@bodies[i].kind, effects[i])
-        and turn.is_effect_of(turn.chosen(old self, i, tick, helms).action, effects[i])
-        and turn.is_own_offer(
-          (old @bodies)[i],
-          turn.chosen(old self, i, tick, helms).action,
-          @bodies[i].offer,
-        )
-        and turn.keeps_growth((old @bodies)[i], effects[i] is :birth(_), @bodies[i])
-        and turn.is_fair_sting(
-          (old @bodies)[i],
-          (old self).senses(i, tick).is_predator_near,
-          effects[i],
-          @bodies[i],
-        )
-        and turn.is_fair_count(
-          (old @bodies)[i],
-          turn.is_overruled(old self, i, tick, helms),
-          @bodies[i],
-        )
+      turn.is_fair_work(old self, i, tick, helms, effects[i], @bodies[i])
     }
 
     senses = @senses(at, tick)
@@ -154,30 +114,14 @@ fn Piece.work(edit self, tick: Int, helms: Helms, room: Int) -> List<Effect> {
     decision = decide(body, senses, tick, helms)
     has_room = births < room
     body.count_tick(budding_of(body, senses, tick, decision.action, has_room))
-    effect = carry_out(edit body, decision, has_room, senses.is_predator_near)
+    effect = body.perform(decision.action, has_room, senses.is_predator_near)
+    if decision.signal is some(signal) { body.send(signal) }
+    body.live()
     if effect is :birth(_) { births += 1 }
     effects.push(effect)
   }
 
   effects
-}
-
-fn carry_out(
-  edit body: Body,
-  decision: Decision,
-  has_room: Bool,
-  is_predator_near: Bool,
-) -> Effect {
-  claim turn.is_own_work(old body, decision.signal, body) and body.catches == old body.catches
-  claim turn.is_own_effect(body.kind, result) and turn.is_effect_of(decision.action, result)
-  claim turn.keeps_growth(old body, result is :birth(_), body)
-  claim turn.is_own_offer(old body, decision.action, body.offer)
-  claim turn.is_fair_sting(old body, is_predator_near, result, body)
-
-  effect = body.perform(decision.action, has_room, is_predator_near)
-  if decision.signal is some(signal) { body.send(signal) }
-  body.live()
-  effect
 }
 
 // A body is steered by its player's helm, or if it has no player, by instinct.

@@ -69,6 +69,28 @@ pub fn started(was: Piece, at: Size, tick: Int, helms: Helms) -> Signal? {
   chosen(was, at, tick, helms).signal
 }
 
+// All that may come of one body's work, before the piece fishes or swims: `effect` is what it did
+// beyond itself, and `now` is what it has become.
+pub spec fn is_fair_work(
+  piece: Piece,
+  at: Size,
+  tick: Int,
+  helms: Helms,
+  effect: Effect,
+  now: Body,
+) -> Bool {
+  was = piece.bodies[at]
+  action = chosen(piece, at, tick, helms).action
+  is_own_work(was, started(piece, at, tick, helms), now)
+    and now.catches == was.catches
+    and is_own_effect(now.kind, effect)
+    and is_effect_of(action, effect)
+    and is_own_offer(was, action, now.offer)
+    and keeps_growth(was, effect is :birth(_), now)
+    and is_fair_sting(was, piece.senses(at, tick).is_predator_near, effect, now)
+    and is_fair_count(was, is_overruled(piece, at, tick, helms), now)
+}
+
 // Whether a body would bud by instinct, but its own helm has it do otherwise.
 pub spec fn is_overruled(was: Piece, at: Size, tick: Int, helms: Helms) -> Bool {
   helm.instincts(:bud).decide(was.bodies[at], was.senses(at, tick), tick).action is :bud(_)
