@@ -40,6 +40,14 @@ pub type Action =
 // What an action does beyond the body that performs it.
 pub type Effect = nothing | stroke(Heading) | sting | birth(Kind)
 
+// All that a body's work depends on beyond the body itself.
+pub data Circumstances {
+  has_room: Bool,  // whether the sea has room for another body
+  is_predator_near: Bool,
+  is_head: Bool,
+  is_tail: Bool,
+}
+
 // What can keep a body from its own work.
 pub type Hindrance = too_weak | tangled | no_prey | too_full | no_room | no_neighbor | no_predator
 
@@ -102,27 +110,23 @@ pub fn Body.is_withered(self) -> Bool { @starved >= starvation_ticks }
 
 pub fn Body.hears(self, signal: Signal) -> Bool { @headward.has(signal) or @tailward.has(signal) }
 
-// `has_room` is whether the sea has room for another body. Who is beside it isn't known here.
-pub fn Body.hindrance(self, action: Action, has_room: Bool, is_predator_near: Bool) -> Hindrance? {
+pub fn Body.hindrance(self, action: Action, circumstances: Circumstances) -> Hindrance? {
   match action {
     :spread | :sting if @is_tangled() => :tangled
     :digest if @prey == 0 => :no_prey
     :digest if @food + food_per_prey > max_food => :too_full
+    :feed(:head) if circumstances.is_head => :no_neighbor
+    :feed(:tail) if circumstances.is_tail => :no_neighbor
     :feed(_) if @food <= upkeep => :too_weak
-    :bud(_) if not has_room => :no_room
+    :bud(_) if not circumstances.has_room => :no_room
     _ if @food < cost(action) => :too_weak
-    :sting if not is_predator_near => :no_predator
+    :sting if not circumstances.is_predator_near => :no_predator
     else => none
   }
 }
 
 // Does nothing if this is the wrong kind of body, or something hinders it.
-pub fn Body.perform(
-  edit self,
-  action: Action,
-  has_room: Bool = true,
-  is_predator_near: Bool = true,
-) -> Effect {
+pub fn Body.perform(edit self, action: Action, circumstances: Circumstances) -> Effect {
   claim @id == old @id and @kind == old @kind
   claim @headward == old @headward and @tailward == old @tailward
 
@@ -139,9 +143,7 @@ pub fn Body.perform(
   claim @food >= old @food or result is not :nothing or @growth > old @growth
 
   @offer = none
-  if not @kind.can(action) or @hindrance(action, has_room, is_predator_near) is not none {
-    return :nothing
-  }
+  if not @kind.can(action) or @hindrance(action, circumstances) is not none { return :nothing }
 
   @food -= cost(action)
   match action {

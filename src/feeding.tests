@@ -61,3 +61,9 @@ test "a digester that has nothing left after living is too weak to feed" {
   expect game.intent("ann").starts_with("You would feed tail, but you are too weak.")
   expect game.food_after_tick()[1] == 0
 }
+
+test "having nobody on that side is given before being too weak to feed" {
+  var game = with_digester("DW", [0, 0])
+  game.play("ann", ["feed head 1"])
+  expect game.intent("ann").starts_with("You would feed head, but nobody is there.")
+}

@@ -1,6 +1,6 @@
 // Helpers for the tests of several modules.
 import random
-import ./body { Action, Body, BodyId, Budding, Kind, Signal }
+import ./body { Action, Body, BodyId, Budding, Circumstances, Kind, Signal }
 import ./helm { Helm, Reflex }
 import ./piece { Helms, Nursery, Piece, PieceId }
 import ./predator { Predator }
@@ -19,6 +19,14 @@ table kind_of(letter: u8) -> Kind {
   'S'  => :stinger
   'D'  => :digester
   else => :bud
+}
+
+// In these, nothing beyond a body keeps it from any action.
+pub const unhindered = Circumstances {
+  has_room: true,
+  is_predator_near: true,
+  is_head: false,
+  is_tail: false,
 }
 
 // Has a body wither in the next tick.

@@ -1,5 +1,5 @@
 // What a player sees from inside their body.
-import ./body { Action, Body, Hindrance, Signal }
+import ./body { Body, Hindrance, Signal }
 import ./chart
 import ./crew { Crew }
 import ./helm { Helm }
@@ -101,9 +101,11 @@ pub fn holding_back(bud: Body) -> Text {
 }
 
 fn intent(place: Place, helm: Helm, tick: Int, has_room: Bool) -> Text {
-  decision = helm.decide(place.body(), place.piece.senses(place.at, tick), tick)
+  senses = place.piece.senses(place.at, tick)
+  circumstances = place.piece.circumstances(place.at, senses, has_room)
+  decision = helm.decide(place.body(), senses, tick)
   action = phrases.of_response(:perform(decision.action))
-  var text = match hindrance_at(place, decision.action, has_room) {
+  var text = match place.body().hindrance(decision.action, circumstances) {
     some(hindrance) => "You would {action}, but {excuse(hindrance)}. Next you will rest"
     none => "Next you will {action}"
   }
@@ -118,14 +120,6 @@ fn intent(place: Place, helm: Helm, tick: Int, has_room: Bool) -> Text {
   }
 
   text + "."
-}
-
-fn hindrance_at(place: Place, action: Action, has_room: Bool) -> Hindrance? {
-  if action is :feed(side) and place.piece.bodies.get(side.of(place.at)) is none {
-    return :no_neighbor
-  }
-
-  place.body().hindrance(action, has_room, place.piece.predator_near(place.at) is not none)
 }
 
 table excuse(hindrance: Hindrance) -> Str {

@@ -1,7 +1,7 @@
 // One unbroken length of stem, and a tick of its life. A piece is given no other piece, so nothing
 // can pass between two of them.
 import random
-import ./body { Action, Body, BodyId, Budding, Effect, Kind }
+import ./body { Action, Body, BodyId, Budding, Circumstances, Effect, Kind }
 import ./helm { Decision, Helm, Senses }
 import ./predator { Predator }
 import ./stem
@@ -93,6 +93,16 @@ pub fn Piece.senses(self, at: Size, tick: Int) -> Senses {
   }
 }
 
+// `senses` are those of the body at this place.
+pub fn Piece.circumstances(self, at: Size, senses: Senses, has_room: Bool) -> Circumstances {
+  Circumstances {
+    has_room,
+    is_predator_near: senses.is_predator_near,
+    is_head: at == 0,
+    is_tail: at + 1 == @bodies.size,
+  }
+}
+
 // Each body acts on what it holds itself. Returns an effect for each. Once `room` births are due,
 // the other buds rest.
 fn Piece.work(edit self, tick: Int, helms: Helms, room: Int) -> List<Effect> {
@@ -110,11 +120,11 @@ fn Piece.work(edit self, tick: Int, helms: Helms, room: Int) -> List<Effect> {
     }
 
     senses = @senses(at, tick)
+    circumstances = @circumstances(at, senses, has_room: births < room)
     edit body = @bodies[at]
     decision = decide(body, senses, tick, helms)
-    has_room = births < room
-    body.count_tick(budding_of(body, senses, tick, decision.action, has_room))
-    effect = body.perform(decision.action, has_room, senses.is_predator_near)
+    body.count_tick(budding_of(body, senses, tick, decision.action, circumstances))
+    effect = body.perform(decision.action, circumstances)
     if decision.signal is some(signal) { body.send(signal) }
     body.live()
     if effect is :birth(_) { births += 1 }
@@ -196,12 +206,14 @@ fn Piece.swim(edit self, effects: [Effect]) {
 // ## Growing
 
 // What a tick counts as, for a body that's about to perform this action.
-fn budding_of(body: Body, senses: Senses, tick: Int, action: Action, has_room: Bool) -> Budding {
-  if body.kind is not :bud
-      or body.hindrance(:bud(none), has_room, senses.is_predator_near) is not none {
-    return :idle
-  }
-
+fn budding_of(
+  body: Body,
+  senses: Senses,
+  tick: Int,
+  action: Action,
+  circumstances: Circumstances,
+) -> Budding {
+  if body.kind is not :bud or body.hindrance(:bud(none), circumstances) is not none { return :idle }
   if action is :bud(_) { return :budded }
   by_instinct = helm.instincts(:bud).decide(body, senses, tick)
   if by_instinct.action is :bud(_) { :held_back } else { :idle }

@@ -1,5 +1,5 @@
 import ./body { Food, Signal }
-import ./fixtures { all_resting, always_doing, piece_of, run, starve }
+import ./fixtures { all_resting, always_doing, piece_of, run, starve, unhindered }
 import ./helm { Reflex }
 
 test "whatever one body holds, it reaches no further than a step a tick" {
@@ -65,7 +65,7 @@ test "swimming tangles the tentacles that are out" {
 
 fn catch_of(letters: Str, depth: Depth) -> Int {
   var piece = Piece { ..piece_of(letters), depth }, rng = random.new(1), total = 0
-  for edit body in piece.bodies { _ = body.perform(:spread) }
+  for edit body in piece.bodies { _ = body.perform(:spread, unhindered) }
 
   for _ in 0..1000 {
     piece.fish(0, edit rng)

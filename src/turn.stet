@@ -18,7 +18,7 @@ pub spec fn is_turn(was: Piece, tick: Int, helms: Helms, turn: Turn) -> Bool {
     and (every i in 0..was.bodies.size {
       is_own_work(was.bodies[i], started(was, i, tick, helms), turn.worked[i])
         and is_fair_count(was.bodies[i], is_overruled(was, i, tick, helms), turn.worked[i])
-        and is_own_offer(was.bodies[i], chosen(was, i, tick, helms).action, turn.worked[i].offer)
+        and is_own_offer(was, i, chosen(was, i, tick, helms).action, turn.worked[i].offer)
     })
     and is_growth(turn.worked, turn.origins, turn.grown)
     and stem.is_one_step(turn.grown, turn.stepped)
@@ -85,7 +85,7 @@ pub spec fn is_fair_work(
     and now.catches == was.catches
     and is_own_effect(now.kind, effect)
     and is_effect_of(action, effect)
-    and is_own_offer(was, action, now.offer)
+    and is_own_offer(piece, at, action, now.offer)
     and keeps_growth(was, effect is :birth(_), now)
     and is_fair_sting(was, piece.senses(at, tick).is_predator_near, effect, now)
     and is_fair_count(was, is_overruled(piece, at, tick, helms), now)
@@ -143,9 +143,14 @@ pub spec fn is_own_work(was: Body, sent: Signal?, now: Body) -> Bool {
     and (was.kind is :bud or (now.growth == was.growth and now.births == was.births))
 }
 
-// A body offers food just if it's a digester that means to, and has more than it needs to live.
-pub spec fn is_own_offer(was: Body, action: Action, offer: Side?) -> Bool {
-  if was.kind is :digester and was.food > 2 and action is :feed(side) {
+// A body offers food just if it's a digester that means to, has more than it needs to live, and has
+// a neighbor on that side.
+pub spec fn is_own_offer(piece: Piece, at: Size, action: Action, offer: Side?) -> Bool {
+  was = piece.bodies[at]
+  if was.kind is :digester
+      and was.food > 2
+      and action is :feed(side)
+      and (if side is :head { at > 0 } else { at < piece.bodies.size - 1 }) {
     offer == side
   } else {
     offer is none
