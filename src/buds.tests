@@ -2,7 +2,7 @@
 // which ticks count.
 import random
 import ./body { Body }
-import ./fixtures { eventful_sea }
+import ./fixtures { eventful_sea, place_of }
 import ./game { Game }
 import ./news { Reporter }
 
@@ -59,7 +59,7 @@ test "a player who keeps to their instincts has their body for as long as it liv
   var rng = random.new(seed), game = Game { sea: eventful_sea(edit rng) }
   buds = game.sea.pieces.flat_map(piece => piece.bodies.filter(body => body.kind is :bud))
   for bud in buds {
-    game.crew.inhabit("p{Int(bud.id)}", bud.id, :bud, game.sea.tick)
+    game.crew.inhabit("p{Int(bud.id)}", place_of(bud.id, game.sea), game.sea.tick)
   }
 
   game.run(5)

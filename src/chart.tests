@@ -1,6 +1,6 @@
-import ./body { BodyId }
 import ./fixtures { piece_of }
 import ./piece { PieceId }
+import ./sea { Place }
 
 test "a chart shows where a piece is hungry, tangled and growing" {
   var piece = piece_of("WDBSSSWD")
@@ -10,8 +10,8 @@ test "a chart shows where a piece is hungry, tangled and growing" {
   for at, food in [199, 1000, 400, 200, 400, 100, 99, 0] { piece.bodies[at].food = food }
 
   var crew = Crew.new()
-  crew.inhabit("ann", BodyId(3), :stinger, 0)
-  crew.inhabit("bo", BodyId(0), :swimmer, 0)
+  crew.inhabit("ann", Place { piece, at: 3 }, 0)
+  crew.inhabit("bo", Place { piece, at: 0 }, 0)
   expect of_piece(piece, crew, "ann") == """
     Piece 1: 8 bodies at 500 m.
 

@@ -2,7 +2,6 @@
 // State, which is discarded if the command is refused. None of them can edit the sea.
 import ./body { Body, Kind }
 import ./crew { Crew, wait_ticks }
-import ./diary
 import ./helm
 import ./phrases
 import ./piece { Piece, PieceId }
@@ -22,8 +21,7 @@ pub fn run(edit crew: Crew, sea: Sea, player: Str, command: Command) -> Text {
     :inhabit(choice, piece) => {
       crew.check_may_inhabit(player, sea.tick)  // This comes before any refusal of the choice.
       place = choose_body(crew, sea, choice, piece)
-      crew.inhabit(player, place.body().id, place.body().kind, sea.tick)
-      crew.diaries.add(player, sea.tick, diary.arrival(place, was_placed: false))
+      crew.inhabit(player, place, sea.tick)
       "You are the {place.body().kind.name} at place {place.at + 1} of piece {Int(place.piece.id)}."
     }
     :leave => {

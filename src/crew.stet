@@ -107,24 +107,26 @@ fn Crew.first_helm(self, player: Str, kind: Kind) -> Helm {
   Helm { reflexes: @habits.get((player, kind.name)) else helm.instincts(kind).reflexes }
 }
 
-pub fn Crew.inhabit(edit self, player: Str, body: BodyId, kind: Kind, tick: Int) {
+pub fn Crew.inhabit(edit self, player: Str, place: Place, tick: Int) {
   @check_may_inhabit(player, tick)
-  if @berths.has(Int(body)) { fail Refusal.body_taken }
-  @begin_berth(player, body, kind, last_seen: tick, was_placed: false)
+  if @berths.has(Int(place.body().id)) { fail Refusal.body_taken }
+  @begin_berth(player, place, tick, last_seen: tick, was_placed: false)
 }
 
 fn Crew.begin_berth(
   edit self,
   player: Str,
-  body: BodyId,
-  kind: Kind,
+  place: Place,
+  tick: Int,
   last_seen: Int,
   was_placed: Bool,
 ) {
+  kind = place.body().kind
   following: Following = if @seekers.has(player) { :on } else { :off }
   berth = Berth { player, kind, helm: @first_helm(player, kind), last_seen, following, was_placed }
-  @berths.insert(Int(body), berth)
+  @berths.insert(Int(place.body().id), berth)
   @seekers.remove(player)
+  @diaries.add(player, tick, :got(kind, place.at + 1, place.piece.id, was_placed))
 }
 
 pub fn Crew.leave(edit self, player: Str, tick: Int) {

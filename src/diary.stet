@@ -3,7 +3,6 @@ import server/store
 import ./body { Kind }
 import ./chart
 import ./piece { PieceId }
-import ./sea { Place }
 
 const max_entries = 20
 
@@ -23,10 +22,6 @@ pub type Diaries { entries: store.Table<Text, List<Entry>> = store.Table() }
 pub Diaries is store.Tables
 
 pub fn Diaries.new() -> Diaries { Diaries {} }
-
-pub fn arrival(place: Place, was_placed: Bool) -> Event {
-  :got(place.body().kind, place.at + 1, place.piece.id, was_placed)
-}
 
 pub fn Diaries.add(edit self, player: Str, tick: Int, event: Event) {
   var entries = @entries.get(player) else []

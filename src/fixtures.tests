@@ -4,7 +4,7 @@ import ./body { Action, Body, BodyId, Budding, Circumstances, Kind, Signal }
 import ./helm { Helm, Reflex }
 import ./piece { Helms, Nursery, Piece, PieceId }
 import ./predator { Predator }
-import ./sea { Sea }
+import ./sea { Place, Sea }
 
 // Makes a piece in the middle of the swarm. Each letter is a body, whose id is its position: W for
 // a swimmer, S for a stinger, D for a digester and B for a bud.
@@ -20,6 +20,8 @@ table kind_of(letter: u8) -> Kind {
   'D'  => :digester
   else => :bud
 }
+
+pub fn place_of(id: BodyId, sea: Sea) -> Place { sea.find(id) else panic("the body is in the sea") }
 
 // In these, nothing beyond a body keeps it from any action.
 pub const unhindered = Circumstances {

@@ -141,8 +141,7 @@ fn Crew.place_followers(edit self, sea: Sea) {
 fn Crew.place(edit self, player: Str, place: Place, tick: Int) {
   @check_may_inhabit(player, tick) catch _ { panic("only those who may have a body are in line") }
   seeker = @seekers.get(player) else panic("only seekers are in line")
-  @begin_berth(player, place.body().id, place.body().kind, seeker.last_seen, was_placed: true)
-  @diaries.add(player, tick, diary.arrival(place, was_placed: true))
+  @begin_berth(player, place, tick, seeker.last_seen, was_placed: true)
 }
 
 // Returns false if a tick has given a body to someone who wasn't following, has made a player

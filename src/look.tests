@@ -15,7 +15,7 @@ test "a player sees the bodies nearby, the water, the threat and what they'll do
   piece.bodies[5].tentacle = :spread
   piece.bodies[5].headward = [:alarm]
   piece.bodies[6].tentacle = :tangled(1)
-  crew.inhabit("bo", BodyId(3), :bud, 0)
+  crew.inhabit("bo", Place { piece, at: 3 }, 0)
   own.order(:stinger, :perform(:sting), 0, 9)
   expect around(Place { piece, at: 5 }, own, crew, 2, has_room: true) == """
     You are the stinger at place 6 of 9, in piece 1.

@@ -141,9 +141,8 @@ test "a connection is told once of each withering that goes into its diary, and 
   for step in 0..120 {
     player = one_of(connections, edit rng).player
     at = rng.below(2)
-    body = sea.pieces[0].bodies[at]
     match rng.below(8) {
-      0..=2 => crew.inhabit(player, body.id, body.kind, sea.tick) catch _ {}
+      0..=2 => crew.inhabit(player, Place { piece: sea.pieces[0], at }, sea.tick) catch _ {}
       3 => crew.leave(player, sea.tick) catch _ {}
       4 => crew.follow(player, sea.tick)
       else => {

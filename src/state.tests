@@ -2,7 +2,7 @@
 import system { FakeDisk }
 import ./body { BodyId }
 import ./commands
-import ./fixtures { eventful_sea }
+import ./fixtures { eventful_sea, place_of }
 import ./game { Game }
 import ./piece { Piece, PieceId }
 import ./predator { Predator }
@@ -163,10 +163,10 @@ test "the rules allow every fair tick" (seed: u64) {
   for body in sea.pieces.flat_map(piece => piece.bodies) {
     player = "p{Int(body.id)}"
     if rng.below(8) == 0 {
-      crew.inhabit(player, body.id, body.kind, sea.tick - 302_390 - rng.below(11))
+      crew.inhabit(player, place_of(body.id, sea), sea.tick - 302_390 - rng.below(11))
       if rng.below(2) == 0 { crew.follow(player, sea.tick) }
     } else if rng.below(4) == 0 {
-      crew.inhabit(player, body.id, body.kind, 0)
+      crew.inhabit(player, place_of(body.id, sea), 0)
       crew.leave(player, sea.tick - 15 - rng.below(10))
       crew.follow(player, sea.tick - 302_390 - rng.below(11))
     }
@@ -195,9 +195,11 @@ test "a change can't start a wait in the past, or end one early" {
   expect broken_in(game, next => next.crew.leave("ann", 1)) is none
   game.crew.leave("ann", 1)
   game.run(19)
-  expect broken_in(game, next => next.crew.inhabit("ann", BodyId(2), :swimmer, 21)) == rule
+  expect broken_in(game, next => next.crew.inhabit("ann", place_of(BodyId(2), next.sea), 21))
+    == rule
   game.run(1)
-  expect broken_in(game, next => next.crew.inhabit("ann", BodyId(2), :swimmer, 21)) is none
+  expect broken_in(game, next => next.crew.inhabit("ann", place_of(BodyId(2), next.sea), 21))
+    is none
 }
 
 test "a change can't alter reflexes as a body is left or taken, or start one with an order" {
@@ -234,7 +236,7 @@ test "a player's change can't put another in a body" {
 
 test "a player's change can't make another wait" {
   expect broken_by_bo((crew, sea, _) => {
-    crew.inhabit("cy", BodyId(3), :digester, sea.tick)
+    crew.inhabit("cy", place_of(BodyId(3), sea), sea.tick)
     commands.run(edit crew, sea, "cy", :leave)
   }) == only_own
 }

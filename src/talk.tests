@@ -2,20 +2,20 @@ import ./chart
 import ./crew { Crew }
 import ./fixtures { piece_of }
 import ./piece { Piece, PieceId }
-import ./sea { max_bodies, Sea }
+import ./sea { max_bodies, Place, Sea }
 
 // Every body has a player with the longest of names, and no two neighbors are alike.
 fn longest_chart() -> Text {
   var piece = piece_of("SB".repeat(max_bodies / 2)), crew = Crew.new()
-  for at, edit body in piece.bodies {
+  for edit body in piece.bodies {
     if body.kind is :bud {
       (body.budding, body.food) = (:budded, 0)
     } else {
       body.tentacle = :tangled(1)
     }
-
-    crew.inhabit("p{at.zero_pad(15)}", body.id, body.kind, 0)
   }
+
+  for at in 0..max_bodies { crew.inhabit("p{at.zero_pad(15)}", Place { piece, at }, 0) }
 
   chart.of_piece(piece, crew, none)
 }

@@ -2,7 +2,7 @@ import random
 import ./body { Action, Kind, Signal, Side }
 import ./piece { PieceId }
 import ./protocol { Command }
-import ./fixtures { eventful_sea, one_of, piece_of, some_predator, some_signals }
+import ./fixtures { eventful_sea, one_of, piece_of, place_of, some_predator, some_signals }
 
 const views: List<View> = [
   :sea,
@@ -25,7 +25,7 @@ fn some_crew(sea: Sea, edit rng: random.Rng) -> Crew {
   var crew = Crew.new()
   for name in ["ann", "bo"] {
     body = one_of(sea.pieces.flat_map(piece => piece.bodies), edit rng)
-    if crew.player_in(body.id) is none { crew.inhabit(name, body.id, body.kind, sea.tick) }
+    if crew.player_in(body.id) is none { crew.inhabit(name, place_of(body.id, sea), sea.tick) }
   }
 
   crew
@@ -121,7 +121,7 @@ test "no reply to a command gives away a warning that hasn't reached its player"
 test "a swimmer that's too weak to swim isn't told that it will" {
   var sea = Sea { pieces: [piece_of("WDBS")] }, crew = Crew.new()
   sea.pieces[0].bodies[0].food = 7
-  crew.inhabit("ann", BodyId(0), :swimmer, 0)
+  crew.inhabit("ann", place_of(BodyId(0), sea), 0)
   _ = commands.run(edit crew, sea, "ann", :order(:perform(:swim(:up)), 1))
   expect show(sea, crew, "ann", :look).lines().last()
     == "You would swim up, but you are too weak. Next you will rest. Ordered: swim up for 1 tick."
@@ -149,7 +149,7 @@ test "look says that a body will work just when the next tick shows that it did"
 
   sea.pieces[0].bodies[0].starved = 0  // Its work would wither with it.
   own = sea.pieces[0].bodies[0]
-  crew.inhabit("ann", own.id, own.kind, sea.tick)
+  crew.inhabit("ann", place_of(own.id, sea), sea.tick)
   (_, rested) = follow_order(sea, copy crew, :rest)
   for action in work.filter(each => own.kind.can(each)) {
     (seen, worked) = follow_order(sea, copy crew, action)
@@ -165,8 +165,8 @@ test "look says that a digester will feed just when the next tick shows that it 
   for edit body in piece.bodies { body.food = one_of([0, 1, 2, 3, 500, 997, 1000], edit rng) }
 
   own = piece.bodies.first_where(body => body.kind is :digester) else panic("each piece has one")
-  crew.inhabit("ann", own.id, :digester, 0)
   sea = Sea { pieces: [piece], next_body_id: 5, next_piece_id: 2 }
+  crew.inhabit("ann", place_of(own.id, sea), 0)
   (_, rested) = follow_order(sea, copy crew, :rest)
   for side in Side.all {
     (seen, fed) = follow_order(sea, copy crew, :feed(side))
@@ -211,15 +211,15 @@ test "a bud that's told to bud, but lacks the food or the room, is paused" {
   (food, size) = each((29, 4), (800, 1000))
   var sea = Sea { pieces: [piece_of("WSDB" + "W".repeat(size - 4))] }, crew = Crew.new()
   sea.pieces[0].bodies[3] = Body { ..sea.pieces[0].bodies[3], food, growth: 4, budding: :budded }
-  crew.inhabit("ann", BodyId(3), :bud, 0)
+  crew.inhabit("ann", place_of(BodyId(3), sea), 0)
   (_, later) = follow_order(sea, copy crew, :bud(none))
   expect growth_shown(later, crew) == ("Growing: nowhere", false, "paused (4 of 10)")
 }
 
 test "a bud's count is shown to its own player alone, while it's above 0" {
   var sea = Sea { pieces: [piece_of("WDBS")] }, crew = Crew.new()
-  crew.inhabit("ann", BodyId(2), :bud, 0)
-  crew.inhabit("bo", BodyId(1), :digester, 0)
+  crew.inhabit("ann", place_of(BodyId(2), sea), 0)
+  crew.inhabit("bo", place_of(BodyId(1), sea), 0)
   expect not show(sea, crew, "ann", :look).contains("held back")
   seen_by_bo = show(sea, crew, "bo", :look)
   sea.pieces[0].bodies[2].held_ticks = 1
