@@ -143,17 +143,3 @@ fn Crew.place(edit self, player: Str, place: Place, tick: Int) {
   seeker = @seekers.get(player) else panic("only seekers are in line")
   @begin_berth(player, place, tick, seeker.last_seen, was_placed: true)
 }
-
-// Returns false if a tick has given a body to someone who wasn't following, has made a player
-// follow, or has changed when a follower was last seen.
-pub fn Crew.places_only_followers(self, before: Crew) -> Bool {
-  @berths.all_changes(before.berths, (_, was, now) => {
-    begun = now else return true
-    was?.player == begun.player or before.seekers.get(begun.player)?.last_seen == begun.last_seen
-  })
-    and @seekers.all_changes(before.seekers, (player, _, now) => {
-      seeker = now else return true
-      (_, ended) = before.berth_of(player) else return false
-      ended.following is not :off and ended.last_seen == seeker.last_seen
-    })
-}
