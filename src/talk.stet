@@ -9,7 +9,7 @@ import server/rate
 import ./commands
 import ./help
 import ./news { Reporter }
-import ./protocol { Request }
+import ./protocol { Command, Request }
 import ./refusal { Refusal }
 import ./state { database, Name, State }
 import ./view
@@ -182,13 +182,18 @@ fn Session.run(edit self, request: Request) -> Text {
       "ok: News is {if is_wanted { "on" } else { "off" }}."
     }
     :command(command) => {
-      if @name is none and command is :inhabit(:unclear(reason), _) { fail reason }
-      name = @name else fail Refusal.not_signed_in
+      name = @name else fail refusal_of_stranger(command)
       reply =
         state.save_for(name, (crew, sea, player) => commands.run(edit crew, sea, player, command))
       "ok: {reply}"
     }
   }
+}
+
+// A stranger is told what's wrong with their words before they're told to sign in. `protocol.parse`
+// sees to that for every command but `inhabit`, whose bad words it has to let through.
+fn refusal_of_stranger(command: Command) -> Refusal {
+  if command is :inhabit(:unclear(reason), _) { reason } else { :not_signed_in }
 }
 
 // The listener calls this whenever a connection ends, unless handle_connection returned normally.
