@@ -38,7 +38,7 @@ pub fn Crew.carries_reflexes(self, before: Crew) -> Bool {
 // ## A player's change
 
 // Returns false if a change has put one player in another's place. A tick may, since it can free a
-// body and then place a follower in it, so it has `ends_only_lapsed` instead.
+// body and then place a follower in it, so it has `ends_only_with_cause` instead.
 pub fn Crew.displaces_nobody(self, before: Crew) -> Bool {
   @berths.all_changes(before.berths, (_, was, now) => {
     was is none or now is none or was?.player == now?.player
@@ -61,7 +61,7 @@ pub fn Crew.changes_only_own(self, before: Crew, player: Str) -> Bool {
 
 // Returns false if a tick has done anything to an old berth but end it or note where a follower
 // is, or has ended one without cause.
-pub fn Crew.ends_only_lapsed(self, before: Crew, sea: Sea) -> Bool {
+pub fn Crew.ends_only_with_cause(self, before: Crew, sea: Sea) -> Bool {
   main_id = sea.main_stem()?.id
   @berths.all_changes(before.berths, (id, was, now) => {
     berth = was else return true

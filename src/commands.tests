@@ -15,7 +15,7 @@ fn refusal_of(attempt: fn() -> Text fails Refusal) -> Refusal? {
   none
 }
 
-test "a kind means the first free body of that kind on the main stem" {
+test "a kind means a free body of that kind, on the main stem unless a piece is named" {
   var game = two_pieces()
   expect game.say("ann", "inhabit stinger") == "You are the stinger at place 4 of piece 1."
   expect game.say("bo", "inhabit stinger") == "You are the stinger at place 5 of piece 1."

@@ -169,8 +169,8 @@ pub fn Crew.end_tick(edit self, sea: Sea) {
   @place_followers(sea)
 }
 
-// Ends the berths whose bodies have withered or broken free, or whose players have stayed away too
-// long.
+// Ends each berth that has lapsed: its body has withered or broken free, or its player has stayed
+// away too long.
 fn Crew.release_lapsed(edit self, sea: Sea) {
   claim @only_releases(old self, sea)
   claim every id: Int {

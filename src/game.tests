@@ -56,7 +56,7 @@ pub fn Game.run_crew_to(edit self, tick: Int) {
     @sea.tick += 1
     before = copy @crew
     @crew.end_tick(@sea)
-    expect @crew.ends_only_lapsed(before, @sea) and @crew.places_only_followers(before)
+    expect @crew.ends_only_with_cause(before, @sea) and @crew.places_only_followers(before)
     expect @crew.makes_movers_wait(before, @sea.tick)
   }
 }

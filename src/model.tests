@@ -208,7 +208,7 @@ test "the crew agrees with a plain version of its rules" (seed: u64) {
     for member in members { expect_agreement(member, crew) }
 
     // A rule that refused a fair tick could stop the game for good.
-    expect crew.ends_only_lapsed(before, sea) and crew.places_only_followers(before)
+    expect crew.ends_only_with_cause(before, sea) and crew.places_only_followers(before)
     expect crew.makes_movers_wait(before, sea.tick) and crew.carries_reflexes(before)
   }
 

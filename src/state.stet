@@ -49,7 +49,10 @@ pub State is saved_state.Stored {
         now.mislays_nobody(was, id => before.crew.player_in(id) is not none),
       )
 
-      tx.guard_rule("a tick ends only lapsed berths", after.crew.ends_only_lapsed(before.crew, now))
+      tx.guard_rule(
+        "a tick leaves a berth alone, or ends it with cause",
+        after.crew.ends_only_with_cause(before.crew, now),
+      )
       tx.guard_rule("a tick places only followers", after.crew.places_only_followers(before.crew))
     } else {
       tx.guard_rule("nobody takes another's body", after.crew.displaces_nobody(before.crew))
@@ -103,7 +106,7 @@ fn State.change_for(edit self, player: Name, edit tx: saved_state.Tx, change: Cr
   sea = @sea()
   reply = change(edit @crew, sea, player)
   kept =
-    tx.keeps_rule("a player changes only their own berth", @crew.changes_only_own(before, player))
+    tx.keeps_rule("a player changes only what's their own", @crew.changes_only_own(before, player))
   proved require kept
   reply
 }

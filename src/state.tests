@@ -116,10 +116,11 @@ test "a body may go only on its last tick of starving, or with no player, of dri
 
 // ## What a tick may do to the crew
 
+const only_with_cause = "a tick leaves a berth alone, or ends it with cause"
+
 test "a tick can't steer a player, or turn out one whose body lives" {
   line = each("forget all", "leave")
-  expect broken_by_tick(of_game(with_ann()), next => next.play("ann", [line]))
-    == "a tick ends only lapsed berths"
+  expect broken_by_tick(of_game(with_ann()), next => next.play("ann", [line])) == only_with_cause
 }
 
 test "a tick can't give a follower a body that another still has a right to" {
@@ -128,7 +129,7 @@ test "a tick can't give a follower a body that another still has a right to" {
   expect broken_by_tick(of_game(game), next => {
     next.play("ann", ["leave"])
     next.play("bo", ["inhabit 1"])
-  }) == "a tick ends only lapsed berths"
+  }) == only_with_cause
 }
 
 test "a tick can't turn following on or off, or take a follower's body before they're stranded" {
@@ -144,7 +145,7 @@ test "a tick can't turn following on or off, or take a follower's body before th
   expect broken_by_tick(of_game(game), next => {
     next.play("ann", [line])
     next.crew.mark_seen("ann", last_seen)
-  }) == "a tick ends only lapsed berths"
+  }) == only_with_cause
 }
 
 test "a tick can't place a player who doesn't follow, make one follow, or stretch a week" {
@@ -216,7 +217,7 @@ test "a change can't alter reflexes as a body is left or taken, or start one wit
 
 // ## What a player may change
 
-const only_own = "a player changes only their own berth"
+const only_own = "a player changes only what's their own"
 
 test "a player's change can't steer another, turn them out or keep them alive" {
   (target, rule): (Str, Text?) = each(("bo", none), ("ann", some(only_own)))
