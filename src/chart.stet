@@ -1,6 +1,7 @@
 // Charts of the colony. They show neither signals nor predators, so those have to be told by nerve.
 import ./body { Body, Kind }
 import ./crew { Crew }
+import ./phrases
 import ./piece { Piece }
 import ./sea { Sea }
 import ./water
@@ -9,7 +10,9 @@ const bodies_per_row = 30
 const ruler_step = 5
 
 pub fn of_sea(sea: Sea) -> Text {
-  var lines: List<Text> = ["Tick {sea.tick}. The longest animal so far had {count(sea.record)}."]
+  var lines: List<Text> = [
+    "Tick {sea.tick}. The longest animal so far had {phrases.of_bodies(sea.record)}.",
+  ]
   main_id = sea.main_stem()?.id
   for piece in sea.pieces.sorted_by(piece => -piece.bodies.size) {
     role = if piece.id == main_id {
@@ -50,10 +53,8 @@ pub fn of_piece(piece: Piece, crew: Crew, viewer: Str?) -> Text {
 }
 
 fn title(piece: Piece) -> Text {
-  "Piece {Int(piece.id)}: {count(piece.bodies.size)} at {water.meters(piece.depth)}"
+  "Piece {Int(piece.id)}: {phrases.of_bodies(piece.bodies.size)} at {water.meters(piece.depth)}"
 }
-
-pub fn count(bodies: Int) -> Text { bodies.with_noun("body", "bodies") }
 
 // Players count places from 1, at the head.
 fn ruler(start: Int, size: Int) -> Text {

@@ -1,7 +1,7 @@
 // What has happened to each player. An entry has no room for a signal or a predator.
 import server/store
 import ./body { Kind }
-import ./chart
+import ./phrases
 import ./piece { PieceId }
 
 const max_entries = 20
@@ -69,6 +69,6 @@ fn describe(event: Event) -> Text {
       "You lost your {kind.name}, since it was held back for {body.max_held_ticks} ticks."
     :lost(kind, :away) => "You lost your {kind.name}, since you were away for a week."
     :broke(piece, size) =>
-      "The stem broke, and you are in piece {Int(piece)}, with {chart.count(size)}."
+      "The stem broke, and you are in piece {Int(piece)}, with {phrases.of_bodies(size)}."
   }
 }

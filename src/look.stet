@@ -1,6 +1,5 @@
 // What a player sees from inside their body.
-import ./body { Body, Hindrance, Signal }
-import ./chart
+import ./body { Body, Hindrance, Side, Signal }
 import ./crew { Crew }
 import ./helm { Helm }
 import ./phrases
@@ -33,9 +32,8 @@ pub fn around(place: Place, helm: Helm, crew: Crew, tick: Int, has_room: Bool) -
   }
 
   if threat(place) is some(warning) { lines.push(warning) }
-  for signal in own.tailward { lines.push(hearing(signal, "head")) }
-
-  for signal in own.headward { lines.push(hearing(signal, "tail")) }
+  for signal in own.tailward { lines.push(hearing(signal, :head)) }
+  for signal in own.headward { lines.push(hearing(signal, :tail)) }
 
   if own.held_ticks > 0 { lines.push(holding_back(own)) }
   lines.push(intent(place, helm, tick, has_room))
@@ -83,7 +81,7 @@ pub fn threat(place: Place) -> Text? {
   target: Text = if distance == 0 {
     "you"
   } else {
-    "a spot {chart.count(distance)} toward the {if at < place.at { "head" } else { "tail" }}"
+    "a spot {phrases.of_bodies(distance)} toward the {if at < place.at { "head" } else { "tail" }}"
   }
 
   fled = water.meters((place.piece.depth - hunter.depth).abs())
@@ -92,8 +90,8 @@ pub fn threat(place: Place) -> Text? {
     + "stung {hunter.stings} of {predator.stings_to_repel}."
 }
 
-pub fn hearing(signal: Signal, side: Str) -> Text {
-  "You hear \"{signal.name}\" from the {side} side."
+pub fn hearing(signal: Signal, side: Side) -> Text {
+  "You hear \"{signal.name}\" from the {side.name} side."
 }
 
 pub fn holding_back(bud: Body) -> Text {

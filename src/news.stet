@@ -1,7 +1,6 @@
 // What a player is told without asking. They hear only of changes, so that a quiet sea leaves them
 // room to type.
-import ./body { BodyId, Heading, Kind, Signal }
-import ./chart
+import ./body { BodyId, Heading, Kind, Side, Signal }
 import ./crew { Berth, Crew, Departure }
 import ./diary
 import ./look
@@ -14,8 +13,7 @@ const warning_ticks = 240  // of holding a bud back
 
 type Condition =
   | hunted
-  | hears_from_head(Signal)
-  | hears_from_tail(Signal)
+  | hears(Signal, from: Side)
   | hungry
   | starving
   | tangled
@@ -151,11 +149,13 @@ fn changes(before: Impression, now: Impression, place: Place, tick: Int) -> List
   var lines = List<Text>()
   size = place.piece.bodies.size
   if (now.piece, now.broke_at) != (before.piece, before.broke_at) {
-    lines.push("THE STEM HAS BROKEN. You are in piece {Int(now.piece)}, with {chart.count(size)}.")
+    lines.push(
+      "THE STEM HAS BROKEN. You are in piece {Int(now.piece)}, with {phrases.of_bodies(size)}."
+    )
   }
 
   if now.births > before.births {
-    lines.push("A new body unfolds behind you. The colony has {chart.count(size)}.")
+    lines.push("A new body unfolds behind you. The colony has {phrases.of_bodies(size)}.")
   }
 
   for condition in before.conditions {
@@ -178,8 +178,8 @@ fn impression(place: Place, has_orders: Bool, tick: Int) -> Impression {
   senses = place.piece.senses(place.at, tick)
   var conditions = List<Condition>()
   if senses.is_predator_near { conditions.push(:hunted) }
-  for signal in own.tailward { conditions.push(:hears_from_head(signal)) }
-  for signal in own.headward { conditions.push(:hears_from_tail(signal)) }
+  for signal in own.tailward { conditions.push(:hears(signal, :head)) }
+  for signal in own.headward { conditions.push(:hears(signal, :tail)) }
   if own.is_hungry() { conditions.push(:hungry) }
   if own.starved > 0 { conditions.push(:starving) }
   if own.is_tangled() { conditions.push(:tangled) }
@@ -200,8 +200,7 @@ fn impression(place: Place, has_orders: Bool, tick: Int) -> Impression {
 fn onset(condition: Condition, place: Place, tick: Int) -> Text? {
   match condition {
     :hunted => look.threat(place)
-    :hears_from_head(signal) => look.hearing(signal, "head")
-    :hears_from_tail(signal) => look.hearing(signal, "tail")
+    :hears(signal, side) => look.hearing(signal, side)
     :hungry => "You are hungry."
     :starving => "You are starving, and will wither unless food reaches you soon."
     :tangled => "The water drags your tentacle into a tangle."
@@ -219,7 +218,7 @@ fn ending(condition: Condition, place: Place) -> Text? {
     :tangled => "Your tentacle comes free."
     :moving => "The colony comes to rest at {water.meters(place.piece.depth)}."
     :under_orders => "Your orders are over, and your reflexes are in charge."
-    :hears_from_head(_) | :hears_from_tail(_) | :starving | :scents(_) | :holding_back => none
+    :hears(_, _) | :starving | :scents(_) | :holding_back => none
   }
 }
 

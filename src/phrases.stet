@@ -1,4 +1,5 @@
-// The words for actions, signals and reflexes. A player can type back whatever they're shown.
+// The words for actions, signals, reflexes and amounts. A player can type back any action, signal
+// or reflex that they're shown.
 import ./body { Heading, Kind, Side, Signal }
 import ./helm { Cue, Reflex, Response }
 import ./refusal { Refusal }
@@ -89,6 +90,8 @@ pub table of_following(is_on: Bool, has_kind: Bool) -> Str {
 }
 
 pub fn of_ticks(ticks: Int) -> Text { ticks.with_noun("tick", "ticks") }
+
+pub fn of_bodies(bodies: Int) -> Text { bodies.with_noun("body", "bodies") }
 
 test "a reflex reads back as it was shown" (reflex: Reflex) {
   shown = of_reflex(reflex)
