@@ -1,46 +1,18 @@
 #!/usr/bin/env python3
 # One address takes all the connections that it can. Other addresses have to get in, and nobody may
-# be dropped for them. The test runner sets PROGRAM and PORT.
-import contextlib
-import os
-import re
-import resource
-import socket
-import subprocess
-import tempfile
+# be dropped for them.
+from harness import Client, login_line, serving
 
-PORT = int(os.environ["PORT"])
 GREEDY = "127.0.0.1"
 FULL = "bye: The server is full.\n"
 
 
-@contextlib.contextmanager
-def serving(memory, files):
-    server = subprocess.Popen(
-        [os.environ["PROGRAM"], "--listen", f"127.0.0.1:{PORT}", "--data", tempfile.mkdtemp(dir=".")],
-        env={**os.environ, "STET_MEMORY": memory},
-        preexec_fn=lambda: resource.setrlimit(resource.RLIMIT_NOFILE, (files, files)),
-        stdout=subprocess.PIPE)
-    try:
-        assert server.stdout.readline().startswith(b"listening on")
-        yield
-    finally:
-        server.kill()
-        server.wait()
-
-
-class Client:
-    def __init__(self, address):
-        self.socket = socket.create_connection(("127.0.0.1", PORT), 30, (address, 0))
-        self.lines = self.socket.makefile()
-        greeting = self.lines.readline()
-        assert greeting in ["THE LONGEST ANIMAL\n", FULL], greeting
-        self.is_in = greeting != FULL
-
-    # Returns the first line of the reply.
-    def ask(self, line):
-        self.socket.sendall(line.encode() + b"\n")
-        return next(heard for heard in self.lines if re.match("ok:|no:|error:|bye:|Tick", heard))
+# Returns None if the server says that it's full.
+def connect(address):
+    client = Client(address)
+    greeting = client.lines.readline()
+    assert greeting in ["THE LONGEST ANIMAL\n", FULL], greeting
+    return None if greeting == FULL else client
 
 
 # Returns the connections that an address gets before its tenth refusal.
@@ -48,8 +20,7 @@ def take_all(address, use):
     held, refusals = [], 0
     while refusals < 10:
         assert len(held) < 2000, "it's never refused, so somebody is being dropped"
-        client = Client(address)
-        if client.is_in:
+        if client := connect(address):
             use(client)
             held.append(client)
         else:
@@ -58,9 +29,9 @@ def take_all(address, use):
 
 
 def admit_newcomers():
-    newcomers = [Client(f"127.0.1.{i}") for i in range(1, 11)]
+    newcomers = [connect(f"127.0.1.{i}") for i in range(1, 11)]
     for i, client in enumerate(newcomers):
-        assert client.is_in, f"newcomer {i + 1} was kept out"
+        assert client, f"newcomer {i + 1} was kept out"
         assert client.ask(f"join p{i}").startswith("ok:")
     return newcomers
 
@@ -68,8 +39,8 @@ def admit_newcomers():
 # Each of these returns the connections that the greedy address then holds.
 
 def sign_in_everywhere():
-    first = Client(GREEDY)
-    login = first.ask("join ann").split("come back with: ")[1].strip()
+    first = connect(GREEDY)
+    login = login_line(first.ask("join ann"))
 
     def sign_in(client):
         assert client.ask(login).startswith("ok:")
@@ -102,18 +73,16 @@ def expect_answer(client):
 def try_lockout(grab):
     held = grab()
     others = admit_newcomers()
-    assert not Client(GREEDY).is_in
+    assert not connect(GREEDY)
     others += fill_up()
     assert len(others) <= len(held) <= 3 * len(others), (len(held), len(others))
     for client in held + others:
         expect_answer(client)
 
 
-resource.setrlimit(resource.RLIMIT_NOFILE, (4096, resource.getrlimit(resource.RLIMIT_NOFILE)[1]))
-
 # In the last, it's files that the server runs out of.
 for memory, files in [("32M", 4096), ("17M", 4096), ("256M", 4096), ("256M", 200)]:
     for grab in [sign_in_everywhere, send_blank_lines, leave_lines_unfinished, send_nothing]:
         print(f"{grab.__name__} with {memory} and {files} files", flush=True)
-        with serving(memory, files):
+        with serving(memory=memory, files=files):
             try_lockout(grab)

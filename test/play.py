@@ -1,47 +1,16 @@
 #!/usr/bin/env python3
 # Plays the built server over real sockets: a crowd rushes for the same bodies, the server is
-# killed, and everyone comes back. The test runner sets PROGRAM and PORT.
-import os
+# killed, and everyone comes back. Lines end as telnet's do.
 import pathlib
-import re
-import socket
-import subprocess
 
-PORT = int(os.environ["PORT"])
+from harness import Client, serving
+
 CROWD = 300
 
-
-def start(tick):
-    server = subprocess.Popen(
-        [os.environ["PROGRAM"], "--listen", f"127.0.0.1:{PORT}", "--data", "data",
-         "--tick", tick, "--joins-per-hour", str(CROWD)],
-        stdout=subprocess.PIPE)
-    assert server.stdout.readline().startswith(b"listening on")
-    return server
-
-
-class Client:
-    def __init__(self):
-        self.socket = socket.create_connection(("127.0.0.1", PORT), timeout=30)
-        self.lines = self.socket.makefile()
-
-    def send(self, line):
-        self.socket.sendall(line.encode() + b"\r\n")
-
-    # Skips to the next line that matches.
-    def expect(self, pattern):
-        for line in self.lines:
-            if found := re.search(pattern, line):
-                return found
-        raise AssertionError(f"the connection ended before {pattern}")
-
-
-server = start("1h")
-try:
-    crowd = [Client() for _ in range(CROWD)]
+with serving("data", tick="1h", joins_per_hour=CROWD):
+    crowd = [Client(line_end="\r\n") for _ in range(CROWD)]
     for i, client in enumerate(crowd):
-        client.send(f"join p{i}")
-        client.send(f"inhabit {i % 13 + 1}")
+        client.send(f"join p{i}", f"inhabit {i % 13 + 1}")
     logins = [client.expect(r"login p\d+ \w+")[0] for client in crowd]
     replies = [client.expect(r"^ok: .* place (\d+)|^no: That body is taken") for client in crowd]
     winners = {int(reply[1]): i for i, reply in enumerate(replies) if reply[1]}
@@ -51,19 +20,15 @@ try:
     head.send("always signal hello")
     head.expect("^ok: Your first reflex")
 
-    server.kill()
-    server.wait()
+# The names are saved, and the keys aren't.
+saved = b"".join(path.read_bytes() for path in pathlib.Path("data").rglob("*") if path.is_file())
+keys = {login.split()[2] for login in logins}
+assert b"p299" in saved and len(keys) == CROWD
+assert not any(key.encode() in saved or bytes.fromhex(key) in saved for key in keys)
 
-    # The names are saved, and the keys aren't.
-    saved = b"".join(path.read_bytes() for path in pathlib.Path("data").rglob("*") if path.is_file())
-    keys = {login.split()[2] for login in logins}
-    assert b"p299" in saved and len(keys) == CROWD
-    assert not any(key.encode() in saved or bytes.fromhex(key) in saved for key in keys)
-
-    server = start("20ms")
-
+with serving("data", tick="20ms", joins_per_hour=CROWD) as server:
     # The head's player stays away, and their reflex speaks for them.
-    returned = {i: Client() for i in range(CROWD) if i != winners[1]}
+    returned = {i: Client(line_end="\r\n") for i in range(CROWD) if i != winners[1]}
     for i, client in returned.items():
         client.send(logins[i])
     for i, client in returned.items():
@@ -73,5 +38,3 @@ try:
     server.terminate()
     assert server.wait(10) == 0
     returned[winners[2]].expect("^bye: The server is stopping")
-finally:
-    server.kill()
