@@ -3,15 +3,14 @@
 # then times ticks and commands. It shows that teamwork pays, and what the largest game costs.
 # Usage: slow/full_sea.py PROGRAM PORT
 import asyncio
+import pathlib
 import re
-import resource
-import subprocess
 import sys
-import tempfile
 import time
 
-PROGRAM, PORT = sys.argv[1], int(sys.argv[2])
-MAX_BODIES = 1000
+sys.path.insert(0, str(pathlib.Path(__file__).resolve().parent.parent / "test"))
+from harness import HOST, MAX_BODIES, PORT, TIMEOUT, peak_memory, serving
+
 DEADLINE = time.monotonic() + 540
 
 # Nobody flees or calls for the swarm. The stingers fight, and one scout does the steering.
@@ -23,11 +22,12 @@ REFLEXES = {
 }
 
 
+# Unlike a harness.Client, a bot keeps reading its news while the others act.
 class Bot:
     kind = None
 
     async def join(self, name):
-        self.reader, self.writer = await asyncio.open_connection("127.0.0.1", PORT)
+        self.reader, self.writer = await asyncio.open_connection(HOST, PORT)
         self.lines = asyncio.Queue()
         self.listener = asyncio.create_task(self.listen())
         await self.ask(f"join {name}")
@@ -43,7 +43,7 @@ class Bot:
         self.writer.write(line.encode() + b"\n")
         reply = ""
         while True:
-            part = await asyncio.wait_for(self.lines.get(), 30)
+            part = await asyncio.wait_for(self.lines.get(), TIMEOUT)
             assert not part.startswith("error:"), part
             reply += part
             if part.startswith((last, "no:")):
@@ -125,19 +125,9 @@ async def play(server):
     await asyncio.sleep(3)
     last, lengths = await watcher.sea()
     print(f"with {feeding} digesters feeding in {sum(lengths)} bodies, they take {3_000 / (last - first):.0f} ms")
-    print(re.search(r"VmHWM.*", open(f"/proc/{server.pid}/status").read())[0])
+    print(peak_memory(server))
     assert not any(helper.done() for helper in helpers)
 
 
-resource.setrlimit(resource.RLIMIT_NOFILE, (4096, resource.getrlimit(resource.RLIMIT_NOFILE)[1]))
-with tempfile.TemporaryDirectory() as folder:
-    server = subprocess.Popen(
-        [PROGRAM, "--listen", f"127.0.0.1:{PORT}", "--data", f"{folder}/data",
-         "--tick", "30ms", "--joins-per-hour", "10000"],
-        stdout=subprocess.PIPE)
-    try:
-        server.stdout.readline()
-        asyncio.run(play(server))
-    finally:
-        server.terminate()
-        server.wait()
+with serving(tick="30ms") as server:
+    asyncio.run(play(server))

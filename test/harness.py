@@ -17,11 +17,6 @@ MAX_PLAYERS = 100_000
 MAX_BODIES = 1000
 TIMEOUT = 30  # seconds
 
-
-def limit_files(files):
-    resource.setrlimit(resource.RLIMIT_NOFILE, (files, files))
-
-
 # Enough for a crowd, both here and in a server that isn't given a limit of its own.
 resource.setrlimit(resource.RLIMIT_NOFILE, (4096, resource.getrlimit(resource.RLIMIT_NOFILE)[1]))
 
@@ -34,7 +29,7 @@ def serving(data=None, tick="2s", joins_per_hour=1_000_000, memory=None, files=N
             [PROGRAM, "--listen", f"{HOST}:{PORT}", "--data", data or folder,
              "--tick", tick, "--joins-per-hour", str(joins_per_hour)],
             env={**os.environ, "STET_MEMORY": memory} if memory else None,
-            preexec_fn=(lambda: limit_files(files)) if files else None,
+            preexec_fn=files and (lambda: resource.setrlimit(resource.RLIMIT_NOFILE, (files, files))),
             stdout=subprocess.PIPE, stderr=log)
         try:
             assert server.stdout.readline().startswith(b"listening on")
