@@ -12,6 +12,7 @@ sys.path.insert(0, str(pathlib.Path(__file__).resolve().parent.parent / "test"))
 from harness import HOST, MAX_BODIES, PORT, TIMEOUT, peak_memory, serving
 
 DEADLINE = time.monotonic() + 540
+END_OF_LOOK = "Next you will"  # In that line, it may come after "You would ...".
 
 # Nobody flees or calls for the swarm. The stingers fight, and one scout does the steering.
 REFLEXES = {
@@ -38,7 +39,7 @@ class Bot:
             if not line.startswith("~"):
                 self.lines.put_nowait(line)
 
-    # Returns the reply, up to the line that begins with `last`.
+    # Returns the reply, up to the line that has `last` in it, or a refusal.
     async def ask(self, line, last="ok:"):
         self.writer.write(line.encode() + b"\n")
         reply = ""
@@ -46,7 +47,7 @@ class Bot:
             part = await asyncio.wait_for(self.lines.get(), TIMEOUT)
             assert not part.startswith("error:"), part
             reply += part
-            if part.startswith((last, "no:")):
+            if last in part or part.startswith("no:"):
                 return reply
 
     async def settle(self, kind):
@@ -66,7 +67,7 @@ class Bot:
 
 async def steer(scout):
     while True:
-        seen = await scout.ask("look", "Next")
+        seen = await scout.ask("look", END_OF_LOOK)
         if seen.startswith("no:"):
             await scout.settle("stinger")
         elif (far := re.search(r"swarm (\d+) m (above|below)", seen)) and int(far[1]) > 30:
@@ -113,7 +114,7 @@ async def play(server):
     last, lengths = await watcher.sea()
     print(f"pieces {lengths} at tick {last}, with {len(bots)} bots")
     print(f"a tick and its pause of 30 ms take {10_000 / (last - first):.0f} ms")
-    for line, end in [("chart", "Growing"), ("look", "Next"), ("stop", "ok:")]:
+    for line, end in [("chart", "Growing"), ("look", END_OF_LOOK), ("stop", "ok:")]:
         began = time.monotonic()
         await bots[0].ask(line, end)
         print(f"{line} takes {1000 * (time.monotonic() - began):.0f} ms")
