@@ -55,7 +55,9 @@ pub fn Reporter.catch_up(edit self, sea: Sea, crew: Crew, player: Str) -> List<T
     crew.berth_of(player) else return @tell_of_no_body(witherings, crew, player, sea.tick)
 
   place = sea.find(id) else panic("a berth ends with its body")
-  List.filled(witherings, withered) + @tell_of_body(place, berth, crew, sea.tick)
+  var lines = List.filled(witherings, withered)
+  @tell_of_body(edit lines, place, berth, crew, sea.tick)
+  lines
 }
 
 // ## With no body
@@ -103,50 +105,45 @@ fn prospect(crew: Crew, player: Str, tick: Int) -> Text {
 }
 
 // ## In a body
+// This runs for every player at every tick, so it adds to one list of lines.
 
 fn Reporter.tell_of_body(
   edit self,
+  edit lines: List<Text>,
   place: Place,
   berth: Berth,
   crew: Crew,
   tick: Int,
-) -> List<Text> {
+) {
   now = impression(place, berth.helm.orders.any(order => order.until > tick), tick)
-  lines = match @told {
-    :in_body(before) if before.body == now.body => changes(before, now, place, tick)
-
-    // It fell behind, and missed the loss of the last body and the whole wait.
-    :in_body(_) => arrival(berth, now, place, tick, missed: crew.departure_of(berth.player))
-    :nothing | :bodiless(_) => arrival(berth, now, place, tick, missed: none)
+  if @told is :in_body(before) and before.body == now.body {
+    tell_of_changes(edit lines, before, now, place, tick)
+  } else {
+    // A connection that last heard of another body has fallen behind, and missed its loss.
+    missed = if @told is :in_body(_) { crew.departure_of(berth.player) } else { none }
+    if berth.was_placed { tell_of_placing(edit lines, place, missed) }
+    lines.push(advice(place.body().kind))
+    tell_of_changes(edit lines, Impression { ..now, conditions: [] }, now, place, tick)
   }
 
   @told = :in_body(now)
-  lines
 }
 
-// The first news from a body. A player who didn't choose it is told how they came to be there.
-fn arrival(
-  berth: Berth,
+fn tell_of_placing(edit lines: List<Text>, place: Place, missed: Departure?) {
+  if explanation(missed) is some(why) { lines.push(why) }
+  lines.push(
+    "You were placed in this body, since you were following the main stem. You are the {place.body().kind.name} at place {place.at + 1} of piece {Int(place.piece.id)}."
+  )
+}
+
+// Adds what has happened to one body between two impressions of it.
+fn tell_of_changes(
+  edit lines: List<Text>,
+  before: Impression,
   now: Impression,
   place: Place,
   tick: Int,
-  missed: Departure?,
-) -> List<Text> {
-  var lines = List<Text>()
-  if berth.was_placed {
-    if explanation(missed) is some(why) { lines.push(why) }
-    lines.push(
-      "You were placed in this body, since you were following the main stem. You are the {berth.kind.name} at place {place.at + 1} of piece {Int(place.piece.id)}."
-    )
-  }
-
-  lines.push(advice(place.body().kind))
-  lines + now.conditions.filter_map(condition => onset(condition, place, tick))
-}
-
-// What has happened to one body between two impressions of it.
-fn changes(before: Impression, now: Impression, place: Place, tick: Int) -> List<Text> {
-  var lines = List<Text>()
+) {
   size = place.piece.bodies.size
   if (now.piece, now.broke_at) != (before.piece, before.broke_at) {
     lines.push(
@@ -169,8 +166,6 @@ fn changes(before: Impression, now: Impression, place: Place, tick: Int) -> List
       lines.push(line)
     }
   }
-
-  lines
 }
 
 fn impression(place: Place, has_orders: Bool, tick: Int) -> Impression {
